@@ -1,0 +1,77 @@
+// What the person asks for, and the rooms that it calls for.
+import ./gravity { Spin }
+import ./parts { Part }
+
+pub const most_people = 2000
+pub const smallest_radius = 50
+pub const largest_radius = 250
+pub const beds_in_a_bedroom = 16
+
+pub type Population = Int where 1 <= it <= most_people, "Choose from 1 to 2,000 people."
+pub type Radius = Int where smallest_radius <= it <= largest_radius, "Choose from 50 to 250 m."
+pub type Beds = Int where 0 <= it <= beds_in_a_bedroom
+
+// The seed picks one of the many ways to arrange the same rooms round the wheel.
+pub data Design {
+  population: Population = 420,
+  radius: Radius = 80,
+  spin: Spin = 33,
+  parts: List<Part> = Part.all,
+  seed: u16 = 1,
+}
+
+// A room fills one segment of a deck.
+pub data Room { part: Part, beds: Beds = 0 } where (part == :bedrooms) == (beds > 0)
+
+pub fn Design.rooms_needed(self, part: Part) -> Size {
+  if @parts.has(part) { part.rooms_for(@population) } else { 0 }
+}
+
+// Lists the rooms to build, the most pressing first. The vital ones lead, and otherwise they come
+// in the order that a growing town would need them, so that a shortage is shared among the parts.
+pub fn Design.wish_list(self) -> List<Room> {
+  claim result.sum(room => room.beds) == if @parts.has(:bedrooms) { @population } else { 0 }
+  claim every part: Part {
+    result.count(room => room.part == part) == @rooms_needed(part)
+  }
+
+  var wishes = List<Wish>()
+  for at, part in Part.all {
+    invariant wishes.sum(wish => wish.room.beds)
+      == if at > 0 and @parts.has(:bedrooms) { @population } else { 0 }
+    invariant every other: Part {
+      wishes.count(wish => wish.room.part == other)
+        == if Int(other) < at { @rooms_needed(other) } else { 0 }
+    }
+
+    if @parts.has(part) { wishes.append(wishes_for(part, @population)) }
+  }
+
+  wishes.sort_by(wish => (not wish.room.part.is_vital, wish.already_served))
+  wishes.map(wish => wish.room)
+}
+
+type Wish { room: Room, already_served: Int }
+
+fn wishes_for(part: Part, people: Population) -> List<Wish> {
+  claim result.sum(wish => wish.room.beds) == if part == :bedrooms { people } else { 0 }
+  claim every other: Part {
+    result.count(wish => wish.room.part == other)
+      == if other == part { part.rooms_for(people) } else { 0 }
+  }
+
+  var wishes = List<Wish>()
+  for index in 0..part.rooms_for(people) {
+    invariant wishes.sum(wish => wish.room.beds)
+      == if part == :bedrooms { min(people, index * beds_in_a_bedroom) } else { 0 }
+    invariant every other: Part {
+      wishes.count(wish => wish.room.part == other) == if other == part { index } else { 0 }
+    }
+
+    already_served = index * part.serves
+    beds = if part == :bedrooms { min(beds_in_a_bedroom, people - already_served) } else { 0 }
+    wishes.push(Wish { room: Room { part, beds }, already_served })
+  }
+
+  wishes
+}
