@@ -1,0 +1,56 @@
+// A deck is a ring of segments that all have the same gravity.
+import ./design { Room }
+import ./gravity { Gravity, Meters, Spin, gravity_at }
+import ./parts { Part }
+
+// Every room is the same module, with these sizes in meters.
+pub const room_length = 16
+pub const room_width = 12
+pub const deck_height = 8
+pub const room_area = room_length * room_width
+
+// `radius` is that of the floor. A segment holds one room or none, so it can't have two uses.
+pub type Deck {
+  pub readonly radius: Meters,
+  pub readonly gravity: Gravity,
+  pub readonly segments: List<Room?>,
+}
+  // A room is only ever on a deck within its range of gravity.
+  claim every segment in @segments {
+    if segment is some(room) { room.part.lightest <= @gravity <= room.part.heaviest }
+  }
+
+// An empty deck. It has an even number of segments, so that each has another opposite it.
+pub fn Deck.new(radius: Meters, spin: Spin) -> Deck {
+  // The rooms never claim more floor than there is round the deck.
+  claim result.segments.size * room_length * 1000 <= 6283 * radius
+
+  pairs = 3141 * radius / (1000 * room_length)
+  Deck { radius, gravity: gravity_at(radius, spin), segments: List.filled(2 * pairs, none) }
+}
+
+pub fn Deck.vacancies(self) -> Int { @segments.count(segment => segment is none) }
+
+pub fn Deck.beds(self) -> Int { @segments.sum(segment => segment?.beds else 0) }
+
+pub fn Deck.rooms_of(self, part: Part) -> Int { @segments.count(segment => segment?.part == part) }
+
+pub fn Deck.has_space_for(self, part: Part) -> Bool { part.allows(@gravity) and @vacancies() > 0 }
+
+// Puts a room in a segment, and returns what was there.
+pub fn Deck.put(edit self, slot: Int, room: Room) -> Room? {
+  require 0 <= slot < @segments.size
+  proved require room.part.allows(@gravity)
+
+  replace(edit @segments[slot], room)
+}
+
+// Puts a room in the first vacant segment.
+pub fn Deck.add(edit self, room: Room) {
+  proved require @has_space_for(room.part)
+
+  slot = @segments.find_where(segment => segment is none) else panic("the deck has space")
+  @segments[slot] = room
+}
+
+pub fn Deck.swap(edit self, slot: Int, other_slot: Int) { @segments.swap(slot, other_slot) }
