@@ -37,17 +37,34 @@ pub fn Deck.rooms_of(self, part: Part) -> Int { @segments.count(segment => segme
 
 pub fn Deck.has_space_for(self, part: Part) -> Bool { part.allows(@gravity) and @vacancies() > 0 }
 
-// Puts a room in a segment, and returns what was there.
-pub fn Deck.put(edit self, slot: Int, room: Room) -> Room? {
-  require 0 <= slot < @segments.size
-  proved require room.part.allows(@gravity)
+pub spec fn Deck.is_built_like(self, other: Deck) -> Bool {
+  @radius == other.radius and @gravity == other.gravity and @segments.size == other.segments.size
+}
 
-  replace(edit @segments[slot], room)
+pub spec fn are_built_alike(decks: [Deck], others: [Deck]) -> Bool {
+  decks.size == others.size and every at, deck in decks { deck.is_built_like(others[at]) }
+}
+
+// Puts a room in the place of another, and returns that one.
+pub fn Deck.exchange(edit self, slot: Int, room: Room) -> Room {
+  require room.part.allows(@gravity)
+  claim @is_built_like(old self) and @vacancies() == old @vacancies()
+  claim @beds() + result.beds == old @beds() + room.beds
+  claim every part: Part {
+    @rooms_of(part) + result.counts_as(part) == old @rooms_of(part) + room.counts_as(part)
+  }
+
+  replace(edit @segments[slot], room) else panic("only a room can be bumped")
 }
 
 // Puts a room in the first vacant segment.
 pub fn Deck.add(edit self, room: Room) {
   proved require @has_space_for(room.part)
+  claim @is_built_like(old self)
+  claim @beds() == old @beds() + room.beds
+  claim every part: Part {
+    @rooms_of(part) == old @rooms_of(part) + room.counts_as(part)
+  }
 
   slot = @segments.find_where(segment => segment is none) else panic("the deck has space")
   @segments[slot] = room

@@ -23,6 +23,10 @@ pub data Design {
 // A room fills one segment of a deck.
 pub data Room { part: Part, beds: Beds = 0 } where (part == :bedrooms) == (beds > 0)
 
+pub spec fn Room.counts_as(self, part: Part) -> Int {
+  if @part == part { 1 } else { 0 }
+}
+
 pub fn Design.rooms_needed(self, part: Part) -> Size {
   if @parts.has(part) { part.rooms_for(@population) } else { 0 }
 }

@@ -1,0 +1,69 @@
+// Decides which deck each room goes on.
+import ./bumps { find_bumps }
+import ./deck { Deck, are_built_alike }
+import ./design { Room }
+import ./parts { Part }
+
+pub data Assignment { decks: List<Deck>, left_out: List<Room> = [] }
+
+// These count the rooms that were left out as well as those on the decks.
+pub spec fn Assignment.beds(self) -> Int {
+  @decks.sum(deck => deck.beds()) + @left_out.sum(room => room.beds)
+}
+
+pub spec fn Assignment.rooms_of(self, part: Part) -> Int {
+  @decks.sum(deck => deck.rooms_of(part)) + @left_out.count(room => room.part == part)
+}
+
+pub spec fn Assignment.wastes_no_space(self) -> Bool {
+  every room in @left_out {
+    every deck in @decks { not deck.has_space_for(room.part) }
+  }
+}
+
+// Finds a deck for one more room, or leaves it out. Rooms that came earlier may be moved for it,
+// but they keep a place on board.
+pub fn Assignment.add(edit self, room: Room) {
+  claim are_built_alike(@decks, old @decks)
+  claim @beds() == old @beds() + room.beds
+  claim every part: Part {
+    @rooms_of(part) == old @rooms_of(part) + room.counts_as(part)
+  }
+
+  claim if old @wastes_no_space() { @wastes_no_space() }
+
+  var homeless = room
+  for place in find_bumps(@decks, room.part) {
+    invariant are_built_alike(@decks, old @decks)
+    invariant every at, deck in @decks { deck.vacancies() == (old @decks)[at].vacancies() }
+    invariant @beds() + homeless.beds == old @beds() + room.beds
+    invariant every part: Part {
+      @rooms_of(part) + homeless.counts_as(part) == old @rooms_of(part) + room.counts_as(part)
+    }
+
+    homeless = @decks[place.deck].exchange(place.slot, homeless)
+  }
+
+  if emptiest_deck(@decks, homeless.part) is some(index) {
+    @decks[index].add(homeless)
+  } else {
+    @left_out.push(homeless)
+  }
+}
+
+// Of the decks that have space for `part`, finds the one with the largest share of vacancies.
+fn emptiest_deck(decks: [Deck], part: Part) -> Int? {
+  claim (result is none) == every deck in decks { not deck.has_space_for(part) }
+  claim if result is some(index) { 0 <= index < decks.size and decks[index].has_space_for(part) }
+
+  var best: Int? = none
+  for index, deck in decks {
+    if not deck.has_space_for(part) { continue }
+    if best is some(rival) and vacant_share(decks[rival]) >= vacant_share(deck) { continue }
+    best = index
+  }
+
+  best
+}
+
+fn vacant_share(deck: Deck) -> F64 { F64(deck.vacancies()) / F64(deck.segments.size) }
