@@ -1,0 +1,96 @@
+// A finished plan. All that the page draws and reports is read from one of these.
+import ./assignment { Assignment }
+import ./deck { Deck, are_built_alike }
+import ./design { Design, Room }
+import ./gravity { gravity_at }
+import ./hull { Level }
+import ./parts { Part }
+
+pub type Station {
+  pub readonly design: Design,
+  pub readonly levels: List<Level>,
+  pub readonly decks: List<Deck>,
+  pub readonly left_out: List<Room>,
+  pub readonly unhoused: Size,
+}
+  // Each level has one deck, with the gravity that the spin gives there.
+  claim @decks.size == @levels.size
+  claim every at, deck in @decks {
+    deck.radius == @levels[at].radius and deck.gravity == gravity_at(deck.radius, @design.spin)
+  }
+  // Everybody has a bed or is reported as unhoused.
+  claim @decks.sum(deck => deck.beds()) + @unhoused == @design.population
+  claim if @design.parts.has(:bedrooms) { @unhoused == @left_out.sum(room => room.beds) }
+  // Every room that's needed is built or reported, and no other is.
+  claim every part: Part {
+    @decks.sum(deck => deck.rooms_of(part)) + @left_out.count(room => room.part == part)
+      == @design.rooms_needed(part)
+  }
+  // No room is left out while a segment that suits it stands empty.
+  claim every room in @left_out {
+    every deck in @decks { not deck.has_space_for(room.part) }
+  }
+
+pub fn grow(design: Design) -> Station {
+  claim result.design == design
+
+  levels = hull.levels(design.radius)
+  empty_decks = levels.map(level => Deck(level.radius, design.spin))
+  Assignment { decks, left_out } = assign(design.wish_list(), empty_decks)
+  unhoused = if design.parts.has(:bedrooms) {
+    left_out.sum(room => room.beds)
+  } else {
+    design.population
+  }
+
+  Station { design, levels, decks, left_out, unhoused }
+}
+
+fn assign(rooms: [Room], empty_decks: List<Deck>) -> Assignment {
+  proved require every deck in empty_decks {
+    deck.beds() == 0 and every part: Part { deck.rooms_of(part) == 0 }
+  }
+
+  claim are_built_alike(result.decks, empty_decks) and result.wastes_no_space()
+  claim result.beds() == rooms.sum(room => room.beds)
+  claim every part: Part {
+    result.rooms_of(part) == rooms.count(room => room.part == part)
+  }
+
+  var plan = Assignment { decks: empty_decks }
+  for at, next in rooms {
+    invariant are_built_alike(plan.decks, empty_decks) and plan.wastes_no_space()
+    invariant plan.beds() == rooms[..at].sum(room => room.beds)
+    invariant every part: Part {
+      plan.rooms_of(part) == rooms[..at].count(room => room.part == part)
+    }
+
+    plan.add(next)
+  }
+
+  plan
+}
+
+pub fn Station.beds(self) -> Int { @decks.sum(deck => deck.beds()) }
+
+pub fn Station.rooms_built(self, part: Part) -> Int { @decks.sum(deck => deck.rooms_of(part)) }
+
+pub fn Station.rooms_missing(self, part: Part) -> Int { @left_out.count(room => room.part == part) }
+
+// These are the harms that the rules are there to prevent, in a resident's terms. They leave the
+// table of parts out on purpose, so that a slip in it can't go unnoticed.
+pub proof fn nobody_is_harmed(station: Station) {
+  // Nobody is given a bed where their bones would waste away, or their heart would strain.
+  claim every deck in station.decks {
+    every segment in deck.segments {
+      if segment is some(room) and room.beds > 0 { 70 <= deck.gravity <= 110 }
+    }
+  }
+
+  // If bedrooms were asked for, nobody waits outside while there's space for them on such a deck.
+  claim if station.unhoused > 0 and station.design.parts.has(:bedrooms) {
+    every deck in station.decks {
+      if 70 <= deck.gravity <= 110 { deck.vacancies() == 0 }
+    }
+  }
+}

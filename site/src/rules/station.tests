@@ -1,0 +1,55 @@
+test "the first design has space for everything" {
+  station = grow(Design {})
+  expect station.decks.map(deck => deck.gravity) == [97, 88, 78, 54, 26]
+  expect station.beds() == 420 and station.unhoused == 0 and station.left_out.is_empty()
+}
+
+test "a small ring houses as many as it can, and reports the rest" {
+  // The two decks of the rim have 18 and 16 segments, and each of those holds 16 beds.
+  station = grow(Design { population: 2000, radius: 50, spin: 40, parts: [:bedrooms, :pool] })
+  expect station.beds() == 544 and station.unhoused == 1456
+}
+
+test "a wheel that stands still has docks, but no beds" {
+  station = grow(Design { spin: 0 })
+  expect station.unhoused == 420 and station.rooms_built(:docks) == 1
+}
+
+expect grow(Design { parts: [:pool] }).unhoused == 420
+
+// By Hall's theorem, rooms can all be placed unless some set of decks has fewer segments than there
+// are rooms that can go nowhere else. This tries every set, and places nothing.
+fn could_all_fit(decks: [Deck], count: fn(Part) -> Int) -> Bool {
+  needs = Part.all.map(part => (suitable_set(decks, part), count(part)))
+  for set in 0..(1 << decks.size) {
+    var space = 0
+    for at, deck in decks {
+      if (set >> at) & 1 == 1 { space += deck.segments.size }
+    }
+
+    confined = needs.sum(((suitable, rooms)) => if suitable & ~set == 0 { rooms } else { 0 })
+    if confined > space { return false }
+  }
+
+  true
+}
+
+fn suitable_set(decks: [Deck], part: Part) -> Int {
+  var set = 0
+  for at, deck in decks {
+    if part.lightest <= deck.gravity <= part.heaviest { set += 1 << at }
+  }
+
+  set
+}
+
+test "no rearranging would make space for a room that's left out" (design: Design, has_all: Bool) {
+  station = grow(if has_all { Design { ..design, parts: Part.all } } else { design })
+  for missing in Part.all.filter(part => station.rooms_missing(part) > 0) {
+    // A vital room mustn't have lost its place to a comfort, so for those the comforts don't count.
+    expect not could_all_fit(station.decks, part => {
+      if missing.is_vital and not part.is_vital { return 0 }
+      station.rooms_built(part) + if part == missing { 1 } else { 0 }
+    })
+  }
+}
