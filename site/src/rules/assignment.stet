@@ -1,4 +1,5 @@
 // Decides which deck each room goes on.
+import ./balance { arrange }
 import ./bumps { find_bumps }
 import ./deck { Deck, are_built_alike }
 import ./design { Room }
@@ -49,6 +50,15 @@ pub fn Assignment.add(edit self, room: Room) {
   } else {
     @left_out.push(homeless)
   }
+}
+
+pub fn Assignment.balance(edit self, seed: Int) {
+  claim are_built_alike(@decks, old @decks) and @left_out == old @left_out
+  claim @beds() == old @beds()
+  claim every part: Part { @rooms_of(part) == old @rooms_of(part) }
+  claim if old @wastes_no_space() { @wastes_no_space() }
+
+  arrange(edit @decks, seed)
 }
 
 // Of the decks that have space for `part`, finds the one with the largest share of vacancies.

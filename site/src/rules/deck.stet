@@ -29,6 +29,9 @@ pub fn Deck.new(radius: Meters, spin: Spin) -> Deck {
   Deck { radius, gravity: gravity_at(radius, spin), segments: List.filled(2 * pairs, none) }
 }
 
+// How far round the wheel the middle of a segment is, in degrees.
+pub fn Deck.angle_of(self, slot: Int) -> F64 { 360.0 * F64(slot) / F64(@segments.size) }
+
 pub fn Deck.vacancies(self) -> Int { @segments.count(segment => segment is none) }
 
 pub fn Deck.beds(self) -> Int { @segments.sum(segment => segment?.beds else 0) }
@@ -70,4 +73,29 @@ pub fn Deck.add(edit self, room: Room) {
   @segments[slot] = room
 }
 
-pub fn Deck.swap(edit self, slot: Int, other_slot: Int) { @segments.swap(slot, other_slot) }
+pub spec fn Deck.holds_same_as(self, other: Deck) -> Bool {
+  @is_built_like(other)
+    and @vacancies() == other.vacancies()
+    and @beds() == other.beds()
+    and every part: Part { @rooms_of(part) == other.rooms_of(part) }
+}
+
+pub spec fn hold_same_rooms(decks: [Deck], others: [Deck]) -> Bool {
+  decks.size == others.size and every at, deck in decks { deck.holds_same_as(others[at]) }
+}
+
+pub fn Deck.swap(edit self, slot: Int, other_slot: Int) {
+  claim @holds_same_as(old self)
+
+  @segments.swap(slot, other_slot)
+}
+
+// Reorders the segments' contents by their keys, of which there's one for each segment.
+pub fn Deck.sort_by(edit self, keys: [Int]) {
+  claim @holds_same_as(old self)
+
+  var keyed = List.filled_by(@segments.size, slot => (keys[slot], @segments[slot]))
+  prove keyed.map(pair => pair.1) == @segments
+  keyed.sort_by(pair => pair.0)
+  @segments = keyed.map(pair => pair.1)
+}

@@ -36,7 +36,10 @@ pub fn grow(design: Design) -> Station {
 
   levels = hull.levels(design.radius)
   empty_decks = levels.map(level => Deck(level.radius, design.spin))
-  Assignment { decks, left_out } = assign(design.wish_list(), empty_decks)
+  var plan = assign(design.wish_list(), empty_decks)
+  plan.balance(design.seed)
+
+  Assignment { decks, left_out } = take plan
   unhoused = if design.parts.has(:bedrooms) {
     left_out.sum(room => room.beds)
   } else {

@@ -1,0 +1,115 @@
+// Arranges each deck's rooms round the wheel so that it turns without a wobble. No room changes
+// its deck here, so this can't break a rule about gravity.
+import random
+import ./deck { Deck, hold_same_rooms }
+import ./design { Room }
+import ./vector { Vector }
+
+// The search stops once a counterweight of this many tonnes, at the rim, would true the wheel.
+const close_enough = 0.4
+const most_swaps = 400
+const most_retries = 5
+
+// A search by swaps can get stuck short of its goal, so this keeps the best of a few.
+pub fn arrange(edit decks: List<Deck>, seed: Int) {
+  claim hold_same_rooms(decks, old decks)
+
+  var rng = random.new(seed)
+  spread_and_trim(edit decks, edit rng)
+  for _ in 0..most_retries {
+    invariant hold_same_rooms(decks, old decks)
+
+    if counterweight(decks) <= close_enough { break }
+    var rival = copy decks
+    spread_and_trim(edit rival, edit rng)
+    if counterweight(rival) < counterweight(decks) { decks = rival }
+  }
+}
+
+fn spread_and_trim(edit decks: List<Deck>, edit rng: random.Rng) {
+  claim hold_same_rooms(decks, old decks)
+
+  for at in 0..decks.size {
+    invariant hold_same_rooms(decks, old decks)
+
+    positions = even_positions(decks[at], edit rng)
+    decks[at].sort_by(positions)
+  }
+
+  for _ in 0..most_swaps {
+    invariant hold_same_rooms(decks, old decks)
+
+    swap = next_swap(decks) else break
+    decks[swap.deck].swap(swap.slot, swap.other_slot)
+  }
+}
+
+// The weight, in tonnes, that would bring the center of mass onto the axle if it hung at the rim.
+pub fn counterweight(decks: [Deck]) -> F64 { moment(decks).length() / F64(decks[0].radius) }
+
+// Says how far round the deck each segment's contents should go. The rooms of a part are evenly
+// spaced from a random start, and so are the vacancies.
+fn even_positions(deck: Deck, edit rng: random.Rng) -> List<Int> {
+  circle = 1_000_000
+  parts = deck.segments.map(segment => segment?.part)
+  var positions = List<Int>()
+  for slot, part in parts {
+    gap = circle / parts.count(other => other == part)
+    previous = parts[..slot].find_last_where(other => other == part)
+    positions.push(if previous is some(at) { positions[at] + gap } else { rng.below(gap) })
+  }
+
+  positions
+}
+
+type Swap { deck: Int, slot: Int, other_slot: Int }
+
+// Neighbors are tried first, since trading those does least harm to the even spacing.
+fn next_swap(decks: [Deck]) -> Swap? {
+  if counterweight(decks) <= close_enough { return none }
+  for reach in [1, 3, decks[0].segments.size / 2] {
+    if best_swap(decks, reach) is some(swap) { return swap }
+  }
+
+  none
+}
+
+// Of the swaps between segments at most `reach` apart, finds the one that helps most, if any does.
+fn best_swap(decks: [Deck], reach: Int) -> Swap? {
+  before = moment(decks)
+
+  // The margin keeps a rounding error from passing for an improvement.
+  var best: Swap? = none, least = before.length() - 0.001
+  for index, deck in decks {
+    arms = arms_of(deck)
+    for slot, segment in deck.segments {
+      for step in 1..=reach {
+        other_slot = (slot + step) % arms.size
+        moved = tonnes(segment) - tonnes(deck.segments[other_slot])
+        after = before.plus(arms[other_slot].minus(arms[slot]).times(moved)).length()
+        if after < least {
+          (best, least) = (Swap { deck: index, slot, other_slot }, after)
+        }
+      }
+    }
+  }
+
+  best
+}
+
+// The sum of each room's mass times its position, in tonne-meters.
+fn moment(decks: [Deck]) -> Vector {
+  var total = Vector {}
+  for deck in decks {
+    for slot, arm in arms_of(deck) { total = total.plus(arm.times(tonnes(deck.segments[slot]))) }
+  }
+
+  total
+}
+
+// Where the middle of each segment's floor is, from the axle.
+fn arms_of(deck: Deck) -> List<Vector> {
+  List.filled_by(deck.segments.size, slot => Vector.polar(F64(deck.radius), deck.angle_of(slot)))
+}
+
+fn tonnes(segment: Room?) -> F64 { F64(segment?.part.tonnes else 0) }

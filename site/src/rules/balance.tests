@@ -1,0 +1,50 @@
+import ./design { Design }
+import ./parts { Part }
+import ./station { grow }
+
+fn hub_with(parts: [Part]) -> List<Deck> {
+  var hub = Deck(21, 33)
+  for part in parts {
+    if hub.has_space_for(part) { hub.add(Room { part }) }
+  }
+
+  [hub]
+}
+
+// Reactors of 800 t that are 45° apart pull like 2 × 800 × cos 22.5° tonnes.
+expect counterweight(hub_with([:reactor, :reactor])).is_near(1478.2, 0.1)
+expect counterweight(hub_with([])) == 0.0
+
+test "two reactors end up opposite each other" (seed: u16) {
+  var decks = hub_with([:reactor, :reactor])
+  arrange(edit decks, seed)
+  first = decks[0].segments.find_where(segment => segment is not none) else panic("no reactor")
+  expect decks[0].segments[first + 4] == Room { part: :reactor }
+}
+
+test "lighter rooms gather to offset a heavy one" (seed: u16) {
+  // At best, the tank is opposite the reactor, with the dock beside it.
+  var decks = hub_with([:reactor, :water_tanks, :docks])
+  arrange(edit decks, seed)
+  expect counterweight(decks).is_near(153.1, 0.1)
+}
+
+test "the first design is true to a tonne, with a fair share in each quarter" {
+  decks = grow(Design { seed: u16(each(0..40)) }).decks
+  expect counterweight(decks) < 1.0
+
+  var quarters = [0.0; 4]
+  for deck in decks {
+    for slot, segment in deck.segments {
+      quarters[4 * slot / deck.segments.size] += tonnes(segment)
+    }
+  }
+
+  for quarter in quarters { expect 0.15 < quarter / quarters.sum() < 0.35 }
+}
+
+test "the search ends only when it's done or no swap would help" (design: Design) {
+  expect next_swap(grow(design).decks) is none
+}
+
+expect grow(Design { seed: 1 }).decks != grow(Design { seed: 2 }).decks
