@@ -1,0 +1,85 @@
+// The three numbers that shape the station. Each has a slider, and a field for an exact value.
+import ../rules/design { largest_radius, most_people, smallest_radius }
+import ../rules/gravity { Spin, fastest_spin, seconds_a_turn }
+import ../state
+import ../words { in_g, in_rpm }
+
+type Tenths = Decimal(1)
+type Rpm = Tenths where 0 <= it.units <= fastest_spin, "Choose from 0 to 6 rpm."
+
+pub view Dials() {
+  wanted = state.wanted
+
+  <div class="dial">
+    <label for="population">"Population"</label>
+    <input
+      id="population"
+      inputmode="numeric"
+      value={wanted.population}
+      on.change={state.set_population(value)}
+    />
+    <span class="muted">"people"</span>
+    <input
+      type="range"
+      aria-label="Population slider"
+      min="1"
+      max={most_people}
+      value={wanted.population}
+      on.input={state.set_population(value)}
+    />
+  </div>
+  <div class="dial">
+    <label for="radius">"Ring radius"</label>
+    <input
+      id="radius"
+      inputmode="numeric"
+      value={wanted.radius}
+      on.change={state.set_radius(value)}
+    />
+    <span class="muted">"m"</span>
+    <input
+      type="range"
+      aria-label="Ring radius slider"
+      min={smallest_radius}
+      max={largest_radius}
+      value={wanted.radius}
+      on.input={state.set_radius(value)}
+    />
+  </div>
+  <div class="dial">
+    <label for="spin">"Spin"</label>
+    <input
+      id="spin"
+      inputmode="decimal"
+      value={as_rpm(wanted.spin)}
+      on.change={state.set_spin(value.units)}
+    />
+    <span class="muted">"rpm"</span>
+    <input
+      type="range"
+      aria-label="Spin slider"
+      aria-valuetext={in_rpm(wanted.spin)}
+      min="0"
+      max={fastest_spin}
+      value={wanted.spin}
+      on.input={state.set_spin(value)}
+    />
+  </div>
+  <p class="spin-note">
+    if seconds_a_turn(wanted.spin) is some(seconds) {
+      "A turn every {seconds.to_fixed(0)} seconds gives "
+      <strong>{in_g(state.grown.decks[0].gravity)}</strong>
+      " at the rim. {comfort(wanted.spin)}"
+    } else {
+      "The wheel stands still, so everything floats."
+    }
+  </p>
+}
+
+fn as_rpm(spin: Spin) -> Rpm { Tenths.units(spin) }
+
+table comfort(spin: Spin) -> Str {
+  0..=20  => "Hardly anyone will notice the spin."
+  21..=40 => "Newcomers may be giddy for a day."
+  else    => "Newcomers will be queasy for days."
+}

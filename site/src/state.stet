@@ -1,0 +1,13 @@
+// The design that's being worked on, and the station that grows from it.
+import ./rules/design { Design, Population, Radius }
+import ./rules/gravity { Spin }
+import ./rules/station { grow }
+
+pub var wanted = Design {}
+pub live grown = grow(@wanted)
+
+pub fn set_population(population: Population) { @wanted.population = population }
+
+pub fn set_radius(radius: Radius) { @wanted.radius = radius }
+
+pub fn set_spin(spin: Spin) { @wanted.spin = spin }
