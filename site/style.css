@@ -25,8 +25,9 @@ h2 { font-size: 1.05rem }
 
 .workbench > header { grid-area: header; padding: 1rem 1.1rem 0.6rem }
 
-.controls {
-  grid-area: controls;
+.controls { grid-area: controls }
+
+.controls, .report {
   display: flex;
   flex-direction: column;
   gap: 0.55rem;
@@ -34,3 +35,11 @@ h2 { font-size: 1.05rem }
   overflow-y: auto;
   scrollbar-width: thin;
 }
+
+.report { grid-area: report; padding-top: 1.2rem }
+
+.facts { display: grid; grid-template-columns: auto auto; gap: 0.2rem 1rem; margin: 0 0 0.5rem }
+.facts dt { color: var(--muted-foreground); font-weight: 400 }
+.facts dd { margin: 0; text-align: end; font-variant-numeric: tabular-nums }
+
+.swatch { display: inline-block; width: 0.7rem; height: 0.7rem; margin-inline-end: 0.45rem; border-radius: 3px }

@@ -1,5 +1,8 @@
 import ./panels/dials { Dials }
+import ./panels/part_picker { PartPicker }
+import ./panels/report { Report }
 import ./stage { Stage }
+import ./state
 
 view Page() {
   <main class="dark">
@@ -11,6 +14,10 @@ view Page() {
       <Stage/>
       <section class="controls" aria-label="The design">
         <Dials/>
+        <PartPicker/>
+      </section>
+      <section class="report" aria-label="The report">
+        <Report station={state.grown}/>
       </section>
     </div>
   </main>

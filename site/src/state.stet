@@ -1,6 +1,7 @@
 // The design that's being worked on, and the station that grows from it.
 import ./rules/design { Design, Population, Radius }
 import ./rules/gravity { Spin }
+import ./rules/parts { Part }
 import ./rules/station { grow }
 
 pub var wanted = Design {}
@@ -11,3 +12,8 @@ pub fn set_population(population: Population) { @wanted.population = population 
 pub fn set_radius(radius: Radius) { @wanted.radius = radius }
 
 pub fn set_spin(spin: Spin) { @wanted.spin = spin }
+
+pub fn choose(part: Part, is_chosen: Bool) {
+  @wanted.parts =
+    Part.all.filter(other => if other == part { is_chosen } else { @wanted.parts.has(other) })
+}

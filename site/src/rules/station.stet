@@ -76,6 +76,12 @@ fn assign(rooms: [Room], empty_decks: List<Deck>) -> Assignment {
 
 pub fn Station.beds(self) -> Int { @decks.sum(deck => deck.beds()) }
 
+pub fn Station.segments(self) -> Int { @decks.sum(deck => deck.segments.size) }
+
+pub fn Station.vacancies(self) -> Int { @decks.sum(deck => deck.vacancies()) }
+
+pub fn Station.tonnes(self) -> Int { Part.all.sum(part => @rooms_built(part) * part.tonnes) }
+
 pub fn Station.rooms_built(self, part: Part) -> Int { @decks.sum(deck => deck.rooms_of(part)) }
 
 pub fn Station.rooms_missing(self, part: Part) -> Int { @left_out.count(room => room.part == part) }

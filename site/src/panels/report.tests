@@ -1,0 +1,44 @@
+import test_tabs { css, open_tab, role }
+import ../helpers { enter, keep_only, set_dials }
+
+with test_tabs
+
+test "the first design adds up" {
+  tab = open_tab("/")
+  expect tab.texts(css(".sum")) == ["420 beds + 0 unhoused = 420 in all"]
+  expect tab.texts(css(".verdict")) == ["Nothing! Every room has a place."]
+  expect tab.count(css(".misfits li")) == 0
+}
+
+test "a crowded ring lists what's left out, and why" {
+  // The decks have 0.99, 0.83 and 0.41 g, and 18, 16 and 8 segments.
+  tab = open_tab("/")
+  keep_only(tab, [:bedrooms, :docks, :pool])
+  set_dials(tab, "1000", "50", "4.2")
+  expect tab.texts(css(".sum")) == ["544 beds + 456 unhoused = 1,000 in all"]
+  expect tab.texts(css(".misfits li")) == [
+    "Bedrooms: 29 of 63 left out. Every deck within 0.70–1.10 g is full.",
+    "Docks: 2 of 2 left out. No deck is within 0.00–0.30 g. The nearest has 0.41 g.",
+    "Pools: 2 of 10 left out. Every deck within 0.30–1.10 g is full.",
+  ]
+  expect tab.count(css(".verdict")) == 0
+  expect tab.texts(css(".facts dd")) == ["42 of 42", "5,360 t", "0.0 t"]
+}
+
+test "with no bedrooms everyone is unhoused, until they're chosen again" {
+  tab = open_tab("/")
+  tab.click(role(:checkbox, "Bedrooms"))
+  expect tab.texts(css(".sum")) == ["0 beds + 420 unhoused = 420 in all"]
+  expect tab.has_text(css(".verdict"), "leaves 420 people with nowhere to sleep")
+  tab.click(role(:checkbox, "Bedrooms"))
+  expect tab.texts(css(".sum")) == ["420 beds + 0 unhoused = 420 in all"]
+}
+
+test "a lone room can't be balanced, and the page says by how much" {
+  tab = open_tab("/")
+  enter(tab, "Population", "1")
+  keep_only(tab, [:docks])
+
+  // 200 t at 21 m pulls as hard as 52.5 t at 80 m.
+  expect tab.texts(css(".facts dd")) == ["1 of 106", "200 t", "52.5 t"]
+}
