@@ -21,3 +21,29 @@ pub table wall_color(part: Part?) -> Literal {
   some(:flying_hall) => "#7fc1f7"
   some(:observatory) => "#5651a8"
 }
+
+pub const ink: Literal = "#2b3550"
+pub const slate: Literal = "#56648a"
+pub const steel: Literal = "#97a3b8"
+pub const silver: Literal = "#dfe5ee"
+pub const white: Literal = "#ffffff"
+pub const night: Literal = "#101a3a"
+pub const wood: Literal = "#b07a45"
+pub const bark: Literal = "#74492b"
+pub const leaf: Literal = "#4fa653"
+pub const dark_leaf: Literal = "#2f7d48"
+pub const light_leaf: Literal = "#86c95c"
+pub const water: Literal = "#2f9be0"
+pub const glow: Literal = "#8ff0ee"
+pub const red: Literal = "#dc4b42"
+pub const orange: Literal = "#f58a2e"
+pub const amber: Literal = "#f5b942"
+pub const cream: Literal = "#fff3cf"
+pub const teal: Literal = "#259c96"
+pub const blue: Literal = "#3e68c4"
+pub const violet: Literal = "#8d5bc7"
+pub const pink: Literal = "#f591b8"
+
+// These two let the wall show through.
+pub const highlight: Literal = "#ffffff50"
+pub const shadow: Literal = "#2b355020"

@@ -2,10 +2,7 @@
 import ../rules/deck { deck_height }
 import ../rules/hull { Level, Wheel, hub_radius }
 import ./geometry { sector, units_a_meter }
-
-const plating = "#dfe5ee"
-const shaded_plating = "#97a3b8"
-const framing = "#2b3550"
+import ./paint { amber, cream, ink, silver, slate, steel }
 
 // A wheel's hull reaches from the `inner` radius to the `outer`.
 data Band { inner: Int, outer: Int }
@@ -36,9 +33,9 @@ view Hull(band: Band) {
   (middle, depth) = ((band.inner + band.outer) / 2, band.outer - band.inner)
 
   <g fill="none">
-    <circle r={middle} stroke={plating} stroke-width={depth + 16}/>
-    <circle r={middle} stroke={shaded_plating} stroke-width={depth + 16} stroke-dasharray="1.5 38"/>
-    <circle r={middle} stroke={framing} stroke-width={depth}/>
+    <circle r={middle} stroke={silver} stroke-width={depth + 16}/>
+    <circle r={middle} stroke={steel} stroke-width={depth + 16} stroke-dasharray="1.5 38"/>
+    <circle r={middle} stroke={ink} stroke-width={depth}/>
   </g>
 }
 
@@ -59,7 +56,7 @@ view Shield(radius: Int) {
       transform="rotate({angle}) translate(0 {radius})"
       fill={if angle % 60 == 0 { "#ff7a66" } else { "#8ff0b0" }}
     >
-      <path d="M-7 0L-2 20H2L7 0Z" fill={plating}/>
+      <path d="M-7 0L-2 20H2L7 0Z" fill={silver}/>
       <circle cy="23" r="10" opacity="0.2"/>
       <circle cy="23" r="4"/>
     </g>
@@ -68,14 +65,14 @@ view Shield(radius: Int) {
 
 view Spoke(from: Int, to: Int) {
   <g fill="none">
-    <path d="M0 {from}V{to}" stroke={plating} stroke-width="50"/>
-    <path d="M0 {from}V{to}" stroke={framing} stroke-width="38"/>
+    <path d="M0 {from}V{to}" stroke={silver} stroke-width="50"/>
+    <path d="M0 {from}V{to}" stroke={ink} stroke-width="38"/>
     <path d="M0 {from}V{to}" stroke="#46547a" stroke-width="30" stroke-dasharray="2 10"/>
-    <path d="M-15 {from}V{to}M15 {from}V{to}" stroke={shaded_plating} stroke-width="1.5"/>
+    <path d="M-15 {from}V{to}M15 {from}V{to}" stroke={steel} stroke-width="1.5"/>
   </g>
   <g transform="translate(0 {to - 70})">
-    <rect x="-14" width="28" height="34" rx="5" fill="#f5b942"/>
-    <path d="M-10 5h9v24h-9zM1 5h9v24h-9z" fill="#fff3cf"/>
+    <rect x="-14" width="28" height="34" rx="5" fill={amber}/>
+    <path d="M-10 5h9v24h-9zM1 5h9v24h-9z" fill={cream}/>
   </g>
 }
 
@@ -88,7 +85,7 @@ view SolarPanels(gap: Band) {
   for quarter in 0..360 by 90 {
     for angle in -30..=30 by 10 {
       <g transform="rotate({quarter + angle})">
-        <path d="M0 {gap.inner}V{gap.outer}" stroke="#56648a" stroke-width="2"/>
+        <path d="M0 {gap.inner}V{gap.outer}" stroke={slate} stroke-width="2"/>
         <path
           d="{sector(inner, middle, -4.2, 0.0)}{sector(inner, middle, 0.0, 4.2)}{sector(middle, outer, -4.2, 0.0)}{sector(middle, outer, 0.0, 4.2)}"
           fill="#182f66"
@@ -103,21 +100,14 @@ view SolarPanels(gap: Band) {
 // Ships come in through the iris at the axle.
 view Axle() {
   <circle r="122" fill="#b7c1d2"/>
-  <circle r="96" fill={framing}/>
-  <circle
-    r="86"
-    fill="none"
-    stroke="#f5b942"
-    stroke-width="10"
-    pathLength="48"
-    stroke-dasharray="1"
-  />
-  <circle r="72" fill={plating}/>
+  <circle r="96" fill={ink}/>
+  <circle r="86" fill="none" stroke={amber} stroke-width="10" pathLength="48" stroke-dasharray="1"/>
+  <circle r="72" fill={silver}/>
   for angle in 0..360 by 45 {
     <g transform="rotate({angle})">
-      <path d="M0 16Q34 26 36 62" fill="none" stroke={shaded_plating} stroke-width="2.5"/>
-      <circle cy="109" r="4" fill={framing}/>
+      <path d="M0 16Q34 26 36 62" fill="none" stroke={steel} stroke-width="2.5"/>
+      <circle cy="109" r="4" fill={ink}/>
     </g>
   }
-  <circle r="17" fill={framing}/>
+  <circle r="17" fill={ink}/>
 }

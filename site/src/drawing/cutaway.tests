@@ -1,0 +1,24 @@
+import test_tabs { css, open_tab }
+import ../helpers { set_dials }
+import ../rules/parts { Part }
+
+with test_tabs
+
+test "each room is drawn on a deck that suits it" {
+  tab = open_tab("/")
+  set_dials(tab, "300", "75", "3.9")
+  for index, gravity in [128, 114, 100, 70, 36] {
+    for part in Part.all.filter(part => gravity < part.lightest or gravity > part.heaviest) {
+      expect tab.count(css("[data-deck='{index}'] [data-part={part.name}]")) == 0
+    }
+  }
+
+  expect tab.count(css("[data-part=bedrooms]")) == 19
+  expect tab.count(css("[data-deck='4'] [data-part=reactor]")) == 2
+}
+
+test "a room has the interior of its own part, bent to its own deck" {
+  tab = open_tab("/")
+  expect tab.attribute(css("[data-part=docks] > use:first-child"), "href") == "#room-4-docks-0"
+  expect tab.count(css("svg:has(#room-4-docks-0)")) == 1
+}
