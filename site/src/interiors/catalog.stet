@@ -3,6 +3,7 @@ import ../drawing/paint { ink }
 import ../drawing/sketch { Sketch }
 import ../rules/parts { Part }
 import ./gardens
+import ./machinery
 
 // The commonest rooms come in a few styles, so that the wheel doesn't look stamped out.
 pub fn styles_of(part: Part) -> Int {
@@ -21,6 +22,11 @@ fn furnish(part: Part, style: Int) -> Sketch {
     :farms => gardens.farm(edit room, gardens.Crop.all[style])
     :orchards => gardens.orchard(edit room, gardens.Tree.all[style])
     :pool => gardens.pool(edit room)
+    :air_works => machinery.air_works(edit room)
+    :reactor => machinery.reactor(edit room)
+    :docks => machinery.dock(edit room)
+    :workshops => machinery.workshop(edit room)
+    :observatory => machinery.observatory(edit room)
     else => {}
   }
 
