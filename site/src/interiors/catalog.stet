@@ -4,6 +4,7 @@ import ../drawing/sketch { Sketch }
 import ../rules/parts { Part }
 import ./gardens
 import ./machinery
+import ./town
 
 // The commonest rooms come in a few styles, so that the wheel doesn't look stamped out.
 pub fn styles_of(part: Part) -> Int {
@@ -27,7 +28,13 @@ fn furnish(part: Part, style: Int) -> Sketch {
     :docks => machinery.dock(edit room)
     :workshops => machinery.workshop(edit room)
     :observatory => machinery.observatory(edit room)
-    else => {}
+    :canteens => town.canteen(edit room)
+    :clinic => town.clinic(edit room)
+    :school => town.school(edit room)
+    :gym => town.gym(edit room)
+    :theater => town.theater(edit room)
+    :flying_hall => town.flying_hall(edit room)
+    :bedrooms => {}
   }
 
   room
