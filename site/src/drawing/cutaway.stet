@@ -1,6 +1,7 @@
 // The wheel, with its near wall taken off.
 import ../rules/station { Station }
 import ../words { people }
+import ./beds { BedShape }
 import ./geometry { units_a_meter }
 import ./ring { Ring }
 import ./structure { Structure }
@@ -17,6 +18,7 @@ pub view Cutaway(station: Station) {
     role="img"
     aria-label="A cutaway of a ring station with beds for {people(station.beds())}"
   >
+    <defs><BedShape/></defs>
     <Structure levels={station.levels}/>
     for index, deck in station.decks key index { <Ring index={index} deck={deck}/> }
   </svg>

@@ -1,5 +1,5 @@
 import test_tabs { css, open_tab }
-import ../helpers { set_dials }
+import ../helpers { keep_only, set_dials }
 import ../rules/parts { Part }
 
 with test_tabs
@@ -21,4 +21,17 @@ test "a room has the interior of its own part, bent to its own deck" {
   tab = open_tab("/")
   expect tab.attribute(css("[data-part=docks] > use:first-child"), "href") == "#room-4-docks-0"
   expect tab.count(css("svg:has(#room-4-docks-0)")) == 1
+}
+
+test "the beds drawn and the people reported as unhoused make up the population" {
+  tab = open_tab("/")
+  keep_only(tab, [:bedrooms, :pool])
+  for (population, radius, spin, beds) in [
+    (1, "80", "3.3", 1), (33, "80", "3.3", 33), (545, "50", "3.9", 544), (545, "50", "3.8", 288),
+    (90, "50", "0", 0),
+  ] {
+    set_dials(tab, "{population}", radius, spin)
+    expect tab.count(css("[data-part=bedrooms] .bed")) == beds and tab.count(css(".bed")) == beds
+    expect tab.texts(css(".sum b")) == ["{beds}", "{population - beds}", "{population}"]
+  }
 }

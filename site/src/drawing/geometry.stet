@@ -22,6 +22,18 @@ pub fn Curve.angle_at(self, x: F64) -> F64 { (0.5 - x / F64(span)) * @degrees }
 // Where a point of a flat room goes, when that room is at the bottom of the wheel.
 pub fn Curve.bend(self, x: F64, y: F64) -> Vector { Vector.polar(@radius - y, @angle_at(x)) }
 
+// The transform that stands a small figure upright at a point of a room.
+pub fn Curve.stand(self, point: (Int, Int)) -> Text {
+  (x, y) = point
+  "rotate({@angle_at(F64(x)).to_fixed(2)}) translate(0 {@radius - F64(y)})"
+}
+
+// The same for a piece of furniture, which has to narrow as the room does toward the axle.
+pub fn Curve.fit(self, point: (Int, Int)) -> Text {
+  width_there = (@radius - F64(point.1)) * @degrees.to_radians()
+  "{@stand(point)} scale({(width_there / F64(span)).to_fixed(2)} 1)"
+}
+
 // The path round a room, inside its bulkheads.
 pub fn Curve.outline(self) -> Text {
   sector(@radius - F64(ceiling), @radius, @angle_at(F64(span - 2)), @angle_at(2.0))

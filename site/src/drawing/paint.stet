@@ -1,6 +1,12 @@
 // The colors of the cutaway.
 import ../rules/parts { Part }
 
+// Gives a number that looks random, by which to pick a color that stays the same at each redraw.
+pub fn scramble(number: Int) -> Int {
+  mixed = u32.wrap(number + 1) *% 0x9e37_79b1
+  Int(((mixed ^ (mixed >> 15)) *% 0x85eb_ca6b) >> 12)
+}
+
 // Each part has walls of its own color, which is also its key in the lists.
 pub table wall_color(part: Part?) -> Literal {
   none               => "#161e35"

@@ -2,8 +2,9 @@
 // there's one like it.
 import ../interiors/catalog { bare_frame, interior, styles_of }
 import ../rules/deck { Deck }
+import ./beds { Beds }
 import ./geometry { Curve }
-import ./paint { wall_color }
+import ./paint { scramble, wall_color }
 import ./sketch { Sketch }
 
 pub view Ring(index: Int, deck: Deck) {
@@ -30,7 +31,9 @@ pub view Ring(index: Int, deck: Deck) {
         transform="rotate({deck.angle_of(slot)}) scale({1 - slot % 2 * 2} 1)"
       >
         if segment is some(room) {
-          <use href="#room-{index}-{room.part.name}-{(slot + slot / 3 + index) % styles_of(room.part)}"/>
+          mix = scramble(index * 1000 + slot)
+          <use href="#room-{index}-{room.part.name}-{mix % styles_of(room.part)}"/>
+          if room.beds > 0 { <Beds count={room.beds} curve={@curve} mix={mix}/> }
         } else {
           <use href="#vacant-{index}"/>
         }

@@ -2,13 +2,14 @@
 import ../drawing/paint { ink }
 import ../drawing/sketch { Sketch }
 import ../rules/parts { Part }
+import ./bedroom
 import ./gardens
 import ./machinery
 import ./town
 
-// The commonest rooms come in a few styles, so that the wheel doesn't look stamped out.
+// Farms and orchards come in a few styles, so that the wheel doesn't look stamped out.
 pub fn styles_of(part: Part) -> Int {
-  if part is :bedrooms | :farms | :orchards { 3 } else { 1 }
+  if part is :farms | :orchards { 3 } else { 1 }
 }
 
 const sketches: List<List<Sketch>> =
@@ -34,7 +35,7 @@ fn furnish(part: Part, style: Int) -> Sketch {
     :gym => town.gym(edit room)
     :theater => town.theater(edit room)
     :flying_hall => town.flying_hall(edit room)
-    :bedrooms => {}
+    :bedrooms => bedroom.furnish(edit room)
   }
 
   room
