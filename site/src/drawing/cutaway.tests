@@ -35,3 +35,12 @@ test "the beds drawn and the people reported as unhoused make up the population"
     expect tab.texts(css(".sum b")) == ["{beds}", "{population - beds}", "{population}"]
   }
 }
+
+test "everyone who has a bed is drawn once" {
+  tab = open_tab("/")
+  expect tab.count(css(".resident")) == 420
+
+  // The vital parts share these 42 segments, and 20 of them are bedrooms.
+  set_dials(tab, "545", "50", "4")
+  expect tab.count(css(".resident")) == 320
+}

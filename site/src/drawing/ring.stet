@@ -1,13 +1,16 @@
 // One deck of the cutaway. Each kind of room is bent to the deck once, and then used wherever
 // there's one like it.
 import ../interiors/catalog { bare_frame, interior, styles_of }
+import ../interiors/spots { spots_for }
+import ../rules/census { Hour }
 import ../rules/deck { Deck }
 import ./beds { Beds }
 import ./geometry { Curve }
 import ./paint { scramble, wall_color }
+import ./residents { Residents }
 import ./sketch { Sketch }
 
-pub view Ring(index: Int, deck: Deck) {
+pub view Ring(index: Int, deck: Deck, headcounts: List<Int>, hour: Hour) {
   live curve = Curve.of(deck)
   live parts = Set.of(deck.segments.filter_map(segment => segment?.part))
 
@@ -34,6 +37,7 @@ pub view Ring(index: Int, deck: Deck) {
           mix = scramble(index * 1000 + slot)
           <use href="#room-{index}-{room.part.name}-{mix % styles_of(room.part)}"/>
           if room.beds > 0 { <Beds count={room.beds} curve={@curve} mix={mix}/> }
+          <Residents spots={spots_for(room, headcounts[slot], hour)} curve={@curve} mix={mix}/>
         } else {
           <use href="#vacant-{index}"/>
         }
