@@ -1,3 +1,4 @@
+import ./camera
 import ./panels/dials { Dials }
 import ./panels/part_picker { PartPicker }
 import ./panels/report { Report }
@@ -5,7 +6,7 @@ import ./stage { Stage }
 import ./state
 
 view Page() {
-  <main class="dark">
+  <main class="dark" on.keydown.escape={camera.step_outside()}>
     <div class="workbench">
       <header>
         <h1>"Ring Station Cutaway"</h1>

@@ -1,17 +1,16 @@
 // The wheel, with its near wall taken off.
 import ../rules/census { headcounts }
+import ../rules/deck { Place }
 import ../rules/station { Station }
 import ../words { people }
 import ./beds { BedShape }
-import ./geometry { units_a_meter }
+import ./geometry { Curve, reach }
+import ./paint { amber }
 import ./residents { Figures }
 import ./ring { Ring }
 import ./structure { Structure }
 
-// The distance from the axle to the edge of the picture.
-pub fn reach(radius: Int) -> Int { radius * units_a_meter * 106 / 100 + 50 }
-
-pub view Cutaway(station: Station) {
+pub view Cutaway(station: Station, visited: Place?, on.visit: Place) {
   live counts = headcounts(station, :day)
 
   edge = reach(station.design.radius)
@@ -25,7 +24,24 @@ pub view Cutaway(station: Station) {
     <defs><BedShape/><Figures/></defs>
     <Structure levels={station.levels}/>
     for index, deck in station.decks key index {
-      <Ring index={index} deck={deck} headcounts={@counts[index]} hour={:day}/>
+      <Ring
+        index={index}
+        deck={deck}
+        headcounts={@counts[index]}
+        hour={:day}
+        on.visit={on.visit(Place { deck: index, slot: value })}
+      />
+    }
+    if visited is some(place) {
+      deck = station.decks[place.deck]
+      <path
+        class="visited"
+        d={Curve.of(deck).outline()}
+        transform="rotate({deck.angle_of(place.slot)})"
+        fill="none"
+        stroke={amber}
+        stroke-width="3"
+      />
     }
   </svg>
 }

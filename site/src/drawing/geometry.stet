@@ -9,6 +9,9 @@ pub const units_a_meter = 10
 pub const span = room_length * units_a_meter
 pub const ceiling = deck_height * units_a_meter - 6
 
+// The distance from the axle to the edge of the picture.
+pub fn reach(radius: Int) -> Int { radius * units_a_meter * 106 / 100 + 50 }
+
 // The shape of one segment of a deck.
 pub data Curve { radius: F64, degrees: F64 }
 

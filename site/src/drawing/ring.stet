@@ -10,7 +10,7 @@ import ./paint { scramble, wall_color }
 import ./residents { Residents }
 import ./sketch { Sketch }
 
-pub view Ring(index: Int, deck: Deck, headcounts: List<Int>, hour: Hour) {
+pub view Ring(index: Int, deck: Deck, headcounts: List<Int>, hour: Hour, on.visit: Int) {
   live curve = Curve.of(deck)
   live parts = Set.of(deck.segments.filter_map(segment => segment?.part))
 
@@ -26,12 +26,14 @@ pub view Ring(index: Int, deck: Deck, headcounts: List<Int>, hour: Hour) {
   </defs>
   <g class="deck" data-deck={index}>
     for slot, segment in deck.segments key slot {
-      // Every other room is a mirror image.
+      // Every other room is a mirror image. The second half of a double click is ignored, since the
+      // first has brought some other room under the pointer.
       <g
         class="segment"
         data-slot={slot}
         data-part={segment?.part}
         transform="rotate({deck.angle_of(slot)}) scale({1 - slot % 2 * 2} 1)"
+        on.click={if event.click_count <= 1 { on.visit(slot) }}
       >
         if segment is some(room) {
           mix = scramble(index * 1000 + slot)

@@ -1,8 +1,6 @@
 // When every deck that suits a room is full, one of the rooms there may be just as happy elsewhere.
-import ./deck { Deck }
+import ./deck { Deck, Place }
 import ./parts { Part }
-
-pub data Place { deck: Int, slot: Int }
 
 // Looks for a way to make space for a room of `part`. It takes the first place in the result, the
 // room that it bumps takes the second, and so on, until the last to be bumped has a vacancy to go

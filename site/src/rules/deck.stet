@@ -9,6 +9,9 @@ pub const room_width = 12
 pub const deck_height = 8
 pub const room_area = room_length * room_width
 
+// Where a segment is. Decks count inward from the rim, and slots clockwise from the bottom.
+pub data Place { deck: Int, slot: Int }
+
 // `radius` is that of the floor. A segment holds one room or none, so it can't have two uses.
 pub type Deck {
   pub readonly radius: Meters,

@@ -1,6 +1,6 @@
 // A finished plan. All that the page draws and reports is read from one of these.
 import ./assignment { Assignment }
-import ./deck { Deck, are_built_alike }
+import ./deck { Deck, Place, are_built_alike }
 import ./design { Design, Room }
 import ./gravity { gravity_at }
 import ./hull { Level }
@@ -72,6 +72,10 @@ fn assign(rooms: [Room], empty_decks: List<Deck>) -> Assignment {
   }
 
   plan
+}
+
+pub fn Station.has(self, place: Place) -> Bool {
+  @decks.get(place.deck) is some(deck) and 0 <= place.slot < deck.segments.size
 }
 
 pub fn Station.beds(self) -> Int { @decks.sum(deck => deck.beds()) }

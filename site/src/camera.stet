@@ -1,0 +1,85 @@
+// Where the person is looking. To visit a room, the wheel is turned until that room is upright at
+// the bottom, and the picture is zoomed in on it.
+import extra/zoomable { Zoom, Zoomable }
+import ./drawing/geometry { ceiling, reach, units_a_meter }
+import ./drawing/sky { Sky }
+import ./rules/deck { Place }
+import ./state
+
+// This much of the drawing is in the frame during a visit, which is about three rooms.
+const close_up = 480.0
+
+var zoom = Zoom.new()
+
+// How far the wheel has been turned, in degrees. It isn't kept within one turn, so that a walk past
+// the first segment doesn't whirl the wheel back.
+var turn = 0.0
+
+var place: Place? = none
+
+// A ring that has just shrunk may no longer have the place.
+pub live visited = if @place is some(at) and state.grown.has(at) { at } else { none }
+
+pub fn visit(target: Place) {
+  deck = state.grown.decks[target.deck]
+  width = 2.0 * F64(reach(state.wanted.radius))
+  depth = F64(deck.radius * units_a_meter - ceiling / 2)
+
+  @place = target
+  @turn += (180.0 - deck.angle_of(target.slot) - @turn).floor_mod(360.0) - 180.0
+  @zoom = Zoom.new(scale: width / close_up, y: 0.5 + depth / width)
+}
+
+// Visits the first room from the rim inward, or a vacant segment if there are no rooms.
+pub fn step_inside() {
+  for index, deck in state.grown.decks {
+    if deck.segments.find_where(segment => segment is not none) is some(slot) {
+      return visit(Place { deck: index, slot })
+    }
+  }
+
+  visit(Place { deck: 0, slot: 0 })
+}
+
+pub fn walk_left(segments: Int) {
+  from = @visited else return
+  count = state.grown.decks[from.deck].segments.size
+  visit(Place { ..from, slot: (from.slot + segments).floor_mod(count) })
+}
+
+// Goes toward the axle, to the segment that's most nearly overhead.
+pub fn climb(decks: Int) {
+  from = @visited else return
+  count = state.grown.decks.get(from.deck + decks)?.segments.size else return
+  from_count = state.grown.decks[from.deck].segments.size
+  visit(Place {
+    deck: from.deck + decks,
+    slot: (from.slot * count + from_count / 2) / from_count % count,
+  })
+}
+
+pub fn step_outside() { (@place, @zoom) = (none, Zoom.new()) }
+
+task leave_when_zoomed_out {
+  run while @zoom.scale <= 1.0
+
+  @place = none
+}
+
+task leave_when_resized {
+  restart on state.wanted.radius
+
+  step_outside()
+}
+
+// Shows a drawing of the wheel as the camera sees it.
+pub view Viewfinder(children: view()) {
+  <div class="window">
+    <Sky/>
+    <Zoomable label="The station" class="frame" zoom={edit @zoom} most={24.0} fills={true}>
+      <div class="plate">
+        <div class="wheel" style.rotate="{@turn}deg">children()</div>
+      </div>
+    </Zoomable>
+  </div>
+}

@@ -1,0 +1,78 @@
+import test_tabs { BrowserTab, css, open_tab, wait }
+import ./helpers { enter, keep_only }
+
+with test_tabs
+
+fn address(tab: BrowserTab) -> Text { tab.texts(css(".address")).join("").cut_text(" ·").0 }
+
+test "a click on a room brings it upright to the middle of the frame, and describes it" {
+  tab = open_tab("/")
+  tab.resize(1440, 900)
+  tab.set_reduced_motion(true)
+  tab.click(css("[data-part=docks]"))
+  wait(1s)
+  expect tab.texts(css(".room-card h2")) == ["Dock"]
+  expect tab.has_text(css(".address"), "of 8 · 0.26 g · 70 kg feels like 18 kg")
+  expect tab.texts(css(".room-card small"))
+    == ["Serves 500 people · weighs 200 t · allows 0.00–0.30 g"]
+
+  (room, frame) = (tab.bounding_box(css("[data-part=docks]")), tab.bounding_box(css(".window")))
+  expect (room.x + room.width / 2.0).is_near(frame.x + frame.width / 2.0, 5.0)
+  expect room.y < frame.y + frame.height / 2.0 < room.y + room.height
+  expect room.width > frame.width / 4.0
+  expect tab.bounding_box(css(".visited")).x.is_near(room.x, 5.0)
+}
+
+test "a walk goes right round a deck, and up as far as the hub" {
+  tab = open_tab("/")
+  tab.click("Step inside")
+  expect address(tab) == "Rim 1, segment 1 of 30" and tab.is_disabled("Go down a deck")
+  tab.click("Walk right")
+  expect address(tab) == "Rim 1, segment 30 of 30"
+  tab.click("Go up a deck")
+  expect address(tab) == "Rim 2, segment 28 of 28"
+  for _ in 0..3 { tab.click("Go up a deck") }
+  expect address(tab) == "Hub, segment 1 of 8" and tab.is_disabled("Go up a deck")
+  tab.click("Walk left")
+  tab.click("Go down a deck")
+  expect address(tab) == "Inner 1, segment 3 of 16"
+}
+
+test "a visit ends at its button, at Escape, on zooming out, or when the ring is resized" {
+  tab = open_tab("/")
+  for way in 0..4 {
+    tab.click("Step inside")
+    tab.click("Walk right")
+    expect tab.count(css(".room-card")) == 1
+    match way {
+      0 => tab.click("Step outside")
+      1 => tab.press("escape")
+      2 => tab.click("Show all")
+      else => enter(tab, "Ring radius", "50")
+    }
+
+    expect tab.count(css(".room-card")) == 0 and tab.count(css(".visited")) == 0
+  }
+}
+
+test "dragging the picture doesn't count as a click on a room" {
+  tab = open_tab("/")
+  tab.click("Zoom in")
+  wait(1s)
+  tab.drag(css("[data-part=docks]"), css("[data-part=observatory]"))
+  expect tab.count(css(".room-card")) == 0
+}
+
+test "an empty station can be visited too" {
+  tab = open_tab("/")
+  keep_only(tab, [])
+  tab.click("Step inside")
+  expect tab.texts(css(".room-card h2")) == ["Vacant"]
+}
+
+test "a double click on a room visits that room" {
+  tab = open_tab("/")
+  tab.double_click(css("[data-part=docks]"))
+  wait(1s)
+  expect tab.texts(css(".room-card h2")) == ["Dock"]
+}

@@ -1,0 +1,78 @@
+// Describes the room that's being visited, and has the buttons for walking on from it.
+import icons { Icon }
+import ../camera
+import ../drawing/paint { wall_color }
+import ../rules/deck { Place }
+import ../rules/parts { Part }
+import ../rules/station { Station }
+import ../words { in_g, people, range_of }
+
+pub view RoomCard(station: Station, place: Place) {
+  deck = station.decks[place.deck]
+  segment = deck.segments[place.slot]
+  (title, story) = describe(segment?.part)
+
+  <aside class="room-card" aria-label="This room">
+    <div role="status">
+      <h2><i class="swatch" style.background-color={wall_color(segment?.part)}></i>{title}</h2>
+      <p class="address">
+        "{station.levels[place.deck].name()}, segment {place.slot + 1} of {deck.segments.size} · {in_g(deck.gravity)} · 70 kg feels like {(70 * deck.gravity + 50) / 100} kg"
+      </p>
+      <p>{story}</p>
+      if segment is some(room) {
+        capacity = if room.beds > 0 {
+          room.beds.with_noun("bed", "beds")
+        } else {
+          "Serves {people(room.part.serves)}"
+        }
+        <small class="muted">
+          "{capacity} · weighs {room.part.tonnes} t · allows {range_of(room.part)}"
+        </small>
+      }
+    </div>
+    <div class="pad">
+      <button
+        class="icon up"
+        aria-label="Go up a deck"
+        disabled={place.deck == station.decks.size - 1}
+        on.click={camera.climb(1)}
+      >
+        <Icon name={icons.arrow_up}/>
+      </button>
+      <button class="icon left" aria-label="Walk left" on.click={camera.walk_left(1)}>
+        <Icon name={icons.arrow_left}/>
+      </button>
+      <button
+        class="icon"
+        aria-label="Go down a deck"
+        disabled={place.deck == 0}
+        on.click={camera.climb(-1)}
+      >
+        <Icon name={icons.arrow_down}/>
+      </button>
+      <button class="icon" aria-label="Walk right" on.click={camera.walk_left(-1)}>
+        <Icon name={icons.arrow_right}/>
+      </button>
+    </div>
+  </aside>
+}
+
+table describe(part: Part?) -> (Str, Str) {
+  none               => ("Vacant", "Bare bracing, kept for when the town grows.")
+  some(:bedrooms)    => ("Bedroom", "Bones stay strong only near their Earth weight.")
+  some(:air_works)   => ("Air works", "Columns of algae turn stale breath into fresh air.")
+  some(:water_tanks) => ("Water tanks", "Every drop here has been tea at least once.")
+  some(:farms)       => ("Farm", "Roots need a little weight to know which way is down.")
+  some(:reactor)     => ("Reactor", "Its shielding is too heavy for the outer decks to carry.")
+  some(:docks)       => ("Dock", "Pilots will only land where the floor hardly pulls.")
+  some(:clinic)      => ("Clinic", "Drips have to drip, and wounds have to drain.")
+  some(:canteens)    => ("Canteen", "Poured soup falls in a curve. The cooks allow for it.")
+  some(:orchards)    => ("Orchard", "An apple that drops lands a little behind its tree.")
+  some(:pool)        => ("Pool", "The water curves up with the wheel, and never spills.")
+  some(:school)      => ("School", "Children who grow up at this weight can visit Earth.")
+  some(:workshops)   => ("Workshop", "Satellites are easy to lift here, yet screws stay put.")
+  some(:gym)         => ("Gym", "The one room where more weight is the whole point.")
+  some(:theater)     => ("Theater", "Tonight’s play is about a thing called weather.")
+  some(:flying_hall) => ("Flying hall", "Strap on a pair of wings. Up here, they work.")
+  some(:observatory) => ("Observatory", "The telescope turns backward to hold the stars still.")
+}
