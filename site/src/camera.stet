@@ -1,6 +1,7 @@
 // Where the person is looking. To visit a room, the wheel is turned until that room is upright at
 // the bottom, and the picture is zoomed in on it.
 import extra/zoomable { Zoom, Zoomable }
+import ./drawing/annotations { Annotations }
 import ./drawing/geometry { ceiling, reach, units_a_meter }
 import ./drawing/sky { Sky }
 import ./rules/deck { Place }
@@ -13,7 +14,7 @@ var zoom = Zoom.new()
 
 // How far the wheel has been turned, in degrees. It isn't kept within one turn, so that a walk past
 // the first segment doesn't whirl the wheel back.
-var turn = 0.0
+pub var turn = 0.0
 
 var place: Place? = none
 
@@ -79,6 +80,7 @@ pub view Viewfinder(children: view()) {
     <Zoomable label="The station" class="frame" zoom={edit @zoom} most={24.0} fills={true}>
       <div class="plate">
         <div class="wheel" style.rotate="{@turn}deg">children()</div>
+        if @visited is none { <Annotations station={state.grown}/> }
       </div>
     </Zoomable>
   </div>

@@ -2,23 +2,47 @@
 import icons { Icon }
 import ./camera
 import ./drawing/cutaway { Cutaway }
+import ./drawing/lenses { Lens, Tints }
 import ./panels/room_card { RoomCard }
 import ./state
 
+var lens = Lens.day
+
 pub view Stage() {
   <section class="stage" aria-label="The drawing">
-    <div class="toolbar">
-      <button
-        class="small"
-        on.click={if camera.visited is none { camera.step_inside() } else { camera.step_outside() }}
-      >
-        <Icon name={icons.footprints}/>
-        if camera.visited is none { "Step inside" } else { "Step outside" }
-      </button>
-    </div>
+    <Toolbar/>
     <camera.Viewfinder>
-      <Cutaway station={state.grown} visited={camera.visited} on.visit={camera.visit(value)}/>
+      <Cutaway
+        station={state.grown}
+        hour={@lens.hour}
+        visited={camera.visited}
+        on.visit={camera.visit(value)}
+      >
+        <Tints decks={state.grown.decks} lens={@lens} turn={camera.turn}/>
+      </Cutaway>
     </camera.Viewfinder>
+    <small class="caption muted">{@lens.caption}</small>
     if camera.visited is some(place) { <RoomCard station={state.grown} place={place}/> }
   </section>
+}
+
+view Toolbar() {
+  is_inside = camera.visited is not none
+
+  <div class="toolbar">
+    <div class="segmented" role="group" aria-label="What to show">
+      for choice in Lens.all {
+        <button class="small" aria-pressed={@lens == choice} on.click={@lens = choice}>
+          {choice.label}
+        </button>
+      }
+    </div>
+    <button
+      class="small ghost"
+      on.click={if is_inside { camera.step_outside() } else { camera.step_inside() }}
+    >
+      <Icon name={icons.footprints}/>
+      if is_inside { "Step outside" } else { "Step inside" }
+    </button>
+  </div>
 }

@@ -10,7 +10,7 @@ pub fn range_of(part: Part) -> Text { "{hundredths(part.lightest)}–{in_g(part.
 
 pub fn people(count: Int) -> Text { count.with_noun("person", "people") }
 
-fn hundredths(number: Int) -> Text { "{number / 100}.{(number % 100).zero_pad(2)}" }
+pub fn hundredths(number: Int) -> Text { "{number / 100}.{(number % 100).zero_pad(2)}" }
 
 expect in_g(105) == "1.05 g" and in_rpm(7) == "0.7 rpm"
 expect range_of(:bedrooms) == "0.70–1.10 g"

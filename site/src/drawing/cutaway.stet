@@ -1,5 +1,5 @@
 // The wheel, with its near wall taken off.
-import ../rules/census { headcounts }
+import ../rules/census { Hour, headcounts }
 import ../rules/deck { Place }
 import ../rules/station { Station }
 import ../words { people }
@@ -10,8 +10,9 @@ import ./residents { Figures }
 import ./ring { Ring }
 import ./structure { Structure }
 
-pub view Cutaway(station: Station, visited: Place?, on.visit: Place) {
-  live counts = headcounts(station, :day)
+// The children are drawn over the rooms.
+pub view Cutaway(station: Station, hour: Hour, visited: Place?, children: view(), on.visit: Place) {
+  live counts = headcounts(station, hour)
 
   edge = reach(station.design.radius)
 
@@ -28,10 +29,11 @@ pub view Cutaway(station: Station, visited: Place?, on.visit: Place) {
         index={index}
         deck={deck}
         headcounts={@counts[index]}
-        hour={:day}
+        hour={hour}
         on.visit={on.visit(Place { deck: index, slot: value })}
       />
     }
+    children()
     if visited is some(place) {
       deck = station.decks[place.deck]
       <path

@@ -1,6 +1,6 @@
 .room-card {
   position: absolute;
-  inset: auto 8.5rem 0.6rem 0.6rem;
+  inset: auto 8.5rem 2.4rem 0.6rem;
   display: flex;
   gap: 0.8rem;
   align-items: center;

@@ -1,0 +1,66 @@
+// The notes in the corners of the picture, which stay put while the wheel turns.
+import ../rules/station { Station }
+import ../rules/vector { Vector }
+import ../words { in_g, people }
+import ./geometry { reach, units_a_meter, written }
+import ./paint { amber, glow, ink, night, red, silver, steel, white }
+
+const axle = Vector { x: 500.0, y: 500.0 }
+const elbow_radius = 496.0
+
+pub view Annotations(station: Station) {
+  meter = axle.x * F64(units_a_meter) / F64(reach(station.design.radius))
+
+  <svg
+    class="annotations"
+    viewBox="0 0 1000 1000"
+    pointer-events="none"
+    font-size="16"
+    fill={silver}
+    aria-hidden="true"
+  >
+    for index, deck in station.decks key index {
+      y = 20 + 22 * index
+
+      // A leader runs level until it's just outside the wheel, and then straight toward the axle.
+      angle = ((F64(y) - axle.y) / elbow_radius).acos().to_degrees()
+      elbow = axle.plus(Vector.polar(elbow_radius, angle))
+      on_deck = axle.plus(Vector.polar(F64(deck.radius - 4) * meter, angle))
+      leader = "M128 {y}L{written(elbow)}L{written(on_deck)}"
+      <g class="callout">
+        <text x="12" y={y + 5}>{station.levels[index].name()}</text>
+        <text x="122" y={y + 5} text-anchor="end" fill={amber}>{in_g(deck.gravity)}</text>
+        <path d={leader} fill="none" stroke={night} stroke-width="2"/>
+        <path d={leader} fill="none" stroke={silver} stroke-width="0.8"/>
+        <circle
+          cx={on_deck.x}
+          cy={on_deck.y}
+          r="3.6"
+          fill={amber}
+          stroke={night}
+          stroke-width="1.4"
+        />
+      </g>
+    }
+    <path class="scale-bar" d="M14 978v6h{20.0 * meter}v-6" fill="none" stroke={steel}/>
+    <text x="14" y="970" fill={steel}>"20 m"</text>
+    if station.unhoused > 0 { <Ferry passengers={station.unhoused}/> }
+  </svg>
+}
+
+// Those who have no bed wait on the ship that brought them.
+view Ferry(passengers: Int) {
+  <g transform="translate(850 84)">
+    <path d="M112 -6L142 0L112 6Z" fill={glow} opacity="0.7"/>
+    <path d="M76 -12L104 -28H112L104 0L112 28H104L76 12Z" fill={red}/>
+    <path d="M102 -5L114 -9V9L102 5Z" fill={steel}/>
+    <path d="M0 3Q8 -14 32 -14H104V14H18Q0 14 0 3Z" fill={white}/>
+    <path d="M8 -2Q13 -9 24 -10V-2Z" fill={ink}/>
+    for x in 36..100 by 12 {
+      <circle cx={x} cy="-2" r="3.4" fill={amber} stroke={ink}/>
+    }
+  </g>
+  <text class="waiting" x="988" y="38" text-anchor="end" font-size="20" fill="#ff9d8a">
+    "{people(passengers)} waiting for a bed"
+  </text>
+}
