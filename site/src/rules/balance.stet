@@ -3,6 +3,7 @@
 import random
 import ./deck { Deck, hold_same_rooms }
 import ./design { Room }
+import ./spacing { even_slots }
 import ./vector { Vector }
 
 // The search stops once a counterweight of this many tonnes, at the rim, would true the wheel.
@@ -29,11 +30,11 @@ pub fn arrange(edit decks: List<Deck>, seed: Int) {
 fn spread_and_trim(edit decks: List<Deck>, edit rng: random.Rng) {
   claim hold_same_rooms(decks, old decks)
 
+  slots = even_slots(decks, edit rng)
   for at in 0..decks.size {
     invariant hold_same_rooms(decks, old decks)
 
-    positions = even_positions(decks[at], edit rng)
-    decks[at].sort_by(positions)
+    decks[at].sort_by(slots[at])
   }
 
   for _ in 0..most_swaps {
@@ -46,21 +47,6 @@ fn spread_and_trim(edit decks: List<Deck>, edit rng: random.Rng) {
 
 // The weight, in tonnes, that would bring the center of mass onto the axle if it hung at the rim.
 pub fn counterweight(decks: [Deck]) -> F64 { moment(decks).length() / F64(decks[0].radius) }
-
-// Says how far round the deck each segment's contents should go. The rooms of a part are evenly
-// spaced from a random start, and so are the vacancies.
-fn even_positions(deck: Deck, edit rng: random.Rng) -> List<Int> {
-  circle = 1_000_000
-  parts = deck.segments.map(segment => segment?.part)
-  var positions = List<Int>()
-  for slot, part in parts {
-    gap = circle / parts.count(other => other == part)
-    previous = parts[..slot].find_last_where(other => other == part)
-    positions.push(if previous is some(at) { positions[at] + gap } else { rng.below(gap) })
-  }
-
-  positions
-}
 
 type Swap { deck: Int, slot: Int, other_slot: Int }
 

@@ -48,3 +48,14 @@ test "the search ends only when it's done or no swap would help" (design: Design
 }
 
 expect grow(Design { seed: 1 }).decks != grow(Design { seed: 2 }).decks
+
+test "two reactors are kept apart even when they're on different decks" {
+  var angles = List<F64>()
+  for deck in grow(Design { seed: u16(each(0..40)) }).decks {
+    for slot, segment in deck.segments {
+      if segment?.part == :reactor { angles.push(deck.angle_of(slot)) }
+    }
+  }
+
+  expect angles.size == 2 and 90.0 <= (angles[0] - angles[1]).abs() <= 270.0
+}
