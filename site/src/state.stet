@@ -17,3 +17,5 @@ pub fn choose(part: Part, is_chosen: Bool) {
   @wanted.parts =
     Part.all.filter(other => if other == part { is_chosen } else { @wanted.parts.has(other) })
 }
+
+pub fn adopt(design: Design) { @wanted = design }

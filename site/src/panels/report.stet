@@ -5,6 +5,7 @@ import ../rules/balance { counterweight }
 import ../rules/parts { Part }
 import ../rules/station { Station }
 import ../words { in_g, people, range_of }
+import ./remedies { Remedies }
 
 pub view Report(station: Station) {
   <h2>"Does it add up?"</h2>
@@ -46,6 +47,7 @@ view Misfits(station: Station) {
   } else if short_parts.is_empty() {
     <p class="verdict"><Icon name={icons.circle_check}/>"Nothing! Every room has a place."</p>
   }
+  <Remedies/>
   <ul class="misfits">
     for part in short_parts {
       needed = station.design.rooms_needed(part)

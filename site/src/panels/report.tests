@@ -42,3 +42,21 @@ test "a lone room can't be balanced, and the page says by how much" {
   // 200 t at 21 m pulls as hard as 52.5 t at 80 m.
   expect tab.texts(css(".facts dd")) == ["1 of 106", "200 t", "52.5 t"]
 }
+
+test "a remedy that's offered makes everything fit" {
+  // Gyms need 0.90 g, which takes 3.2 rpm at 80 m, or 89 m at 3 rpm.
+  tab = open_tab("/")
+  enter(tab, "Spin", "3")
+  expect tab.texts(css(".remedies button")) == ["Spin at 3.2 rpm", "Widen to 89 m"]
+  tab.click("Widen to 89 m")
+  expect tab.value("Ring radius") == "89" and tab.count(css(".remedies")) == 0
+  expect tab.texts(css(".verdict")) == ["Nothing! Every room has a place."]
+}
+
+test "a crowded ring is told how many it can take" {
+  tab = open_tab("/")
+  keep_only(tab, [:bedrooms])
+  set_dials(tab, "600", "50", "4")
+  tab.click("Take only 544 people")
+  expect tab.texts(css(".sum")) == ["544 beds + 0 unhoused = 544 in all"]
+}

@@ -23,13 +23,20 @@ pub type Deck {
     if segment is some(room) { room.part.lightest <= @gravity <= room.part.heaviest }
   }
 
-// An empty deck. It has an even number of segments, so that each has another opposite it.
-pub fn Deck.new(radius: Meters, spin: Spin) -> Deck {
+// A deck has an even number of segments, so that each has another opposite it.
+pub fn segment_count(radius: Meters) -> Size {
   // The rooms never claim more floor than there is round the deck.
-  claim result.segments.size * room_length * 1000 <= 6283 * radius
+  claim result * room_length * 1000 <= 6283 * radius
 
-  pairs = 3141 * radius / (1000 * room_length)
-  Deck { radius, gravity: gravity_at(radius, spin), segments: List.filled(2 * pairs, none) }
+  2 * (3141 * radius / (1000 * room_length))
+}
+
+pub fn Deck.new(radius: Meters, spin: Spin) -> Deck {
+  Deck {
+    radius,
+    gravity: gravity_at(radius, spin),
+    segments: List.filled(segment_count(radius), none),
+  }
 }
 
 // How far round the wheel the middle of a segment is, in degrees.
