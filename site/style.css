@@ -43,3 +43,7 @@ h2 { font-size: 1.05rem }
 .facts dd { margin: 0; text-align: end; font-variant-numeric: tabular-nums }
 
 .swatch { display: inline-block; width: 0.7rem; height: 0.7rem; margin-inline-end: 0.45rem; border-radius: 3px }
+
+.report > footer { display: grid; gap: 0.5rem; margin-top: auto; padding-top: 1rem }
+.button-row { display: flex; gap: 0.3rem }
+.button-row > * { flex: auto }

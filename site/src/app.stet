@@ -1,7 +1,9 @@
+import widgets/toasts { ToastList }
 import ./camera
 import ./panels/dials { Dials }
 import ./panels/part_picker { PartPicker }
 import ./panels/report { Report }
+import ./panels/starters { Starters }
 import ./stage { Stage }
 import ./state
 
@@ -19,7 +21,9 @@ view Page() {
       </section>
       <section class="report" aria-label="The report">
         <Report station={state.grown}/>
+        <footer><Starters/></footer>
       </section>
     </div>
+    <ToastList/>
   </main>
 }

@@ -1,4 +1,4 @@
-import test_tabs { css, open_tab }
+import test_tabs { css, open_tab, role }
 import ./helpers { enter }
 
 with test_tabs
@@ -30,4 +30,14 @@ test "an entry that makes no sense leaves the design alone" {
   expect tab.value("Population slider") == "420"
   expect tab.value("Ring radius slider") == "80"
   expect tab.value("Spin slider") == "33"
+}
+
+test "a preset replaces the design, and Undo brings it back" {
+  tab = open_tab("/")
+  enter(tab, "Population", "77")
+  tab.click("Outpost")
+  tab.click("Outpost")
+  expect tab.value("Population") == "160" and not tab.is_checked(role(:checkbox, "Gyms"))
+  tab.click("Undo")
+  expect tab.value("Population") == "77" and tab.is_checked(role(:checkbox, "Gyms"))
 }

@@ -2,10 +2,21 @@
 .window :global(.zoomable-frame) { background: none; border: 0; border-radius: 0 }
 .plate { position: relative; width: 100cqmin; height: 100cqmin }
 
-.window :global(.sky), .frame, .wheel, .plate :global(svg) { position: absolute; inset: 0; width: 100%; height: 100% }
+.window :global(.sky), .frame, .wheel, .growth, .plate :global(svg) {
+  position: absolute;
+  inset: 0;
+  width: 100%;
+  height: 100%;
+}
+
 .wheel :global(.segment) { cursor: pointer }
-.wheel :global(.segment:hover) { filter: brightness(1.12) }
+.wheel :global(.segment:hover) { opacity: 0.85 }
+
+.turning { animation: turn linear infinite }
+@keyframes turn { to { transform: rotate(1turn) } }
+@keyframes grow { from { clip-path: circle(6%) } to { clip-path: circle(50%) } }
 
 @media (prefers-reduced-motion: no-preference) {
   .wheel { transition: rotate 0.6s ease-out }
+  .growth { animation: grow 0.7s ease-out }
 }

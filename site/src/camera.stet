@@ -5,6 +5,7 @@ import ./drawing/annotations { Annotations }
 import ./drawing/geometry { ceiling, reach, units_a_meter }
 import ./drawing/sky { Sky }
 import ./rules/deck { Place }
+import ./rules/gravity { seconds_a_turn }
 import ./state
 
 // This much of the drawing is in the frame during a visit, which is about three rooms.
@@ -17,6 +18,9 @@ var zoom = Zoom.new()
 pub var turn = 0.0
 
 var place: Place? = none
+var wants_turning = false
+
+pub live is_turning = @wants_turning and state.wanted.spin > 0
 
 // A ring that has just shrunk may no longer have the place.
 pub live visited = if @place is some(at) and state.grown.has(at) { at } else { none }
@@ -27,6 +31,7 @@ pub fn visit(target: Place) {
   depth = F64(deck.radius * units_a_meter - ceiling / 2)
 
   @place = target
+  @wants_turning = false
   @turn += (180.0 - deck.angle_of(target.slot) - @turn).floor_mod(360.0) - 180.0
   @zoom = Zoom.new(scale: width / close_up, y: 0.5 + depth / width)
 }
@@ -61,6 +66,11 @@ pub fn climb(decks: Int) {
 
 pub fn step_outside() { (@place, @zoom) = (none, Zoom.new()) }
 
+pub fn toggle_turning() {
+  @wants_turning = not @wants_turning
+  if @visited is not none { step_outside() }
+}
+
 task leave_when_zoomed_out {
   run while @zoom.scale <= 1.0
 
@@ -75,11 +85,21 @@ task leave_when_resized {
 
 // Shows a drawing of the wheel as the camera sees it.
 pub view Viewfinder(children: view()) {
+  ms_a_turn = ((seconds_a_turn(state.wanted.spin) else 0.0) * 1000.0).to_int_clamped()
+
   <div class="window">
     <Sky/>
     <Zoomable label="The station" class="frame" zoom={edit @zoom} most={24.0} fills={true}>
       <div class="plate">
-        <div class="wheel" style.rotate="{@turn}deg">children()</div>
+        <div
+          class="wheel"
+          class.turning={@is_turning}
+          style.rotate="{@turn}deg"
+          style.animation-duration="{ms_a_turn}ms"
+        >
+          // A new key plays the animation of growing again.
+          <div class="growth" key={state.wanted.seed}>children()</div>
+        </div>
         if @visited is none { <Annotations station={state.grown}/> }
       </div>
     </Zoomable>

@@ -44,5 +44,17 @@ view Toolbar() {
       <Icon name={icons.footprints}/>
       if is_inside { "Step outside" } else { "Step inside" }
     </button>
+    <button
+      class="small ghost"
+      aria-pressed={camera.is_turning}
+      disabled={state.wanted.spin == 0}
+      on.click={camera.toggle_turning()}
+    >
+      <Icon name={icons.rotate_cw}/>
+      "Watch it turn"
+    </button>
+    <button class="small primary" on.click={state.regrow()}>
+      <Icon name={icons.sprout}/>"Regrow"
+    </button>
   </div>
 }

@@ -1,4 +1,4 @@
-import test_tabs { css, open_tab }
+import test_tabs { BrowserTab, css, open_tab }
 import ./helpers { enter, keep_only, set_dials }
 
 with test_tabs
@@ -35,4 +35,32 @@ test "the gravity and weight views put the right figure on each segment" {
   expect tab.texts(css("[data-tints='4'] text")) == List.filled(8, "0.26")
   tab.click("Weight")
   expect tab.texts(css("[data-tints] text")) == ["40", "40", "200"]
+}
+
+fn rim_rooms(tab: BrowserTab) -> List<Text> {
+  List.filled_by(
+    30,
+    slot => tab.attribute(css("[data-deck='0'] [data-slot='{slot}']"), "data-part") else "vacant",
+  )
+}
+
+test "regrowing arranges the same rooms differently" {
+  tab = open_tab("/")
+  before = rim_rooms(tab)
+  tab.click("Regrow")
+  after = rim_rooms(tab)
+  expect after != before and after.sorted() == before.sorted()
+}
+
+test "the wheel turns at its real speed, and stops for a visit or when it has no spin" {
+  tab = open_tab("/")
+  enter(tab, "Spin", "3")
+  tab.click("Watch it turn")
+  expect (tab.attribute(css(".turning"), "style") else "").contains("20000ms")
+  tab.click("Step inside")
+  expect tab.count(css(".turning")) == 0
+  tab.click("Watch it turn")
+  expect tab.count(css(".turning")) == 1 and tab.count(css(".room-card")) == 0
+  enter(tab, "Spin", "0")
+  expect tab.count(css(".turning")) == 0 and tab.is_disabled("Watch it turn")
 }

@@ -19,3 +19,6 @@ pub fn choose(part: Part, is_chosen: Bool) {
 }
 
 pub fn adopt(design: Design) { @wanted = design }
+
+// Arranges the same rooms in another way.
+pub fn regrow() { @wanted.seed = @wanted.seed +% 1 }
