@@ -3,6 +3,7 @@ import ./camera
 import ./panels/dials { Dials }
 import ./panels/part_picker { PartPicker }
 import ./panels/report { Report }
+import ./panels/sharing { Sharing }
 import ./panels/starters { Starters }
 import ./stage { Stage }
 import ./state
@@ -21,7 +22,7 @@ view Page() {
       </section>
       <section class="report" aria-label="The report">
         <Report station={state.grown}/>
-        <footer><Starters/></footer>
+        <footer><Starters/><Sharing/></footer>
       </section>
     </div>
     <ToastList/>

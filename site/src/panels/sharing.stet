@@ -1,0 +1,40 @@
+// Ways to take a station away from the page.
+import browser
+import icons { Icon }
+import router
+import widgets/toasts
+import ../drawing/paint { night }
+import ../state
+
+pub view Sharing() {
+  <h2>"Show a friend"</h2>
+  <div class="button-row">
+    <button class="small" on.click={copy_link()}><Icon name={icons.link}/>"Copy link"</button>
+    <button class="small" on.click={save_drawing()}>
+      <Icon name={icons.download}/>"Save drawing"
+    </button>
+  </div>
+}
+
+action copy_link() {
+  skip if running
+
+  state.update_address()
+  if await Clipboard.write("{window.origin}{router.url}") {
+    toasts.show("The link is copied.", kind: :success)
+  } else {
+    toasts.show("This browser wouldn’t copy it. The link is in the address bar.", kind: :warning)
+  }
+}
+
+// The cutaway takes no colors from a style sheet, so its markup stands alone as a file.
+fn save_drawing() {
+  cutaway = document.get_element_by_id("cutaway") else panic("the cutaway is always drawn")
+  drawing = """
+    <svg xmlns="http://www.w3.org/2000/svg" viewBox="0 0 2000 2000">
+    <rect width="2000" height="2000" fill="{night}"/>
+    {XMLSerializer().serialize_to_string(cutaway)}
+    </svg>
+    """
+  Files.download(File([drawing], "ring-station.svg"))
+}

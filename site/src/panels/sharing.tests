@@ -1,0 +1,33 @@
+import test_tabs { becomes_true, open_tab, role, wait }
+import ../helpers { enter, set_dials }
+
+with test_tabs
+
+test "the design outlasts a reload" {
+  tab = open_tab("/")
+  set_dials(tab, "99", "61", "3.7")
+  tab.click(role(:checkbox, "Pools"))
+  wait(1s)
+  tab.reload()
+  expect ["Population", "Ring radius", "Spin"].map(field => tab.value(field)) == ["99", "61", "3.7"]
+  expect not tab.is_checked(role(:checkbox, "Pools"))
+}
+
+test "a link that's copied just after a change has that change" {
+  tab = open_tab("/?people=50&radius=nonsense&without=gym-moat")
+  tab.click("Regrow")
+  tab.click("Copy link")
+  link = tab.copied() else ""
+  expect link.starts_with("http")
+    and link.ends_with("/?people=50&radius=80&spin=33&without=gym&seed=2")
+}
+
+test "the saved drawing has every bed, and the shapes that it uses" {
+  tab = open_tab("/")
+  enter(tab, "Population", "37")
+  tab.click("Save drawing")
+  expect becomes_true(5s, () => tab.downloads().size == 1)
+  drawing = tab.downloads()[0].text()
+  expect drawing.split_text(`href="#bed"`).list().size == 37 + 1
+  expect drawing.contains(`id="bed"`) and drawing.contains(`id="room-4-docks-0"`)
+}
