@@ -8,13 +8,14 @@
   --border: #26314f;
   --space: #070b18;
   --amber: #f5b942;
+  --coral: #ff9d8a;
   --font-size: 14px;
   --font-heading: "Iowan Old Style", "Palatino Linotype", Palatino, Georgia, serif;
 }
 
 main { padding: 0; max-width: none }
 h1 { font-size: 1.4rem; line-height: 1.2 }
-h2 { font-size: 1.05rem }
+h2 { font: 600 1.05rem / 1.3 var(--font-heading) }
 
 .workbench {
   display: grid;
@@ -47,3 +48,9 @@ h2 { font-size: 1.05rem }
 .report > footer { display: grid; gap: 0.5rem; margin-top: auto; padding-top: 1rem }
 .button-row { display: flex; gap: 0.3rem }
 .button-row > * { flex: auto }
+
+.short { color: var(--coral) }
+.toasts { --toasts-inset: auto 1rem 0.5rem auto }
+
+.ledger { display: grid; grid-template-columns: minmax(0, 1fr); gap: 0.6rem; max-width: 70rem; margin: 0 auto; padding: 1.1rem 1.1rem 1.6rem }
+.tally { display: flex; flex-wrap: wrap; gap: 0.1rem 1rem }

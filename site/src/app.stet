@@ -1,10 +1,13 @@
 import widgets/toasts { ToastList }
 import ./camera
+import ./panels/deck_table { DeckTable }
 import ./panels/dials { Dials }
+import ./panels/floor_table { FloorTable }
 import ./panels/part_picker { PartPicker }
 import ./panels/report { Report }
 import ./panels/sharing { Sharing }
 import ./panels/starters { Starters }
+import ./rules/deck { room_area }
 import ./stage { Stage }
 import ./state
 
@@ -25,6 +28,22 @@ view Page() {
         <footer><Starters/><Sharing/></footer>
       </section>
     </div>
+    <Ledger/>
     <ToastList/>
   </main>
+}
+
+view Ledger() {
+  <section class="ledger">
+    <h2>"Deck by deck"</h2>
+    <p class="muted">
+      "Gravity is ω²r. It doubles at twice the distance from the axle, and is four times as strong at twice the spin."
+    </p>
+    <DeckTable station={state.grown}/>
+  </section>
+  <section class="ledger">
+    <h2>"Floor for each use"</h2>
+    <p class="muted">"Every room fills one segment, and has {room_area} m² of floor."</p>
+    <FloorTable station={state.grown}/>
+  </section>
 }

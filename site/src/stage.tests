@@ -30,7 +30,7 @@ test "the gravity and weight views put the right figure on each segment" {
   tab = open_tab("/")
   enter(tab, "Population", "20")
   keep_only(tab, [:bedrooms, :docks])
-  tab.click("Gravity")
+  tab.click(css(".toolbar button", text: "Gravity"))
   expect tab.texts(css("[data-tints='0'] text")) == List.filled(30, "0.97")
   expect tab.texts(css("[data-tints='4'] text")) == List.filled(8, "0.26")
   tab.click("Weight")

@@ -3,7 +3,7 @@
 .sum b { display: block; font-size: 1.45rem; line-height: 1.2; color: var(--foreground); font-variant-numeric: tabular-nums }
 .verdict { display: flex; gap: 0.5rem; color: #8fe0a8 }
 .verdict :global(svg) { flex: none; margin-top: 0.2em }
-.short, .short b { color: #ff9d8a }
+.sum .short, .short b, .verdict.short { color: var(--coral) }
 .misfits { display: grid; gap: 0.5rem; margin: 0; padding: 0; list-style: none }
 .misfits:empty { display: none }
 .misfits strong { font-weight: 600 }

@@ -1,11 +1,11 @@
 // Says whether the station adds up, and lists anything that wouldn't fit.
 import icons { Icon }
-import ../drawing/paint { wall_color }
 import ../rules/balance { counterweight }
 import ../rules/parts { Part }
 import ../rules/station { Station }
 import ../words { in_g, people, range_of }
 import ./remedies { Remedies }
+import ./swatch { Swatch }
 
 pub view Report(station: Station) {
   <h2>"Does it add up?"</h2>
@@ -52,7 +52,7 @@ view Misfits(station: Station) {
     for part in short_parts {
       needed = station.design.rooms_needed(part)
       <li>
-        <i class="swatch" style.background-color={wall_color(part)}></i>
+        <Swatch part={part}/>
         <strong>"{part.label}: {station.rooms_missing(part)} of {needed} left out. "</strong>
         <small>{reason(station, part)}</small>
       </li>

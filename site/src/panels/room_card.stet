@@ -1,11 +1,11 @@
 // Describes the room that's being visited, and has the buttons for walking on from it.
 import icons { Icon }
 import ../camera
-import ../drawing/paint { wall_color }
 import ../rules/deck { Place }
 import ../rules/parts { Part }
 import ../rules/station { Station }
 import ../words { in_g, people, range_of }
+import ./swatch { Swatch }
 
 pub view RoomCard(station: Station, place: Place) {
   deck = station.decks[place.deck]
@@ -14,7 +14,7 @@ pub view RoomCard(station: Station, place: Place) {
 
   <aside class="room-card" aria-label="This room">
     <div role="status">
-      <h2><i class="swatch" style.background-color={wall_color(segment?.part)}></i>{title}</h2>
+      <h2><Swatch part={segment?.part}/>{title}</h2>
       <p class="address">
         "{station.levels[place.deck].name()}, segment {place.slot + 1} of {deck.segments.size} · {in_g(deck.gravity)} · 70 kg feels like {(70 * deck.gravity + 50) / 100} kg"
       </p>
