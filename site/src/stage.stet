@@ -15,6 +15,7 @@ pub view Stage() {
       <Cutaway
         station={state.grown}
         hour={@lens.hour}
+        is_draft={state.is_sliding}
         visited={camera.visited}
         on.visit={camera.visit(value)}
       >

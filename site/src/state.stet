@@ -15,6 +15,14 @@ pub fn set_radius(radius: Radius) { @wanted.radius = radius }
 
 pub fn set_spin(spin: Spin) { @wanted.spin = spin }
 
+pub live is_sliding = slider_moved.running
+
+pub action slider_moved() {
+  restart if running
+
+  await sleep(350ms)
+}
+
 pub fn choose(part: Part, is_chosen: Bool) {
   @wanted.parts =
     Part.all.filter(other => if other == part { is_chosen } else { @wanted.parts.has(other) })

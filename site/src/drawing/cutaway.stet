@@ -11,7 +11,14 @@ import ./ring { Ring }
 import ./structure { Structure }
 
 // The children are drawn over the rooms.
-pub view Cutaway(station: Station, hour: Hour, visited: Place?, children: view(), on.visit: Place) {
+pub view Cutaway(
+  station: Station,
+  hour: Hour,
+  is_draft: Bool,
+  visited: Place?,
+  children: view(),
+  on.visit: Place,
+) {
   live counts = headcounts(station, hour)
 
   edge = reach(station.design.radius)
@@ -30,6 +37,7 @@ pub view Cutaway(station: Station, hour: Hour, visited: Place?, children: view()
         deck={deck}
         headcounts={@counts[index]}
         hour={hour}
+        is_draft={is_draft}
         on.visit={on.visit(Place { deck: index, slot: value })}
       />
     }

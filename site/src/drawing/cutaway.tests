@@ -1,4 +1,4 @@
-import test_tabs { css, open_tab }
+import test_tabs { css, open_tab, wait }
 import ../helpers { keep_only, set_dials }
 import ../rules/parts { Part }
 
@@ -19,7 +19,7 @@ test "each room is drawn on a deck that suits it" {
 
 test "a room has the interior of its own part, bent to its own deck" {
   tab = open_tab("/")
-  expect tab.attribute(css("[data-part=docks] > use:first-child"), "href") == "#room-4-docks-0"
+  expect tab.attribute(css("[data-part=docks] .interior"), "href") == "#room-4-docks-0"
   expect tab.count(css("svg:has(#room-4-docks-0)")) == 1
 }
 
@@ -43,4 +43,16 @@ test "everyone who has a bed is drawn once" {
   // The vital parts share these 42 segments, and 20 of them are bedrooms.
   set_dials(tab, "545", "50", "4")
   expect tab.count(css(".resident")) == 320
+}
+
+test "a moving slider redraws the walls and every bed, and the rest follows when it stops" {
+  tab = open_tab("/")
+  for population in [100, 110, 120] {
+    tab.type("Population slider", "{population}")
+    wait(200ms)
+    expect tab.count(css(".bed")) == population and tab.count(css(".resident")) == 0
+  }
+
+  wait(1s)
+  expect tab.count(css(".bed")) == 120 and tab.count(css(".resident")) == 120
 }

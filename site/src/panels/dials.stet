@@ -25,7 +25,10 @@ pub view Dials() {
       min="1"
       max={most_people}
       value={wanted.population}
-      on.input={state.set_population(value)}
+      on.input={
+        state.set_population(value)
+        state.slider_moved()
+      }
     />
   </div>
   <div class="dial">
@@ -43,7 +46,10 @@ pub view Dials() {
       min={smallest_radius}
       max={largest_radius}
       value={wanted.radius}
-      on.input={state.set_radius(value)}
+      on.input={
+        state.set_radius(value)
+        state.slider_moved()
+      }
     />
   </div>
   <div class="dial">
@@ -62,7 +68,10 @@ pub view Dials() {
       min="0"
       max={fastest_spin}
       value={wanted.spin}
-      on.input={state.set_spin(value)}
+      on.input={
+        state.set_spin(value)
+        state.slider_moved()
+      }
     />
   </div>
   <p class="spin-note">
