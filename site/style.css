@@ -3,9 +3,12 @@
 @palette { color: #f5b942; gray: cool }
 
 :root {
-  --background: #0d1426;
-  --card: #151e36;
-  --border: #26314f;
+  /* The page is always dark, except on paper. */
+  --background: light-dark(white, #0d1426);
+  --card: light-dark(#f3f5fa, #151e36);
+  --muted: light-dark(#f3f5fa, #1c2744);
+  --secondary: light-dark(#f3f5fa, #1c2744);
+  --border: light-dark(#d5dae6, #26314f);
   --space: #070b18;
   --amber: #f5b942;
   --coral: #ff9d8a;
@@ -14,21 +17,20 @@
 }
 
 main { padding: 0; max-width: none }
+h1, h2, p { margin: 0 }
 h1 { font-size: 1.4rem; line-height: 1.2 }
 h2 { font: 600 1.05rem / 1.3 var(--font-heading) }
 
 .workbench {
   display: grid;
-  grid-template: "header stage report" auto "controls stage report" minmax(0, 1fr) / 19.5rem minmax(0, 1fr) 18.5rem;
+  grid-template: "header stage report" auto "dials stage report" auto "parts stage report" minmax(0, 1fr) / 19.5rem minmax(0, 1fr) 18.5rem;
   height: max(100dvh - 3.5rem, 36rem);
   border-bottom: 1px solid var(--border);
 }
 
 .workbench > header { grid-area: header; padding: 1rem 1.1rem 0.6rem }
 
-.controls { grid-area: controls }
-
-.controls, .report {
+.dials, .parts, .report {
   display: flex;
   flex-direction: column;
   gap: 0.55rem;
@@ -37,10 +39,12 @@ h2 { font: 600 1.05rem / 1.3 var(--font-heading) }
   scrollbar-width: thin;
 }
 
+.dials { grid-area: dials; gap: 0.3rem; padding-bottom: 0.5rem; overflow: visible }
+.parts { grid-area: parts }
 .report { grid-area: report; padding-top: 1.2rem }
 
 .facts { display: grid; grid-template-columns: auto auto; gap: 0.2rem 1rem; margin: 0 0 0.5rem }
-.facts dt { color: var(--muted-foreground); font-weight: 400 }
+.facts dt { font-size: inherit; color: var(--muted-foreground); font-weight: 400 }
 .facts dd { margin: 0; text-align: end; font-variant-numeric: tabular-nums }
 
 .swatch { display: inline-block; width: 0.7rem; height: 0.7rem; margin-inline-end: 0.45rem; border-radius: 3px }
@@ -54,3 +58,14 @@ h2 { font: 600 1.05rem / 1.3 var(--font-heading) }
 
 .ledger { display: grid; grid-template-columns: minmax(0, 1fr); gap: 0.6rem; max-width: 70rem; margin: 0 auto; padding: 1.1rem 1.1rem 1.6rem }
 .tally { display: flex; flex-wrap: wrap; gap: 0.1rem 1rem }
+
+@media (max-width: 70rem) {
+  .workbench {
+    grid-template: "header stage" auto "dials stage" auto "parts stage" auto "parts report" 1fr / 19.5rem minmax(0, 1fr);
+    height: auto;
+  }
+}
+
+@media (max-width: 46rem) {
+  .workbench { grid-template: "header" "stage" "dials" "report" "parts" / minmax(0, 1fr) }
+}

@@ -19,10 +19,8 @@ view Page() {
         <p class="muted">"Design a home in orbit that adds up."</p>
       </header>
       <Stage/>
-      <section class="controls" aria-label="The design">
-        <Dials/>
-        <PartPicker/>
-      </section>
+      <section class="dials" aria-label="The dials"><Dials/></section>
+      <section class="parts" aria-label="The parts"><PartPicker/></section>
       <section class="report" aria-label="The report">
         <Report station={state.grown}/>
         <footer><Starters/><Sharing/></footer>

@@ -41,3 +41,21 @@ test "a preset replaces the design, and Undo brings it back" {
   tab.click("Undo")
   expect tab.value("Population") == "77" and tab.is_checked(role(:checkbox, "Gyms"))
 }
+
+test "the page fits a phone, and a room's card doesn't cover the picture" {
+  tab = open_tab("/?people=200&radius=50")
+  tab.resize(360, 740)
+  tab.click("Step inside")
+  expect not tab.overflows_horizontally(css("html"))
+  expect not tab.bounding_box(css(".room-card")).overlaps(tab.bounding_box(css(".window")))
+}
+
+test "the beds and the unhoused still add up after random use" {
+  set_time_limit(120s)
+  tab = open_tab("/?people=90&radius=55&spin=38")
+  for _ in 0..10 {
+    tab.run_random_steps(8)
+    figures = tab.texts(css(".sum b")).filter_map(text => text.replace(",", "").to_int())
+    expect "{tab.count(css(".bed")) + figures[1]}" == tab.value("Population slider")
+  }
+}

@@ -1,4 +1,4 @@
-.window { position: relative; overflow: hidden; container-type: size }
+.window { position: relative; overflow: hidden; border-radius: 0.7rem; background: var(--space); container-type: size }
 .window :global(.zoomable-frame) { background: none; border: 0; border-radius: 0 }
 .plate { position: relative; width: 100cqmin; height: 100cqmin }
 
@@ -19,4 +19,13 @@
 @media (prefers-reduced-motion: no-preference) {
   .wheel { transition: rotate 0.6s ease-out }
   .growth { animation: grow 0.7s ease-out }
+}
+
+@media (max-width: 70rem) {
+  .window { width: 100%; aspect-ratio: 1; max-height: 85dvh }
+}
+
+/* The callouts would be too small to read, and the table of decks has the same figures. */
+@container (max-width: 28rem) {
+  .plate :global(.callout) { display: none }
 }

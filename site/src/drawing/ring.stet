@@ -36,6 +36,7 @@ pub view Ring(
       // first has brought some other room under the pointer.
       <g
         class="segment"
+        role="presentation"
         data-slot={slot}
         data-part={segment?.part}
         transform="rotate({deck.angle_of(slot)}) scale({1 - slot % 2 * 2} 1)"

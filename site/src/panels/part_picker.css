@@ -7,3 +7,7 @@ legend { padding: 0; margin-bottom: 0.2rem; font: 600 1rem var(--font-heading) }
 svg { width: 100%; height: 12px }
 path { stroke: #56648a; vector-effect: non-scaling-stroke }
 path.suits { stroke: white }
+
+@media (pointer: coarse) {
+  .choice { min-height: 2.2rem }
+}

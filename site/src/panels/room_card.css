@@ -17,3 +17,7 @@
 .up { grid-area: 1 / 2 }
 .left { grid-column: 1 }
 .pad :not(.up) { grid-row: 2 }
+
+@media (max-width: 70rem) {
+  .room-card { position: static; max-width: none; margin: 0.6rem }
+}

@@ -31,7 +31,8 @@ fn with_other_radius_and_spin(design: Design) -> Design? {
 
 fn with_fewer_people(design: Design) -> Design? {
   populations = List.filled_by(design.population, at => at + 1)
-  most = populations.partition_point(population => everything_fits(Design { ..design, population }))
+  most =
+    populations.partition_point(population => everything_fits(Design { ..copy design, population }))
   if most == 0 { none } else { Design { ..design, population: most } }
 }
 
