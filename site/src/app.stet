@@ -2,6 +2,7 @@ import widgets/toasts { ToastList }
 import ./camera
 import ./panels/deck_table { DeckTable }
 import ./panels/dials { Dials }
+import ./panels/directory { Directory }
 import ./panels/floor_table { FloorTable }
 import ./panels/part_picker { PartPicker }
 import ./panels/report { Report }
@@ -23,6 +24,7 @@ view Page() {
       <section class="parts" aria-label="The parts"><PartPicker/></section>
       <section class="report" aria-label="The report">
         <Report station={state.grown}/>
+        <Directory station={state.grown}/>
         <footer><Starters/><Sharing/></footer>
       </section>
     </div>

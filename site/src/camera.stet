@@ -6,6 +6,7 @@ import ./drawing/geometry { ceiling, reach, units_a_meter }
 import ./drawing/sky { Sky }
 import ./rules/deck { Place }
 import ./rules/gravity { seconds_a_turn }
+import ./rules/parts { Part }
 import ./state
 
 // This much of the drawing is in the frame during a visit, which is about three rooms.
@@ -38,13 +39,15 @@ pub fn visit(target: Place) {
 
 // Visits the first room from the rim inward, or a vacant segment if there are no rooms.
 pub fn step_inside() {
-  for index, deck in state.grown.decks {
-    if deck.segments.find_where(segment => segment is not none) is some(slot) {
-      return visit(Place { deck: index, slot })
-    }
-  }
+  visit(state.grown.places_of(Part.all).first() else Place { deck: 0, slot: 0 })
+}
 
-  visit(Place { deck: 0, slot: 0 })
+// Each call visits another room of the part, until they've all been seen.
+pub fn visit_next(part: Part) {
+  places = state.grown.places_of([part])
+  if places.is_empty() { return }
+  next = if @visited is some(here) and places.find(here) is some(at) { at + 1 } else { 0 }
+  visit(places[next % places.size])
 }
 
 pub fn walk_left(segments: Int) {

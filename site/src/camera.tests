@@ -76,3 +76,15 @@ test "a double click on a room visits that room" {
   wait(1s)
   expect tab.texts(css(".room-card h2")) == ["Dock"]
 }
+
+test "the directory leads to each room of a part in turn" {
+  tab = open_tab("/")
+  var stops = List<Text>()
+  for _ in 0..4 {
+    tab.click("Theaters 3")
+    expect tab.texts(css(".room-card h2")) == ["Theater"]
+    stops.push(address(tab))
+  }
+
+  expect Set.of(stops).size == 3 and stops[3] == stops[0]
+}

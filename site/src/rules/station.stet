@@ -78,6 +78,18 @@ pub fn Station.has(self, place: Place) -> Bool {
   @decks.get(place.deck) is some(deck) and 0 <= place.slot < deck.segments.size
 }
 
+// Lists where the rooms of these parts are, from the rim inward.
+pub fn Station.places_of(self, parts: [Part]) -> List<Place> {
+  var places = List<Place>()
+  for index, deck in @decks {
+    for slot, segment in deck.segments {
+      if segment is some(room) and parts.has(room.part) { places.push(Place { deck: index, slot }) }
+    }
+  }
+
+  places
+}
+
 pub fn Station.beds(self) -> Int { @decks.sum(deck => deck.beds()) }
 
 pub fn Station.segments(self) -> Int { @decks.sum(deck => deck.segments.size) }
