@@ -54,10 +54,10 @@ fn favorite_spots(part: Part) -> List<Spot> {
       left(:sit, 96, 32),
     ]
     :clinic => [
-      right(:sleep, 20, 5),
+      right(:sit, 24),
       left(:stand, 57),
       left(:reach, 57, up),
-      right(:sleep, 86, 5),
+      right(:sit, 90),
       left(:walk, 124),
     ]
     :canteens => [

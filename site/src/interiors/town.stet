@@ -34,12 +34,14 @@ pub fn canteen(edit room: Sketch) {
   }
 }
 
+// Its patients sit, since anything that looked like a bed would spoil the count of beds.
 pub fn clinic(edit room: Sketch) {
   gallery(edit room, 2, 158)
   ladder(edit room, 148, 46)
   for x in [8, 74] {
-    desk(edit room, x, 0, 26)
-    room.box(teal, x, 9, 26, 2)
+    stool(edit room, x + 16, 0)
+    room.line(steel, 1, [(x + 4, 0), (x + 4, 27), (x + 9, 27), (x + 9, 16), (x + 15, 10)])
+    room.box(red, x + 7, 20, 4, 6)
     console(edit room, x + 29, 0)
     room.box("#a9e0d8", x + 56, 3, 7, 32)
   }
@@ -49,10 +51,10 @@ pub fn clinic(edit room: Sketch) {
   room.box(white, 71, 53, 18, 6)
   bookcase(edit room, 118, upstairs)
 
-  // Upstairs is a scanner.
+  // Upstairs are a scanner and its screen.
   room.disc(steel, 22, upstairs + 14, 14)
   room.disc(glow, 22, upstairs + 14, 8)
-  desk(edit room, 20, upstairs, 30)
+  console(edit room, 37, upstairs)
 }
 
 pub fn school(edit room: Sketch) {

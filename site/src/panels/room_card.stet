@@ -63,7 +63,7 @@ table describe(part: Part?) -> (Str, Str) {
   some(:air_works)   => ("Air works", "Columns of algae turn stale breath into fresh air.")
   some(:water_tanks) => ("Water tanks", "Every drop here has been tea at least once.")
   some(:farms)       => ("Farm", "Roots need a little weight to know which way is down.")
-  some(:reactor)     => ("Reactor", "Its shielding is too heavy for the outer decks to carry.")
+  some(:reactor)     => ("Reactor", "Its shielding is too much to carry at full weight.")
   some(:docks)       => ("Dock", "Pilots will only land where the floor hardly pulls.")
   some(:clinic)      => ("Clinic", "Drips have to drip, and wounds have to drain.")
   some(:canteens)    => ("Canteen", "Poured soup falls in a curve. The cooks allow for it.")
