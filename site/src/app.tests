@@ -1,4 +1,4 @@
-import test_tabs { css, open_tab, role }
+import test_tabs { css, open_tab, role, wait }
 import ./helpers { enter }
 
 with test_tabs
@@ -58,4 +58,16 @@ test "the beds and the unhoused still add up after random use" {
     figures = tab.texts(css(".sum b")).filter_map(text => text.replace(",", "").to_int())
     expect "{tab.count(css(".bed")) + figures[1]}" == tab.value("Population slider")
   }
+}
+
+test "on a phone, a change leaves the page where it is, and the directory scrolls to the picture" {
+  tab = open_tab("/?people=100")
+  tab.resize(360, 740)
+  gyms = role(:checkbox, "Gyms")
+  tab.click(gyms)
+  wait(1s)
+  expect tab.is_focused(gyms) and 0.0 < tab.bounding_box(gyms).y < 740.0
+  tab.click("Pools 1")
+  wait(1s)
+  expect 0.0 < tab.bounding_box(css(".window")).y < 380.0
 }

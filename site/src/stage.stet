@@ -9,7 +9,7 @@ import ./state
 var lens = Lens.day
 
 pub view Stage() {
-  <section class="stage" aria-label="The drawing">
+  <section id="stage" class="stage" aria-label="The drawing">
     <Toolbar/>
     <camera.Viewfinder>
       <Cutaway

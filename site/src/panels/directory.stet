@@ -6,16 +6,24 @@ import ./swatch { Swatch }
 
 pub view Directory(station: Station) {
   on_board = Part.all.filter(part => station.rooms_built(part) > 0)
+
   if on_board.is_empty() { return }
 
   <h2>"Go and see"</h2>
   <div class="directory">
     for part in on_board {
-      <button class="small ghost" on.click={camera.visit_next(part)}>
+      <button class="small ghost" on.click={go_and_see(part)}>
         <Swatch part={part}/>
         "{part.label} "
         <span class="muted">"{station.rooms_built(part)}"</span>
       </button>
     }
   </div>
+}
+
+fn go_and_see(part: Part) {
+  camera.visit_next(part)
+
+  // On a narrow screen the picture is far above these buttons.
+  Window.scroll_into_view("stage")
 }
