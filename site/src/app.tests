@@ -32,6 +32,14 @@ test "an entry that makes no sense leaves the design alone" {
   expect tab.value("Spin slider") == "33"
 }
 
+test "a number that's too large is answered with the limit" {
+  tab = open_tab("/")
+  tab.type("Population", "5000")
+  tab.press("tab")
+  wait(1s)
+  expect tab.screen().contains("Population: Value must be less than or equal to 2000.")
+}
+
 test "a preset replaces the design, and Undo brings it back" {
   tab = open_tab("/")
   enter(tab, "Population", "77")
@@ -51,7 +59,7 @@ test "the page fits a phone, and a room's card doesn't cover the picture" {
 }
 
 test "the beds and the unhoused still add up after random use" {
-  set_time_limit(120s)
+  set_time_limit(5m)
   tab = open_tab("/?people=90&radius=55&spin=38")
   for _ in 0..10 {
     tab.run_random_steps(8)

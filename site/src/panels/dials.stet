@@ -5,7 +5,7 @@ import ../state
 import ../words { in_g, in_rpm }
 
 type Tenths = Decimal(1)
-type Rpm = Tenths where 0 <= it.units <= fastest_spin, "Choose from 0 to 6 rpm."
+type Rpm = Tenths where 0 <= it.units <= fastest_spin
 
 pub view Dials() {
   wanted = state.wanted
@@ -14,7 +14,9 @@ pub view Dials() {
     <label for="population">"Population"</label>
     <input
       id="population"
-      inputmode="numeric"
+      type="number"
+      min="1"
+      max={most_people}
       value={wanted.population}
       on.change={state.set_population(value)}
     />
@@ -35,7 +37,9 @@ pub view Dials() {
     <label for="radius">"Ring radius"</label>
     <input
       id="radius"
-      inputmode="numeric"
+      type="number"
+      min={smallest_radius}
+      max={largest_radius}
       value={wanted.radius}
       on.change={state.set_radius(value)}
     />
@@ -56,7 +60,10 @@ pub view Dials() {
     <label for="spin">"Spin"</label>
     <input
       id="spin"
-      inputmode="decimal"
+      type="number"
+      min="0"
+      max={as_rpm(fastest_spin)}
+      step="0.1"
       value={as_rpm(wanted.spin)}
       on.change={state.set_spin(value.units)}
     />

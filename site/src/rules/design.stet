@@ -7,8 +7,8 @@ pub const smallest_radius = 50
 pub const largest_radius = 250
 pub const beds_in_a_bedroom = 16
 
-pub type Population = Int where 1 <= it <= most_people, "Choose from 1 to 2,000 people."
-pub type Radius = Int where smallest_radius <= it <= largest_radius, "Choose from 50 to 250 m."
+pub type Population = Int where 1 <= it <= most_people
+pub type Radius = Int where smallest_radius <= it <= largest_radius
 pub type Beds = Int where 0 <= it <= beds_in_a_bedroom
 
 // The seed picks one of the many ways to arrange the same rooms round the wheel.
