@@ -16,6 +16,10 @@
   --font-heading: "Iowan Old Style", "Palatino Linotype", Palatino, Georgia, serif;
 }
 
+@media screen {
+  :root { color-scheme: dark }
+}
+
 main { padding: 0; max-width: none }
 h1, h2, p { margin: 0 }
 h1 { font-size: 1.4rem; line-height: 1.2 }
