@@ -3,6 +3,7 @@ import browser
 import icons { Icon }
 import router
 import widgets/toasts
+import ../camera
 import ../drawing/paint { night }
 import ../state
 
@@ -33,7 +34,9 @@ fn save_drawing() {
   drawing = """
     <svg xmlns="http://www.w3.org/2000/svg" viewBox="0 0 2000 2000">
     <rect width="2000" height="2000" fill="{night}"/>
+    <g transform="rotate({camera.turn} 1000 1000)">
     {XMLSerializer().serialize_to_string(cutaway)}
+    </g>
     </svg>
     """
   Files.download(File([drawing], "ring-station.svg"))
