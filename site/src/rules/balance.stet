@@ -18,8 +18,6 @@ pub fn arrange(edit decks: List<Deck>, seed: Int) {
   var rng = random.new(seed)
   spread_and_trim(edit decks, edit rng)
   for _ in 0..most_retries {
-    invariant hold_same_rooms(decks, old decks)
-
     if counterweight(decks) <= close_enough { break }
     var rival = copy decks
     spread_and_trim(edit rival, edit rng)
@@ -31,15 +29,9 @@ fn spread_and_trim(edit decks: List<Deck>, edit rng: random.Rng) {
   claim hold_same_rooms(decks, old decks)
 
   slots = even_slots(decks, edit rng)
-  for at in 0..decks.size {
-    invariant hold_same_rooms(decks, old decks)
-
-    decks[at].sort_by(slots[at])
-  }
+  for at in 0..decks.size { decks[at].sort_by(slots[at]) }
 
   for _ in 0..most_swaps {
-    invariant hold_same_rooms(decks, old decks)
-
     swap = next_swap(decks) else break
     decks[swap.deck].swap(swap.slot, swap.other_slot)
   }

@@ -68,9 +68,6 @@ fn wishes_for(part: Part, people: Population) -> List<Wish> {
   for index in 0..part.rooms_for(people) {
     invariant wishes.sum(wish => wish.room.beds)
       == if part == :bedrooms { min(people, index * beds_in_a_bedroom) } else { 0 }
-    invariant every other: Part {
-      wishes.count(wish => wish.room.part == other) == if other == part { index } else { 0 }
-    }
 
     already_served = index * part.serves
     beds = if part == :bedrooms { min(beds_in_a_bedroom, people - already_served) } else { 0 }

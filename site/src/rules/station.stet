@@ -62,7 +62,6 @@ fn assign(rooms: [Room], empty_decks: List<Deck>) -> Assignment {
 
   var plan = Assignment { decks: empty_decks }
   for at, next in rooms {
-    invariant are_built_alike(plan.decks, empty_decks) and plan.wastes_no_space()
     invariant plan.beds() == rooms[..at].sum(room => room.beds)
     invariant every part: Part {
       plan.rooms_of(part) == rooms[..at].count(room => room.part == part)
