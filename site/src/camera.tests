@@ -88,3 +88,9 @@ test "the directory leads to each room of a part in turn" {
 
   expect Set.of(stops).size == 3 and stops[3] == stops[0]
 }
+
+test "a bedroom's card counts the beds that it really has" {
+  tab = open_tab("/?people=3")
+  tab.click("Bedrooms 1")
+  expect tab.texts(css(".room-card small")) == ["3 beds · weighs 40 t · allows 0.70–1.10 g"]
+}

@@ -64,3 +64,12 @@ test "the wheel turns at its real speed, and stops for a visit or when it has no
   enter(tab, "Spin", "0")
   expect tab.count(css(".turning")) == 0 and tab.is_disabled("Watch it turn")
 }
+
+test "the weight of a pool is written on that pool" {
+  tab = open_tab("/")
+  tab.click("Weight")
+  pools = tab.bounding_boxes(css("[data-part=pool]"))
+  figures = tab.bounding_boxes(css("[data-tints] text", text: "500"))
+  expect pools.size == 5 and figures.size == 5
+  for at, pool in pools { expect pool.overlaps(figures[at]) }
+}

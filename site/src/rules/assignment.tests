@@ -29,3 +29,13 @@ test "a later room never pushes an earlier one overboard" {
   assignment = assign([:farms, :farms, :farms, :farms, :farms, :farms, :docks])
   expect assignment.left_out == [Room { part: :docks }]
 }
+
+test "a room that's moved aside can move another in its turn" {
+  // These decks have 0.24, 0.40 and 0.48 g.
+  var assignment = Assignment { decks: [Deck(6, 60), Deck(10, 60), Deck(12, 60)] }
+  for part in [Part.canteens, :observatory, :observatory, :observatory, :docks] {
+    assignment.add(Room { part })
+  }
+
+  expect assignment.names() == ["docks observatory", "observatory observatory", "canteens - - -"]
+}
