@@ -28,7 +28,11 @@ pub type Station {
   }
   // No room is left out while a segment that suits it stands empty.
   claim every room in @left_out {
-    every deck in @decks { not deck.has_space_for(room.part) }
+    every deck in @decks {
+      if room.part.lightest <= deck.gravity <= room.part.heaviest {
+        deck.segments.count(segment => segment is none) == 0
+      }
+    }
   }
 
 pub fn grow(design: Design) -> Station {
