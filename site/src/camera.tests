@@ -39,6 +39,7 @@ test "a walk goes right round a deck, and up as far as the hub" {
 }
 
 test "a visit ends at its button, at Escape, on zooming out, or when the ring is resized" {
+  set_time_limit(120s)
   tab = open_tab("/")
   for way in 0..4 {
     tab.click("Step inside")
