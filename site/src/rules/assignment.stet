@@ -1,6 +1,6 @@
 // Decides which deck each room goes on.
 import ./balance { arrange }
-import ./bumps { find_bumps }
+import ./bumps { bumped, find_bumps, part_at }
 import ./deck { Deck, are_built_alike }
 import ./design { Room }
 import ./parts { Part }
@@ -33,8 +33,19 @@ pub fn Assignment.add(edit self, room: Room) {
 
   claim if old @wastes_no_space() { @wastes_no_space() }
 
+  // A room that was on board is never pushed off.
+  claim @left_out == old @left_out or @left_out == old @left_out + [room]
+  claim never panics
+
+  chain = find_bumps(@decks, room.part)
   var homeless = room
-  for place in find_bumps(@decks, room.part) {
+  for moves, place in chain {
+    invariant homeless.part == bumped(old @decks, room.part, chain, moves)
+    invariant moves > 0 or homeless == room
+    invariant every later in moves..chain.size {
+      part_at(@decks, chain[later]) == part_at(old @decks, chain[later])
+    }
+
     invariant are_built_alike(@decks, old @decks)
     invariant every at, deck in @decks { deck.vacancies() == (old @decks)[at].vacancies() }
     invariant @beds() + homeless.beds == old @beds() + room.beds

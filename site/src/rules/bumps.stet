@@ -8,9 +8,16 @@ import ./parts { Part }
 //
 // This is the breadth-first search for an augmenting path, from bipartite matching.
 pub fn find_bumps(decks: [Deck], part: Part) -> List<Place> {
+  claim is_chain(decks, part, result)
+  claim result.is_empty()
+    or any deck in decks { deck.has_space_for(bumped(decks, part, result, result.size)) }
+  claim never panics
+
   var chains = Deque<(Part, List<Place>)>(), tried: List<Part> = [part]
   chains.push_back((part, []))
   while chains.pop_front() is some((homeless, chain)) {
+    invariant every lead in chains { is_lead(decks, part, tried, lead.0, lead.1) }
+
     if decks.any(deck => deck.has_space_for(homeless)) { return chain }
 
     for index, deck in decks {
@@ -25,4 +32,32 @@ pub fn find_bumps(decks: [Deck], part: Part) -> List<Place> {
   }
 
   []
+}
+
+// This is none for a vacant segment, and for a place that isn't there.
+pub spec fn part_at(decks: [Deck], place: Place) -> Part? {
+  segment = try (try decks.get(place.deck)).segments.get(place.slot)
+  segment?.part
+}
+
+// The part that has no place once a room of `part` has made this many of a chain's moves.
+pub spec fn bumped(decks: [Deck], part: Part, chain: [Place], moves: Int) -> Part {
+  if 0 < moves <= chain.size { part_at(decks, chain[moves - 1]) else part } else { part }
+}
+
+// Each place of a chain has a room to bump, suits the room that moves in, and comes only once.
+pub spec fn is_chain(decks: [Deck], part: Part, chain: [Place]) -> Bool {
+  every at, place in chain {
+    part_at(decks, place) is not none
+      and bumped(decks, part, chain, at).allows(decks[place.deck].gravity)
+      and every earlier in 0..at { chain[earlier] != place }
+  }
+}
+
+// A chain that's being followed has only bumped parts that were tried, so a room of any other part
+// is in a place that it hasn't been to.
+spec fn is_lead(decks: [Deck], part: Part, tried: [Part], homeless: Part, chain: [Place]) -> Bool {
+  is_chain(decks, part, chain)
+    and homeless == bumped(decks, part, chain, chain.size)
+    and every place in chain { part_at(decks, place) is some(moved) and tried.has(moved) }
 }

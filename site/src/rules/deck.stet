@@ -60,7 +60,8 @@ pub spec fn are_built_alike(decks: [Deck], others: [Deck]) -> Bool {
 
 // Puts a room in the place of another, and returns that one.
 pub fn Deck.exchange(edit self, slot: Int, room: Room) -> Room {
-  require room.part.allows(@gravity)
+  proved require room.part.allows(@gravity)
+  proved require 0 <= slot < @segments.size and @segments[slot] is not none
   claim @is_built_like(old self) and @vacancies() == old @vacancies()
   claim @beds() + result.beds == old @beds() + room.beds
   claim every part: Part {
