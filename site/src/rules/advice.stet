@@ -7,6 +7,8 @@ import ./parts { Part }
 
 // Each result is a design in which everything fits. There are none if `design` is one already.
 pub fn remedies(design: Design) -> List<Design> {
+  claim never panics
+
   if everything_fits(design) { return [] }
 
   (spun, resized) = (with_other_spin(design), with_other_radius(design))
@@ -41,7 +43,7 @@ fn resizings(design: Design) -> List<Design> {
     .map(radius => Design { ..design, radius })
 }
 
-fn nearest_first(target: Int, least: Int, most: Int) -> List<Int> {
+fn nearest_first(target: Size, least: Size, most: Size) -> List<Int> {
   List.filled_by(most - least + 1, at => least + at).sorted_by(number => (number - target).abs())
 }
 
@@ -68,6 +70,6 @@ fn everything_fits(design: Design) -> Bool {
   true
 }
 
-type Space { gravity: Int, segments: Int }
+type Space { gravity: Int, segments: Size }
 
 const outermost_first = Part.all.sorted_by(part => -part.lightest)

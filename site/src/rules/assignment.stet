@@ -64,6 +64,7 @@ pub fn Assignment.add(edit self, room: Room) {
 }
 
 pub fn Assignment.balance(edit self, seed: Int) {
+  proved require not @decks.is_empty()
   claim are_built_alike(@decks, old @decks) and @left_out == old @left_out
   claim @beds() == old @beds()
   claim every part: Part { @rooms_of(part) == old @rooms_of(part) }

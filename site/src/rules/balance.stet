@@ -1,7 +1,7 @@
 // Arranges each deck's rooms round the wheel so that it turns without a wobble. No room changes
 // its deck here, so this can't break a rule about gravity.
 import random
-import ./deck { Deck, hold_same_rooms }
+import ./deck { Deck, Place, hold_same_rooms }
 import ./design { Room }
 import ./spacing { even_slots }
 import ./vector { Vector }
@@ -13,11 +13,15 @@ const most_retries = 5
 
 // A search by swaps can get stuck short of its goal, so this keeps the best of a few.
 pub fn arrange(edit decks: List<Deck>, seed: Int) {
+  proved require not decks.is_empty()
   claim hold_same_rooms(decks, old decks)
+  claim never panics
 
   var rng = random.new(seed)
   spread_and_trim(edit decks, edit rng)
   for _ in 0..most_retries {
+    invariant hold_same_rooms(decks, old decks)
+
     if counterweight(decks) <= close_enough { break }
     var rival = copy decks
     spread_and_trim(edit rival, edit rng)
@@ -26,7 +30,9 @@ pub fn arrange(edit decks: List<Deck>, seed: Int) {
 }
 
 fn spread_and_trim(edit decks: List<Deck>, edit rng: random.Rng) {
+  proved require not decks.is_empty()
   claim hold_same_rooms(decks, old decks)
+  claim never panics
 
   slots = even_slots(decks, edit rng)
   for at in 0..decks.size { decks[at].sort_by(slots[at]) }
@@ -53,7 +59,12 @@ fn next_swap(decks: [Deck]) -> Swap? {
 }
 
 // Of the swaps between segments at most `reach` apart, finds the one that helps most, if any does.
-fn best_swap(decks: [Deck], reach: Int) -> Swap? {
+fn best_swap(decks: [Deck], reach: Size) -> Swap? {
+  claim if result is some(swap) {
+    Place { deck: swap.deck, slot: swap.slot }.is_in(decks)
+      and Place { deck: swap.deck, slot: swap.other_slot }.is_in(decks)
+  }
+
   before = moment(decks)
 
   // The margin keeps a rounding error from passing for an improvement.

@@ -12,6 +12,10 @@ pub const room_area = room_length * room_width
 // Where a segment is. Decks count inward from the rim, and slots clockwise from the bottom.
 pub data Place { deck: Int, slot: Int }
 
+pub spec fn Place.is_in(self, decks: [Deck]) -> Bool {
+  0 <= @deck < decks.size and 0 <= @slot < decks[@deck].segments.size
+}
+
 // `radius` is that of the floor. A segment holds one room or none, so it can't have two uses.
 pub type Deck {
   pub readonly radius: Meters,
@@ -96,6 +100,7 @@ pub spec fn hold_same_rooms(decks: [Deck], others: [Deck]) -> Bool {
 }
 
 pub fn Deck.swap(edit self, slot: Int, other_slot: Int) {
+  proved require 0 <= slot < @segments.size and 0 <= other_slot < @segments.size
   claim @holds_same_as(old self)
 
   @segments.swap(slot, other_slot)
@@ -103,6 +108,7 @@ pub fn Deck.swap(edit self, slot: Int, other_slot: Int) {
 
 // Reorders the segments' contents by their keys, of which there's one for each segment.
 pub fn Deck.sort_by(edit self, keys: [Int]) {
+  proved require keys.size == @segments.size
   claim @holds_same_as(old self)
 
   var keyed = List.filled_by(@segments.size, slot => (keys[slot], @segments[slot]))

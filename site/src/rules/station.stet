@@ -37,6 +37,7 @@ pub type Station {
 
 pub fn grow(design: Design) -> Station {
   claim result.design == design
+  claim never panics
 
   levels = hull.levels(design.radius)
   empty_decks = levels.map(level => Deck(level.radius, design.spin))
