@@ -34,11 +34,34 @@ These are only tested.
 - Each change that's offered makes everything fit.
 - All that's on the screen. Page tests count the beds and residents in the drawing, and read back the figures, lists and tables. The furniture has only been checked by eye.
 
+## The parts
+
+A test compares this table with the one in site/src/rules/parts.stet, so a figure has to be changed in both.
+
+| Part | Gravity | People a room serves | A room's weight | Kind |
+|-|-|-:|-:|-|
+| Bedrooms | 0.70–1.10 g | 16 | 40 t | vital |
+| Air works | 0.00–1.50 g | 80 | 120 t | vital |
+| Water tanks | 0.05–1.60 g | 100 | 600 t | vital |
+| Farms | 0.20–1.20 g | 32 | 110 t | vital |
+| Reactors | 0.00–0.60 g | 250 | 800 t | vital |
+| Docks | 0.00–0.30 g | 500 | 200 t | vital |
+| Clinics | 0.60–1.05 g | 200 | 50 t | vital |
+| Canteens | 0.40–1.20 g | 60 | 50 t | comfort |
+| Orchards | 0.45–1.10 g | 36 | 320 t | comfort |
+| Pools | 0.30–1.10 g | 100 | 500 t | comfort |
+| Schools | 0.80–1.05 g | 120 | 40 t | comfort |
+| Workshops | 0.10–0.90 g | 80 | 160 t | comfort |
+| Gyms | 0.90–1.60 g | 150 | 60 t | comfort |
+| Theaters | 0.30–1.10 g | 200 | 60 t | comfort |
+| Flying halls | 0.00–0.30 g | 1000 | 20 t | comfort |
+| Observatories | 0.00–0.40 g | 1000 | 70 t | comfort |
+
 ## Where the brief is silent
 
 - There are 1 to 2,000 people, the radius is 50 to 250 m, and the spin is 0 to 6 rpm.
 - Decks are 8 m apart. The rim has two to four of them, and from 75 m there's an inner ring. There's always a hub. Every room is one segment, with 192 m² of floor.
-- The parts' ranges, capacities and weights are invented to be plausible. They're one table, in site/src/rules/parts.stet.
+- The parts' ranges, capacities and weights are invented to be plausible. They're listed under The parts.
 - A range includes its ends, and is compared with the rounded gravity that the page shows.
 - When space is short, the vital parts share it first, in proportion to their needs. So people can be unhoused while a farm is on a deck that would suit a bedroom.
 - Any part can be unticked. Without bedrooms everyone is unhoused, and no other part affects that count except by taking space.

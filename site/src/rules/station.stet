@@ -123,3 +123,33 @@ pub proof fn nobody_is_harmed(station: Station) {
     }
   }
 }
+
+// The same for the other rooms: none is built where it would be useless or dangerous.
+pub proof fn no_room_is_a_hazard(station: Station) {
+  claim every deck in station.decks {
+    every segment in deck.segments {
+      if segment is some(room) { not is_hazard(room.part, deck.gravity) }
+    }
+  }
+}
+
+spec fn is_hazard(part: Part, gravity: Int) -> Bool {
+  // Nobody can be asked to work at more than this.
+  if gravity > 160 { return true }
+
+  match part {
+    // Water, soil and tools drift off the floor.
+    :water_tanks | :farms | :orchards | :workshops => gravity < 5
+    // Soup and swimmers' waves don't settle, and an audience bounces out of its seats.
+    :canteens | :pool | :theater => gravity < 30
+    // Sleepers, patients and children need something near their weight on Earth.
+    :bedrooms | :clinic | :school => gravity < 60 or gravity > 110
+    // Exercise does nothing for the bones.
+    :gym => gravity < 90
+    // A ship or a person with wings comes down too hard.
+    :docks | :flying_hall => gravity > 30
+    // Shielding and telescopes are too much for their mounts.
+    :reactor | :observatory => gravity > 60
+    :air_works => false
+  }
+}
