@@ -26,6 +26,10 @@ pub type Deck {
   claim every segment in @segments {
     if segment is some(room) { room.part.lightest <= @gravity <= room.part.heaviest }
   }
+  // Its segments, of 16 m each, fit round it end to end, with about a pair's length to spare at
+  // most. Both figures are just under 2π, in thousandths.
+  claim @segments.size * 16_000 <= 6283 * @radius
+  claim (@segments.size + 2) * 16_000 > 6282 * @radius
 
 // A deck has an even number of segments, so that each has another opposite it.
 pub fn segment_count(radius: Meters) -> Size {

@@ -39,6 +39,8 @@ pub fn Design.wish_list(self) -> List<Room> {
     result.count(room => room.part == part) == @rooms_needed(part)
   }
 
+  claim every at in 1..result.size { result[at - 1].part.is_vital or not result[at].part.is_vital }
+
   var wishes = List<Wish>()
   for at, part in Part.all {
     invariant wishes.sum(wish => wish.room.beds)

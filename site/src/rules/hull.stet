@@ -17,6 +17,12 @@ pub const hub_radius = 21
 
 // Lists the levels from the outside in.
 pub fn levels(radius: Radius) -> List<Level> {
+  claim result.size >= 3 and result[0].radius == radius
+  claim every level in result { level.radius >= 21 }
+  claim every inner, level in result {
+    every outer in 0..inner { level.radius + 8 <= result[outer].radius }
+  }
+
   rim_decks = min(radius / 25, 4)
   stack(:rim, radius, rim_decks)
     + stack(:inner_ring, radius * 55 / 100, rim_decks - 2)

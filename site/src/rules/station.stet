@@ -18,6 +18,11 @@ pub type Station {
   claim every at, deck in @decks {
     deck.radius == @levels[at].radius and deck.gravity == gravity_at(deck.radius, @design.spin)
   }
+  // The rim has the radius that was asked for, and no deck cuts into the 8 m above another's floor.
+  claim @decks.size >= 3 and @decks[0].radius == @design.radius
+  claim every inner, deck in @decks {
+    every outer in 0..inner { deck.radius + 8 <= @decks[outer].radius }
+  }
   // Everybody has a bed or is reported as unhoused.
   claim @decks.sum(deck => deck.beds()) + @unhoused == @design.population
   claim if @design.parts.has(:bedrooms) { @unhoused == @left_out.sum(room => room.beds) }
