@@ -1,6 +1,6 @@
 // Where people go in each kind of room, and what they do there.
 import ../drawing/sketch { Point }
-import ../rules/census { Hour, most_visitors }
+import ../rules/census { Hour, capacity, most_visitors }
 import ../rules/design { Room }
 import ../rules/parts { Part }
 import ./bedroom { bunk }
@@ -12,6 +12,10 @@ pub data Spot { pose: Pose, point: Point, faces_left: Bool = false }
 
 // Finds a spot for each of the people in a room.
 pub fn spots_for(room: Room, people: Int, hour: Hour) -> List<Spot> {
+  require 0 <= people <= capacity(room)
+  claim result.size == people
+  claim never panics
+
   favorites = favorite_spots(room.part)
   if room.part != :bedrooms { return favorites[..people] }
 
