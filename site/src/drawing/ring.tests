@@ -1,0 +1,98 @@
+// Checks the rules against what's drawn, by where each thing is.
+import test_tabs { BrowserTab, css, open_tab }
+import ../helpers { set_dials }
+import ../link { address_of }
+import ../rules/design { Design }
+import ../rules/parts { Part }
+import ../rules/station { grow }
+import ./paint { wall_color }
+import ./survey { Element, Wedge, first_overlap, numbers_in, read_cutaway, slack, turn_between }
+
+with test_tabs
+
+const largest = Design { population: 2000, radius: 250, spin: 19 }
+const crowded = Design { population: 2000, radius: 50, spin: 40 }
+
+// At this spin the only beds are in the hub, where a room is bent the most.
+const dizzy = Design { population: 125, radius: 75, spin: 60 }
+
+// This is too few rooms to balance.
+const lonely = Design { population: 1, radius: 100, spin: 29, parts: [:bedrooms, :docks, :pool] }
+
+test "the drawing keeps the rules" {
+  set_time_limit(5m)
+  design = each(Design {}, largest, crowded, dizzy, lonely)
+  expect_true_drawing(open_tab("/{address_of(design)}"), design)
+}
+
+test "the drawing still keeps the rules once the ring has grown, regrown and shrunk" {
+  set_time_limit(5m)
+  tab = open_tab("/?people=20&radius=50")
+  set_dials(tab, "333", "130", "2.6")
+  tab.click("Regrow")
+  expect_true_drawing(tab, Design { population: 333, radius: 130, spin: 26, seed: 2 })
+  set_dials(tab, "90", "57", "3.6")
+  expect_true_drawing(tab, Design { population: 90, radius: 57, spin: 36, seed: 2 })
+}
+
+fn expect_true_drawing(tab: BrowserTab, design: Design) {
+  cutaway = read_cutaway(tab)
+  segments = cutaway.all_with("class", "segment")
+  expect first_overlap(segments.map(walls_of)) is none
+  expect_in_frame(cutaway, segments)
+  expect_allowed_gravity(segments, design)
+  expect_as_planned(segments, design)
+  expect_balance_as_reported(tab, segments)
+}
+
+// The walls have to be painted first, or they'd hide what's in the room.
+fn walls_of(segment: Element) -> Wedge { segment.children[0].wedge() }
+
+fn part_of(segment: Element) -> Part? { Part.from_name(segment.attribute("data-part")) }
+
+fn expect_in_frame(cutaway: Element, segments: [Element]) {
+  [left, top, width, height] = numbers_in(cutaway.attribute("viewbox")) else panic("no viewBox")
+  edge = min(min(-left, left + width), min(-top, top + height))
+  for segment in segments { expect walls_of(segment).outer < edge }
+}
+
+// The gravity comes from how far from the axle a room's floor is drawn.
+fn expect_allowed_gravity(segments: [Element], design: Design) {
+  radians_a_second = (F64(design.spin) / 10.0 * 360.0 / 60.0).to_radians()
+  for segment in segments {
+    part = part_of(segment) else continue
+    meters = (walls_of(segment).outer / 10.0).round()
+    hundredths = (100.0 * radians_a_second * radians_a_second * meters / 9.80665).round()
+    expect F64(part.lightest) <= hundredths <= F64(part.heaviest)
+  }
+}
+
+fn expect_as_planned(segments: [Element], design: Design) {
+  var seen = 0
+  for deck in grow(design).decks {
+    for slot, planned in deck.segments {
+      segment = segments[seen]
+      walls = walls_of(segment)
+      expect part_of(segment) == planned?.part
+      expect segment.children[0].attribute("fill") == "{wall_color(planned?.part)}"
+      expect walls.outer.is_near(F64(deck.radius * 10), slack)
+      expect turn_between(walls.middle, F64(360 * slot) / F64(deck.segments.size)).abs() < 0.01
+      seen += 1
+    }
+  }
+
+  expect seen == segments.size
+}
+
+fn expect_balance_as_reported(tab: BrowserTab, segments: [Element]) {
+  var across = 0.0, down = 0.0
+  for segment in segments {
+    walls = walls_of(segment)
+    pull = F64(part_of(segment)?.tonnes else 0) * walls.outer.round()
+    across += pull * walls.middle.to_radians().sin()
+    down += pull * walls.middle.to_radians().cos()
+  }
+
+  tonnes = across.hypot(down) / walls_of(segments[0]).outer.round()
+  expect tab.texts(css(".facts dd"))[2] == "{tonnes.to_fixed(1)} t"
+}
