@@ -6,7 +6,9 @@ import ../rules/design { Design }
 import ../rules/parts { Part }
 import ../rules/station { grow }
 import ./paint { wall_color }
-import ./survey { Element, Wedge, first_overlap, numbers_in, read_cutaway, slack, turn_between }
+import ./survey {
+  Element, Wedge, bed_at, first_overlap, numbers_in, read_cutaway, slack, turn_between,
+}
 
 with test_tabs
 
@@ -43,6 +45,7 @@ fn expect_true_drawing(tab: BrowserTab, design: Design) {
   expect_allowed_gravity(segments, design)
   expect_as_planned(segments, design)
   expect_balance_as_reported(tab, segments)
+  expect_a_bed_each(tab, cutaway, design)
 }
 
 // The walls have to be painted first, or they'd hide what's in the room.
@@ -95,4 +98,24 @@ fn expect_balance_as_reported(tab: BrowserTab, segments: [Element]) {
 
   tonnes = across.hypot(down) / walls_of(segments[0]).outer.round()
   expect tab.texts(css(".facts dd"))[2] == "{tonnes.to_fixed(1)} t"
+}
+
+fn beds_in(element: Element) -> List<Wedge> {
+  element.all_with("href", "#bed").map(bed => bed_at(bed.transform))
+}
+
+// A bed only counts if it's inside a bedroom, and clear of the others there.
+fn expect_a_bed_each(tab: BrowserTab, cutaway: Element, design: Design) {
+  var counted = 0
+  for bedroom in cutaway.all_with("data-part", "bedrooms") {
+    beds = beds_in(bedroom)
+    expect first_overlap(beds) is none
+    for bed in beds { expect walls_of(bedroom).holds(bed) }
+
+    counted += beds.size
+  }
+
+  expect beds_in(cutaway).size == counted
+  expect tab.texts(css(".sum b"))
+    == [counted, design.population - counted, design.population].map(figure => figure.with_commas())
 }

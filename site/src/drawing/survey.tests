@@ -97,6 +97,16 @@ pub fn first_overlap(wedges: [Wedge]) -> (Wedge, Wedge)? {
   none
 }
 
+// A bed is 24 long and 15 high, and stands on its origin. beds.tests checks that on the screen.
+pub const bed_corners = [
+  Position { x: -12.0, y: 0.0 },
+  Position { x: 12.0, y: 0.0 },
+  Position { x: -12.0, y: -15.0 },
+  Position { x: 12.0, y: -15.0 },
+]
+
+pub fn bed_at(transform: Str) -> Wedge { Wedge.around(bed_corners, transform) }
+
 // An element's `transform` includes those of all that it's in, up to the nearest <svg>.
 pub data Element { tag: html.Tag, transform: Text, text: Text = "", children: List<Element> = [] }
 
