@@ -5,9 +5,10 @@ import ../link { address_of }
 import ../rules/design { Design }
 import ../rules/parts { Part }
 import ../rules/station { grow }
+import ../words { hundredths }
 import ./paint { wall_color }
 import ./survey {
-  Element, Wedge, bed_at, first_overlap, numbers_in, read_cutaway, slack, turn_between,
+  Element, Wedge, bed_at, corners_of, first_overlap, numbers_in, read_cutaway, slack, turn_between,
 }
 
 with test_tabs
@@ -37,6 +38,27 @@ test "the drawing still keeps the rules once the ring has grown, regrown and shr
   expect_true_drawing(tab, Design { population: 90, radius: 57, spin: 36, seed: 2 })
 }
 
+test "the night view keeps the rules, and each tint and figure is on its own segment" {
+  set_time_limit(5m)
+  design = Design { population: 200, radius: 130, spin: 26 }
+  tab = open_tab("/{address_of(design)}")
+  tab.click("Night")
+  expect_true_drawing(tab, design)
+
+  tab.click(css(".toolbar button", text: "Gravity"))
+  cutaway = read_cutaway(tab)
+  for index, deck in grow(design).decks {
+    segments = cutaway.all_with("data-deck", "{index}")[0].children
+    marks = cutaway.all_with("data-tints", "{index}")[0].children
+    expect marks.size == 2 * deck.segments.size
+    for slot, segment in segments {
+      (tint, figure) = (marks[2 * slot], marks[2 * slot + 1])
+      expect walls_of(segment).holds(tint.wedge()) and tint.wedge().holds(walls_of(segment))
+      expect walls_of(segment).has(figure.origin()) and figure.text == hundredths(deck.gravity)
+    }
+  }
+}
+
 fn expect_true_drawing(tab: BrowserTab, design: Design) {
   cutaway = read_cutaway(tab)
   segments = cutaway.all_with("class", "segment")
@@ -46,6 +68,8 @@ fn expect_true_drawing(tab: BrowserTab, design: Design) {
   expect_as_planned(segments, design)
   expect_balance_as_reported(tab, segments)
   expect_a_bed_each(tab, cutaway, design)
+  expect_residents_indoors(cutaway, segments)
+  expect_own_furniture(cutaway, segments)
 }
 
 // The walls have to be painted first, or they'd hide what's in the room.
@@ -65,8 +89,8 @@ fn expect_allowed_gravity(segments: [Element], design: Design) {
   for segment in segments {
     part = part_of(segment) else continue
     meters = (walls_of(segment).outer / 10.0).round()
-    hundredths = (100.0 * radians_a_second * radians_a_second * meters / 9.80665).round()
-    expect F64(part.lightest) <= hundredths <= F64(part.heaviest)
+    gravity = (100.0 * radians_a_second * radians_a_second * meters / 9.80665).round()
+    expect F64(part.lightest) <= gravity <= F64(part.heaviest)
   }
 }
 
@@ -118,4 +142,45 @@ fn expect_a_bed_each(tab: BrowserTab, cutaway: Element, design: Design) {
   expect beds_in(cutaway).size == counted
   expect tab.texts(css(".sum b"))
     == [counted, design.population - counted, design.population].map(figure => figure.with_commas())
+}
+
+// There's a resident for each bed. No two are on the same spot, and each sleeper is in a bed.
+fn expect_residents_indoors(cutaway: Element, segments: [Element]) {
+  var counted = 0
+  for segment in segments {
+    spots = segment.all_with("class", "resident").map(resident => resident.origin())
+    for at, spot in spots {
+      expect walls_of(segment).has(spot)
+      expect spots[..at].all(other => other.distance_to(spot) > 5.0)
+    }
+
+    beds = segment.all_with("href", "#bed").map(bed => bed.origin())
+    for sleeper in segment.all_with("href", "#person-sleep") {
+      expect beds.any(bed => bed.distance_to(sleeper.origin()) < slack)
+    }
+
+    counted += spots.size
+  }
+
+  expect counted == beds_in(cutaway).size
+}
+
+// A room's furniture is that of its own part. It may reach into the bulkheads, which are 2 thick,
+// but not through them.
+fn expect_own_furniture(cutaway: Element, segments: [Element]) {
+  var reaches = Map<Text, Wedge>()
+  for segment in segments {
+    interiors = segment.all_with("class", "interior")
+    expect interiors.size == if part_of(segment) is none { 0 } else { 1 }
+    for interior in interiors {
+      id = interior.attribute("href")[1..]
+      expect id.contains("-{segment.attribute("data-part")}-")
+      if not reaches.has(id) {
+        paths = cutaway.all_with("id", id)[0].children
+        reaches[id] = Wedge.around(paths.flat_map(path => corners_of(path.attribute("d"))), "")
+      }
+
+      expect walls_of(segment).spill_of(reaches[id].after(interior.transform)) <= 2.0 + slack
+    }
+  }
 }

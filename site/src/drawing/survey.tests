@@ -87,6 +87,16 @@ pub fn Wedge.spill_of(self, other: Wedge) -> F64 {
 
 pub fn Wedge.holds(self, other: Wedge) -> Bool { @spill_of(other) <= slack }
 
+pub fn Wedge.has(self, point: Position) -> Bool { @holds(Wedge.around([point], "")) }
+
+// This is only right for a transform that leaves the axle where it is.
+pub fn Wedge.after(self, transform: Str) -> Wedge {
+  Wedge.around([
+    Position { x: 0.0, y: @inner }.after("rotate({@middle - @spread})"),
+    Position { x: 0.0, y: @outer }.after("rotate({@middle + @spread})"),
+  ], transform)
+}
+
 pub fn first_overlap(wedges: [Wedge]) -> (Wedge, Wedge)? {
   for at, wedge in wedges {
     if wedges[..at].first_where(earlier => earlier.overlaps(wedge)) is some(other) {
