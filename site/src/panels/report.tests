@@ -1,5 +1,6 @@
 import test_tabs { css, open_tab, role }
 import ../helpers { enter, keep_only, set_dials }
+import ../rules/parts { Part }
 
 with test_tabs
 
@@ -59,4 +60,28 @@ test "a crowded ring is told how many it can take" {
   set_dials(tab, "600", "50", "4")
   tab.click("Take only 544 people")
   expect tab.texts(css(".sum")) == ["544 beds + 0 unhoused = 544 in all"]
+}
+
+test "each room that a part needs is either drawn or listed as left out" {
+  (population, radius, spin) = each((1, 50, 0), (130, 75, 60), (700, 90, 31), (2000, 50, 40))
+  tab = open_tab("/?people={population}&radius={radius}&spin={spin}")
+  var missing = List<Text>()
+  for part in Part.all {
+    needed = population.ceil_div(part.serves)
+    drawn = tab.count(css(".segment[data-part={part.name}]"))
+    if drawn != needed {
+      missing.push("{part.label}: {needed - drawn} of {needed} left out.")
+    }
+  }
+
+  expect tab.texts(css(".misfits strong")) == missing
+  expect tab.count(css(".verdict")) == 0
+}
+
+test "when neither dial alone would do, the offer names both and sets both" {
+  tab = open_tab("/?people=100&radius=50&spin=60")
+  [offer] = tab.texts(css(".remedies button")) else panic("there should be one offer")
+  tab.click(offer)
+  expect offer == "Widen to {tab.value("Ring radius")} m and spin at {tab.value("Spin")} rpm"
+  expect tab.texts(css(".verdict")) == ["Nothing! Every room has a place."]
 }

@@ -39,3 +39,18 @@ test "a room that's moved aside can move another in its turn" {
 
   expect assignment.names() == ["docks observatory", "observatory observatory", "canteens - - -"]
 }
+
+test "a chain of moves can run across nine decks" {
+  // These have from 0.24 to 1.57 g. All but the last are full of a part that can go just one
+  // further.
+  var decks = [6, 10, 14, 22, 26, 27, 29, 37, 39].map(radius => Deck(radius, 60))
+  parts = [Part.observatory, :reactor, :workshops, :clinic, :pool, :farms, :air_works, :water_tanks]
+  for at, part in parts {
+    while decks[at].has_space_for(part) { decks[at].add(Room { part }) }
+  }
+
+  var assignment = Assignment { decks }
+  assignment.add(Room { part: :docks })
+  expect assignment.left_out.is_empty() and assignment.decks[0].rooms_of(:docks) == 1
+  for at, part in parts { expect assignment.decks[at + 1].rooms_of(part) == 1 }
+}
