@@ -95,3 +95,18 @@ test "a bedroom's card counts the beds that it really has" {
   tab.click("Bedrooms 1")
   expect tab.texts(css(".room-card small")) == ["3 beds · weighs 40 t · allows 0.70–1.10 g"]
 }
+
+test "on the largest ring, a click on the last segment of a deck visits and outlines that one" {
+  set_time_limit(2m)
+  tab = open_tab("/?people=1&radius=250&spin=19")
+  tab.set_reduced_motion(true)
+  last = css("[data-deck='1'] [data-slot='93'] > path")
+  tab.click(last)
+  wait(1s)
+  expect address(tab) == "Rim 2, segment 94 of 94"
+
+  (room, outline, frame) =
+    (tab.bounding_box(last), tab.bounding_box(css(".visited")), tab.bounding_box(css(".window")))
+  expect (room.x + room.width / 2.0).is_near(frame.x + frame.width / 2.0, 5.0)
+  expect outline.x.is_near(room.x, 5.0) and outline.y.is_near(room.y, 5.0)
+}

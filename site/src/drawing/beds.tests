@@ -27,9 +27,13 @@ fn expect_span(corners: [F64], start: F64, length: F64) {
   expect sorted[0].is_near(start, 1.0) and sorted[3].is_near(start + length, 1.0)
 }
 
-test "by day, nothing is painted over the decks" {
+test "by day, no bed is faded, and nothing is painted over the decks" {
   tab = open_tab("/?people=75")
-  expect tab.count(css("#cutaway > .deck")) == 5
+  for name in ["opacity", "fill-opacity", "clip-path", "mask", "style"] {
+    expect tab.count(css("#cutaway [{name}] .bed, .bed[{name}], #bed[{name}]")) == 0
+  }
+
+  expect tab.count(css("#cutaway > .deck .bed")) == 75
   expect tab.count(css("#cutaway > .deck ~ :not(.deck):not(defs):not([data-tints])")) == 0
   expect tab.count(css("[data-tints]")) == 5 and tab.count(css("[data-tints] *")) == 0
 }
