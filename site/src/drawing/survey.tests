@@ -91,10 +91,13 @@ pub fn Wedge.has(self, point: Position) -> Bool { @holds(Wedge.around([point], "
 
 // This is only right for a transform that leaves the axle where it is.
 pub fn Wedge.after(self, transform: Str) -> Wedge {
-  Wedge.around([
-    Position { x: 0.0, y: @inner }.after("rotate({@middle - @spread})"),
-    Position { x: 0.0, y: @outer }.after("rotate({@middle + @spread})"),
-  ], transform)
+  Wedge.around(
+    [
+      Position { x: 0.0, y: @inner }.after("rotate({@middle - @spread})"),
+      Position { x: 0.0, y: @outer }.after("rotate({@middle + @spread})"),
+    ],
+    transform,
+  )
 }
 
 pub fn first_overlap(wedges: [Wedge]) -> (Wedge, Wedge)? {

@@ -40,13 +40,12 @@ pub fn Assignment.add(edit self, room: Room) {
   chain = find_bumps(@decks, room.part)
   var homeless = room
   for moves, place in chain {
+    // The places still to come are as the search saw them, since a chain has none twice.
     invariant homeless.part == bumped(old @decks, room.part, chain, moves)
-    invariant moves > 0 or homeless == room
     invariant every later in moves..chain.size {
       part_at(@decks, chain[later]) == part_at(old @decks, chain[later])
     }
 
-    invariant are_built_alike(@decks, old @decks)
     invariant every at, deck in @decks { deck.vacancies() == (old @decks)[at].vacancies() }
     invariant @beds() + homeless.beds == old @beds() + room.beds
     invariant every part: Part {

@@ -20,8 +20,6 @@ pub fn arrange(edit decks: List<Deck>, seed: Int) {
   var rng = random.new(seed)
   spread_and_trim(edit decks, edit rng)
   for _ in 0..most_retries {
-    invariant hold_same_rooms(decks, old decks)
-
     if counterweight(decks) <= close_enough { break }
     var rival = copy decks
     spread_and_trim(edit rival, edit rng)

@@ -39,6 +39,7 @@ pub fn Design.wish_list(self) -> List<Room> {
     result.count(room => room.part == part) == @rooms_needed(part)
   }
 
+  // No comfort comes before a vital room.
   claim every at in 1..result.size { result[at - 1].part.is_vital or not result[at].part.is_vital }
 
   var wishes = List<Wish>()
@@ -68,6 +69,7 @@ fn wishes_for(part: Part, people: Population) -> List<Wish> {
 
   var wishes = List<Wish>()
   for index in 0..part.rooms_for(people) {
+    // Every bedroom is full, but for the last.
     invariant wishes.sum(wish => wish.room.beds)
       == if part == :bedrooms { min(people, index * beds_in_a_bedroom) } else { 0 }
 

@@ -17,6 +17,7 @@ pub fn even_slots(decks: [Deck], edit rng: random.Rng) -> List<List<Int>> {
   var free = decks.map(deck => List.filled_by(deck.segments.size, slot => slot))
   var moves = decks.map(deck => List.filled(deck.segments.size, 0))
   for done, part in heaviest_first {
+    // A deck has a free slot for each of its segments that has yet to choose one.
     invariant every at, deck in decks {
       free[at].size >= heaviest_first[done..].sum(later => segments_with(deck, later))
     }
@@ -58,10 +59,6 @@ fn interleaved(decks: [Deck], part: Part?) -> List<Place> {
   var ranked = List<(Int, Place)>()
   for index, deck in decks {
     invariant every pair in ranked { pair.1.is_in(decks) }
-    invariant every at, other in decks {
-      ranked.count(pair => pair.1.deck == at)
-        == if at < index { segments_with(other, part) } else { 0 }
-    }
 
     var slots = List<Int>()
     for slot, segment in deck.segments {
