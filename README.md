@@ -17,22 +17,34 @@ A web page that grows a cutaway drawing of a spinning space habitat. It works ou
 
 ## The rules
 
-These are proved of the plan that the page draws from, for every design. The claims are in site/src/rules.
+### Proved
 
-1. **A room is only on a deck within its range of gravity.** A deck's gravity is ω²r at its floor, to the nearest 0.01 g. Where rooms are moved aside to make space, the search for those moves isn't proved, and the rule is checked on every move instead.
-2. **A segment has at most one use.** Its type holds one room or none, so this needs no claim.
-3. **The beds plus the unhoused equal the population.** That the page draws just those beds is only tested.
+These are proved of the plan that the page draws from, for every design. The claims are in site/src/rules. No proof reaches the drawing itself, or any text on the page.
+
+1. **A room is only on a deck within its range of gravity,** even when it's moved aside to make space for another. A deck's gravity is ω²r at its floor, to the nearest 0.01 g. The proof takes the ranges and the formula's constant as given, and those are tested.
+2. **A segment has at most one use.** Its type holds one room or none, so this needs no claim. A deck's segments fit round it, no two decks are less than 8 m apart, and the rim has the radius that was asked for.
+3. **The beds plus the unhoused equal the population.**
 4. Each chosen part asks for just enough rooms to serve everyone, and each of those rooms is either built or counted as left out. No other room is built.
-5. No room is left out while a segment that suits it is empty.
+5. No room is left out while a segment that suits it is empty. Vital rooms are ahead of comforts in the list of rooms to build, and adding a room never pushes an earlier one off the station.
 6. Nobody's bed is below 0.70 g or above 1.10 g. If bedrooms are chosen, nobody is unhoused while a deck in that range has an empty segment.
+7. No room is built where it would be useless or dangerous, such as a theater below 0.30 g or a dock above it. These limits are in `is_hazard`, and don't come from the table of parts. Many are wider than the table's, so they only catch a large slip in it.
+8. By day and by night, the people in the rooms plus the unhoused equal the population. Nobody is in a vacant segment, no bedroom has more people than beds, and no other room has more than it has spots to draw them in.
+9. Planning a station, sharing its people among the rooms and finding the changes to offer never panic. The last of those assumes that some library code works as its authors say.
 
-These are only tested.
+### Only tested
 
-- The constant in the gravity formula agrees with the formula in ordinary units.
+- **The three rules in the drawing.** The tests read the SVG back and measure it. No two segments overlap, and each room is where the plan has it, at a radius whose gravity suits it. Each bed is inside a bedroom and clear of the others, and those beds plus the reported unhoused equal the population. Residents and furniture stay in their own rooms. That's done for eight designs, including the largest ring, a crowded one and one with beds in the hub. The shapes of the rooms and bunks are also measured on a deck of every radius. For one design, the browser's layout of each bed is compared with the markup.
+- The gravity agrees with the formula in ordinary units, at every radius and spin.
+- Every figure of every part is the one in the table below.
 - No rearrangement would make space for a room that's left out, and no comfort keeps a vital room out. Generated designs are compared with a model that tries every set of decks.
-- The balance. It comes from a search, which may miss the best arrangement, and a few rooms alone can't always be balanced. The presets come within a tonne, and the page always shows what's left.
-- Each change that's offered makes everything fit.
-- All that's on the screen. Page tests count the beds and residents in the drawing, and read back the figures, lists and tables. The furniture has only been checked by eye.
+- The balance. It comes from a search, which may miss the best arrangement, and a few rooms alone can't always be balanced. The presets come within a tonne. The page always shows what's left, and that figure is compared with the rooms as they're drawn.
+- Each change that's offered makes everything fit, and a change of one dial is the smallest that would.
+- That the searches come to an end.
+- The figures, lists and tables on the screen, which page tests read back.
+
+### Checked at run time, or by eye
+
+The views aren't proved, so their indexes are checked as they run, as is that a room is given no more people than it holds. What the furniture looks like has only been checked by eye. No test looks at pixels, so none would notice a style sheet that made the beds transparent.
 
 ## The parts
 
