@@ -1,8 +1,7 @@
 // Nothing that's made in the page should be lost.
+import random
 import test_tabs { BrowserTab, css, open_tab, role, wait }
 import ./helpers { enter }
-import ./rules/design { Radius }
-import ./rules/gravity { Spin }
 import ./rules/parts { Part }
 
 with test_tabs
@@ -18,43 +17,38 @@ test "a reload keeps a run of quick changes" {
   expect tab.value("Population") == "29"
 }
 
-// A few people are quick to draw.
-type Few = Int where 1 <= it <= 40
-
 type Step =
-  | enter_population(Few)
-  | slide_population(Few)
-  | enter_radius(Radius)
-  | slide_spin(Spin)
-  | tick(Part)
+  | enter_population
+  | slide_population
+  | enter_radius
+  | slide_spin
+  | tick
   | regrow
   | start_again
+  | start_again_and_undo
   | take_offer
-  | undo
-  | pause
 
-type Steps = List<Step> where it.size <= 5
-
-fn carry_out(tab: BrowserTab, step: Step) {
+// The numbers are small, since a small station is quick to draw.
+fn carry_out(tab: BrowserTab, step: Step, edit rng: random.Rng) {
   match step {
-    :enter_population(people) => enter(tab, "Population", "{people}")
-    :slide_population(people) => tab.type("Population slider", "{people}")
-    :enter_radius(radius) => enter(tab, "Ring radius", "{radius}")
-    :slide_spin(spin) => tab.type("Spin slider", "{spin}")
-    :tick(part) => tab.click(role(:checkbox, part.label))
+    :enter_population => enter(tab, "Population", "{rng.between(1, 40)}")
+    :slide_population => tab.type("Population slider", "{rng.between(1, 40)}")
+    :enter_radius => enter(tab, "Ring radius", "{rng.between(50, 80)}")
+    :slide_spin => tab.type("Spin slider", "{rng.between(0, 60)}")
+    :tick => tab.click(role(:checkbox, Part.all[rng.below(Part.all.size)].label))
     :regrow => tab.click("Regrow")
     :start_again => tab.click("Outpost")
-    :take_offer => click_any(tab, css(".remedies button:first-of-type"))
-    :undo => if tab.count(role(:button, "Undo")) > 0 {
-      tab.press("f8")
-      tab.press("enter")
+    :start_again_and_undo => {
+      tab.click("Regrow")
+      wait(11s)
+      tab.click("Outpost")
+      tab.click("Undo")
     }
-    :pause => wait(11s)
+    :take_offer => {
+      tab.type("Spin slider", "0")
+      tab.click(css(".remedies button:first-of-type"))
+    }
   }
-}
-
-fn click_any(tab: BrowserTab, target: Str) {
-  if tab.count(target) > 0 { tab.click(target) }
 }
 
 // The dials, the parts that are ticked, and how the rooms are arranged on the outer decks.
@@ -67,12 +61,15 @@ fn design_shown(tab: BrowserTab) -> List<Text> {
   dials + tab.texts(css(".choice:has(:checked) label")) + rooms
 }
 
-test "whatever was done, a reload shows the same design" (steps: Steps) {
+test "whatever was just done, the address opens the design that's shown" {
   set_time_limit(5m)
+  var rng = random.new(each(1, 2, 3)), steps: List<Step> = Step.all
+  rng.shuffle(edit steps)
   tab = open_tab("/?people=20&radius=50&spin=30")
-  for step in steps { carry_out(tab, step) }
-
-  before = design_shown(tab)
-  tab.reload()
-  expect design_shown(tab) == before
+  for step in steps {
+    carry_out(tab, step, edit rng)
+    reopened = open_tab(tab.address())
+    expect design_shown(reopened) == design_shown(tab)
+    reopened.close()
+  }
 }
