@@ -6,14 +6,15 @@ import ./rules/gravity { Spin }
 import ./rules/parts { Part }
 import ./rules/station { grow }
 
-pub var wanted = link.design_from(name => router.query(name))
+// The design is kept only in the address, so a reload or a link can't differ from what's shown.
+pub live wanted = link.design_from(name => router.query(name))
 pub live grown = grow(@wanted)
 
-pub fn set_population(population: Population) { @wanted.population = population }
+pub fn set_population(population: Population) { adopt(Design { ..@wanted, population }) }
 
-pub fn set_radius(radius: Radius) { @wanted.radius = radius }
+pub fn set_radius(radius: Radius) { adopt(Design { ..@wanted, radius }) }
 
-pub fn set_spin(spin: Spin) { @wanted.spin = spin }
+pub fn set_spin(spin: Spin) { adopt(Design { ..@wanted, spin }) }
 
 pub live is_sliding = slider_moved.running
 
@@ -24,21 +25,11 @@ pub action slider_moved() {
 }
 
 pub fn choose(part: Part, is_chosen: Bool) {
-  @wanted.parts =
-    Part.all.filter(other => if other == part { is_chosen } else { @wanted.parts.has(other) })
+  parts = Part.all.filter(other => if other == part { is_chosen } else { @wanted.parts.has(other) })
+  adopt(Design { ..@wanted, parts })
 }
 
-pub fn adopt(design: Design) { @wanted = design }
+pub fn adopt(design: Design) { router.replace(link.address_of(design)) }
 
 // Arranges the same rooms in another way.
-pub fn regrow() { @wanted.seed = @wanted.seed +% 1 }
-
-pub fn update_address() { router.replace(link.address_of(@wanted)) }
-
-// Browsers limit how often the address may change, so this waits for a slider to come to rest.
-task keep_address {
-  restart on @wanted
-
-  await sleep(300ms)
-  if link.design_from(name => router.query(name)) != @wanted { update_address() }
-}
+pub fn regrow() { adopt(Design { ..@wanted, seed: @wanted.seed +% 1 }) }

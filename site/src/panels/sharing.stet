@@ -1,10 +1,10 @@
 // Ways to take a station away from the page.
 import browser
 import icons { Icon }
-import router
 import widgets/toasts
 import ../camera
 import ../drawing/paint { night }
+import ../link { address_of }
 import ../state
 
 pub view Sharing() {
@@ -20,8 +20,7 @@ pub view Sharing() {
 action copy_link() {
   skip if running
 
-  state.update_address()
-  if await Clipboard.write("{window.origin}{router.url}") {
+  if await Clipboard.write("{window.origin}{window.location.pathname}{address_of(state.wanted)}") {
     toasts.show("The link is copied.", kind: :success)
   } else {
     toasts.show("This browser wouldn’t copy it. The link is in the address bar.", kind: :warning)
