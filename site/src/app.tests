@@ -79,3 +79,10 @@ test "on a phone, a change leaves the page where it is, and the directory scroll
   wait(1s)
   expect 0.0 < tab.bounding_box(css(".window")).y < 380.0
 }
+
+test "Copy link works straight after a population has been typed" {
+  tab = open_tab("/")
+  tab.type("Population", "900")
+  tab.click("Copy link")
+  expect (tab.copied() else "").contains("people=900&")
+}
