@@ -86,3 +86,18 @@ test "Copy link works straight after a population has been typed" {
   tab.click("Copy link")
   expect (tab.copied() else "").contains("people=900&")
 }
+
+// A field loses the focus when the next click begins, so any change could move that click's target.
+test "leaving a field changes nothing on the page" {
+  set_time_limit(2m)
+  tab = open_tab("/?people=20")
+  fields = tab.count(css("input:not([type=range]):not([type=checkbox])"))
+  entries = [("Population", "35"), ("Ring radius", "60"), ("Spin", "2.5")]
+  expect entries.size == fields
+  for (field, text) in entries {
+    tab.type(field, text)
+    before = tab.screen()
+    tab.press("tab")
+    expect tab.screen() == before and tab.value(field) == text
+  }
+}
