@@ -1,5 +1,5 @@
 // The three numbers that shape the station. Each has a slider, and a field for an exact value.
-import ../rules/design { largest_radius, most_people, smallest_radius }
+import ../rules/design { Population, Radius, largest_radius, most_people, smallest_radius }
 import ../rules/gravity { Spin, fastest_spin, seconds_a_turn }
 import ../state
 import ../words { in_g, in_rpm }
@@ -8,6 +8,21 @@ type Tenths = Decimal(1)
 type Rpm = Tenths where 0 <= it.units <= fastest_spin
 
 pub view Dials() {
+  // A number counts as it's typed. If it waited for the field to be left, the page would shift
+  // under the next click. A tied var goes back to what it had before the edit while the text isn't
+  // valid.
+  var population: Population = state.wanted.population
+  var radius: Radius = state.wanted.radius
+  var rpm: Rpm = as_rpm(state.wanted.spin)
+
+  task follow_design {
+    restart on state.wanted
+
+    @population = state.wanted.population
+    @radius = state.wanted.radius
+    @rpm = as_rpm(state.wanted.spin)
+  }
+
   wanted = state.wanted
 
   <div class="dial">
@@ -17,8 +32,8 @@ pub view Dials() {
       type="number"
       min="1"
       max={most_people}
-      value={wanted.population}
-      on.change={state.set_population(value)}
+      value={edit @population}
+      on.input={state.set_population(@population)}
     />
     <span class="muted">"people"</span>
     <input
@@ -40,8 +55,8 @@ pub view Dials() {
       type="number"
       min={smallest_radius}
       max={largest_radius}
-      value={wanted.radius}
-      on.change={state.set_radius(value)}
+      value={edit @radius}
+      on.input={state.set_radius(@radius)}
     />
     <span class="muted">"m"</span>
     <input
@@ -64,8 +79,8 @@ pub view Dials() {
       min="0"
       max={as_rpm(fastest_spin)}
       step="0.1"
-      value={as_rpm(wanted.spin)}
-      on.change={state.set_spin(value.units)}
+      value={edit @rpm}
+      on.input={state.set_spin(@rpm.units)}
     />
     <span class="muted">"rpm"</span>
     <input
