@@ -73,3 +73,23 @@ test "whatever was just done, the address opens the design that's shown" {
     reopened.close()
   }
 }
+
+test "a design that a preset replaced can be had back after the offer of Undo has gone" {
+  tab = open_tab("/?people=20")
+  enter(tab, "Population", "77")
+  tab.click("Outpost")
+  wait(11s)
+  tab.reload()
+  tab.back()
+  expect tab.value("Population") == "77"
+}
+
+test "changes that an Undo replaced can be had back" {
+  tab = open_tab("/?people=20")
+  tab.click("Outpost")
+  enter(tab, "Population", "77")
+  tab.click("Undo")
+  expect tab.value("Population") == "20"
+  tab.back()
+  expect tab.value("Population") == "77" and tab.value("Ring radius") == "57"
+}
