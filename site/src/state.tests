@@ -93,3 +93,22 @@ test "changes that an Undo replaced can be had back" {
   tab.back()
   expect tab.value("Population") == "77" and tab.value("Ring radius") == "57"
 }
+
+// A dial or a tick can be put back by hand, but what a button did can't.
+test "Back undoes whatever any button did to the design" {
+  set_time_limit(5m)
+  tab = open_tab("/?people=20&radius=80&spin=30")
+  before = design_shown(tab)
+  var undone = List<Text>()
+  for label in tab.texts(css(".workbench button")).filter(label => label != "") {
+    address = tab.address()
+    tab.click(css(".workbench button", text: label))
+    if tab.address() == address { continue }
+    tab.back()
+    expect design_shown(tab) == before
+    undone.push(label)
+  }
+
+  expect undone
+    == ["Regrow", "Spin at 3.2 rpm", "Widen to 89 m", "Outpost", "Village", "Town", "City"]
+}
