@@ -13,7 +13,8 @@ A web page that grows a cutaway drawing of a spinning space habitat. It works ou
 - **What wouldn't fit** lists the rooms that were left out, says why, and offers changes that would make everything fit.
 - **Click a room** to bring it upright and close. The arrow buttons walk round the ring and between decks. From the keyboard, use **Step inside** or **Go and see**, and Escape to leave.
 - **Night**, **Gravity** and **Weight** are other views of the same station. **Watch it turn** spins it at its real speed, and **Regrow** arranges the same rooms in another way.
-- The design is kept in the address, so **Copy link** shares it. **Save drawing** downloads the wheel as an SVG file.
+- The design is kept in the address, so it outlasts a reload, and **Copy link** shares it. The browser's **Back** button undoes a preset, an offered change, a Regrow or an Undo.
+- **Save drawing** downloads the wheel as an SVG file.
 
 ## The rules
 

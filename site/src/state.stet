@@ -10,11 +10,11 @@ import ./rules/station { grow }
 pub live wanted = link.design_from(name => router.query(name))
 pub live grown = grow(@wanted)
 
-pub fn set_population(population: Population) { adopt(Design { ..@wanted, population }) }
+pub fn set_population(population: Population) { adjust(Design { ..@wanted, population }) }
 
-pub fn set_radius(radius: Radius) { adopt(Design { ..@wanted, radius }) }
+pub fn set_radius(radius: Radius) { adjust(Design { ..@wanted, radius }) }
 
-pub fn set_spin(spin: Spin) { adopt(Design { ..@wanted, spin }) }
+pub fn set_spin(spin: Spin) { adjust(Design { ..@wanted, spin }) }
 
 pub live is_sliding = slider_moved.running
 
@@ -26,10 +26,16 @@ pub action slider_moved() {
 
 pub fn choose(part: Part, is_chosen: Bool) {
   parts = Part.all.filter(other => if other == part { is_chosen } else { @wanted.parts.has(other) })
-  adopt(Design { ..@wanted, parts })
+  adjust(Design { ..@wanted, parts })
 }
 
-pub fn adopt(design: Design) { router.replace(link.address_of(design)) }
+// A dial or a tick is easy to put back, so it adds nothing to the browser's history.
+fn adjust(design: Design) { router.replace(link.address_of(design)) }
+
+// The design that this replaces stays in the history, and Back returns to it.
+pub fn adopt(design: Design) {
+  if design != @wanted { router.step(link.address_of(design)) }
+}
 
 // Arranges the same rooms in another way.
 pub fn regrow() { adopt(Design { ..@wanted, seed: @wanted.seed +% 1 }) }
