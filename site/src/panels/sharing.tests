@@ -31,3 +31,11 @@ test "the saved drawing has every bed, and the shapes that it uses" {
   expect drawing.split_text(`href="#bed"`).list().size == 37 + 1
   expect drawing.contains(`id="bed"`) and drawing.contains(`id="room-4-docks-0"`)
 }
+
+test "a drawing that's saved just after a slider has moved has its residents" {
+  tab = open_tab("/?people=20")
+  tab.type("Population slider", "37")
+  tab.click("Save drawing")
+  expect becomes_true(5s, () => tab.downloads().size == 1)
+  expect tab.downloads()[0].text().split_text(`href="#person-`).list().size == 37 + 1
+}
