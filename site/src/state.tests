@@ -1,6 +1,6 @@
 // Nothing that's made in the page should be lost.
 import random
-import test_tabs { BrowserTab, css, open_tab, role, wait }
+import test_tabs { BrowserTab, becomes_true, css, open_tab, role, wait }
 import ./helpers { enter }
 import ./rules/parts { Part }
 
@@ -71,6 +71,25 @@ test "whatever was just done, the address opens the design that's shown" {
     reopened = open_tab(tab.address())
     expect design_shown(reopened) == design_shown(tab)
     reopened.close()
+  }
+}
+
+fn saved_drawing(tab: BrowserTab) -> Text {
+  saved = tab.downloads().size
+  tab.click("Save drawing")
+  expect becomes_true(5s, () => tab.downloads().size > saved)
+  tab.downloads()[saved].text()
+}
+
+test "whatever was just done, a drawing that's saved at once is the finished one" {
+  set_time_limit(5m)
+  var rng = random.new(1)
+  tab = open_tab("/?people=20&radius=50&spin=40")
+  for step in Step.all {
+    carry_out(tab, step, edit rng)
+    at_once = saved_drawing(tab)
+    wait(1s)
+    expect at_once == saved_drawing(tab)
   }
 }
 
