@@ -24,6 +24,8 @@ pub action slider_moved() {
   await sleep(350ms)
 }
 
+pub fn stop_sliding() { slider_moved.stop() }
+
 pub fn choose(part: Part, is_chosen: Bool) {
   parts = Part.all.filter(other => if other == part { is_chosen } else { @wanted.parts.has(other) })
   adjust(Design { ..@wanted, parts })

@@ -28,7 +28,13 @@ action copy_link() {
 }
 
 // The cutaway takes no colors from a style sheet, so its markup stands alone as a file.
-fn save_drawing() {
+action save_drawing() {
+  skip if running
+
+  // Just after a slider has moved, the page has only a draft.
+  state.stop_sliding()
+  await next_draw()
+
   cutaway = document.get_element_by_id("cutaway") else panic("the cutaway is always drawn")
   drawing = """
     <svg xmlns="http://www.w3.org/2000/svg" viewBox="0 0 2000 2000">
