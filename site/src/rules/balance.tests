@@ -49,13 +49,23 @@ test "the search ends only when it's done or no swap would help" (design: Design
 
 expect grow(Design { seed: 1 }).decks != grow(Design { seed: 2 }).decks
 
-test "two reactors are kept apart even when they're on different decks" {
+fn angles_of(part: Part, decks: [Deck]) -> List<F64> {
   var angles = List<F64>()
-  for deck in grow(Design { seed: u16(each(0..40)) }).decks {
+  for deck in decks {
     for slot, segment in deck.segments {
-      if segment?.part == :reactor { angles.push(deck.angle_of(slot)) }
+      if segment?.part == part { angles.push(deck.angle_of(slot)) }
     }
   }
 
-  expect angles.size == 2 and 90.0 <= (angles[0] - angles[1]).abs() <= 270.0
+  angles.sorted_by(angle => angle.sort_key())
+}
+
+test "two reactors are kept apart even when they're on different decks" {
+  angles = angles_of(:reactor, grow(Design { seed: u16(each(0..40)) }).decks)
+  expect angles.size == 2 and 90.0 <= angles[1] - angles[0] <= 270.0
+}
+
+test "two reactors in the hub aren't put side by side to trim the balance" {
+  angles = angles_of(:reactor, grow(Design { radius: 90, spin: 34 }).decks)
+  expect angles.size == 2 and 90.0 <= angles[1] - angles[0] <= 270.0
 }
