@@ -1,6 +1,7 @@
+import ./advice { remedies }
 import ./design { Design }
 import ./parts { Part }
-import ./station { grow }
+import ./station { Station, grow }
 
 fn hub_with(parts: [Part]) -> List<Deck> {
   var hub = Deck(21, 33)
@@ -68,4 +69,24 @@ test "two reactors are kept apart even when they're on different decks" {
 test "two reactors in the hub aren't put side by side to trim the balance" {
   angles = angles_of(:reactor, grow(Design { radius: 90, spin: 34 }).decks)
   expect angles.size == 2 and 90.0 <= angles[1] - angles[0] <= 270.0
+}
+
+// A station that has every vital part and these comforts, on a ring where they all fit.
+fn complete_station(wish: Design) -> Station {
+  parts = Part.all.filter(part => part.is_vital or wish.parts.has(part))
+  design = Design { ..wish, parts }
+  grow(remedies(design).first() else design)
+}
+
+test "a complete station's heavy rooms go right round the wheel" (wish: Design) {
+  decks = complete_station(wish).decks
+  for part in [Part.reactor, :water_tanks, :pool] {
+    angles = angles_of(part, decks)
+
+    // No gap between them is more than a quarter of a turn wider than its even share.
+    for at, angle in angles {
+      next = angles.get(at + 1) else angles[0] + 360.0
+      expect next - angle <= 360.0 / F64(angles.size) + 90.001
+    }
+  }
 }
