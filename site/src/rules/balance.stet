@@ -46,18 +46,21 @@ pub fn counterweight(decks: [Deck]) -> F64 { moment(decks).length() / F64(decks[
 
 type Swap { deck: Int, slot: Int, other_slot: Int }
 
-// Neighbors are tried first, since trading those does least harm to the even spacing.
+// Light rooms and neighbors are tried first, since trading those does least harm to the spread of
+// the heavy ones.
 fn next_swap(decks: [Deck]) -> Swap? {
   if counterweight(decks) <= close_enough { return none }
-  for reach in [1, 3, decks[0].segments.size / 2] {
-    if best_swap(decks, reach) is some(swap) { return swap }
+  for may_move_heavy in [false, true] {
+    for reach in [1, 3, decks[0].segments.size / 2] {
+      if best_swap(decks, reach, may_move_heavy) is some(swap) { return swap }
+    }
   }
 
   none
 }
 
 // Of the swaps between segments at most `reach` apart, finds the one that helps most, if any does.
-fn best_swap(decks: [Deck], reach: Size) -> Swap? {
+fn best_swap(decks: [Deck], reach: Size, may_move_heavy: Bool) -> Swap? {
   claim if result is some(swap) {
     Place { deck: swap.deck, slot: swap.slot }.is_in(decks)
       and Place { deck: swap.deck, slot: swap.other_slot }.is_in(decks)
@@ -72,7 +75,9 @@ fn best_swap(decks: [Deck], reach: Size) -> Swap? {
     for slot, segment in deck.segments {
       for step in 1..=reach {
         other_slot = (slot + step) % arms.size
-        moved = tonnes(segment) - tonnes(deck.segments[other_slot])
+        other = deck.segments[other_slot]
+        if not may_move_heavy and (is_heavy(segment) or is_heavy(other)) { continue }
+        moved = tonnes(segment) - tonnes(other)
         after = before.plus(arms[other_slot].minus(arms[slot]).times(moved)).length()
         if after < least {
           (best, least) = (Swap { deck: index, slot, other_slot }, after)
@@ -100,3 +105,5 @@ fn arms_of(deck: Deck) -> List<Vector> {
 }
 
 fn tonnes(segment: Room?) -> F64 { F64(segment?.part.tonnes else 0) }
+
+fn is_heavy(segment: Room?) -> Bool { segment is some(room) and room.part.is_heavy() }
