@@ -90,3 +90,9 @@ test "a complete station's heavy rooms go right round the wheel" (wish: Design) 
     }
   }
 }
+
+test "a small crew's tank isn't hung on the rim, where nothing could offset it" {
+  vital = Part.all.filter(part => part.is_vital)
+  station = grow(Design { population: 60, radius: 240, spin: 24, parts: vital })
+  expect station.left_out.is_empty() and counterweight(station.decks) < 1.0
+}
