@@ -96,3 +96,9 @@ test "a small crew's tank isn't hung on the rim, where nothing could offset it" 
   station = grow(Design { population: 60, radius: 240, spin: 24, parts: vital })
   expect station.left_out.is_empty() and counterweight(station.decks) < 1.0
 }
+
+// A small crew is the hard case, since it has few rooms to offset the tank and the reactor.
+test "a complete station is within 10 t of balance" (wish: Design, is_small: Bool) {
+  population = if is_small { wish.population % 100 + 1 } else { wish.population }
+  expect counterweight(complete_station(Design { ..wish, population }).decks) < 10.0
+}
