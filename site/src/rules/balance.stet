@@ -3,7 +3,7 @@
 import random
 import ./deck { Deck, Place, hold_same_rooms }
 import ./design { Room }
-import ./spacing { even_slots }
+import ./spacing { even_slots, has_clump }
 import ./vector { Vector }
 
 // The search stops once a counterweight of this many tonnes, at the rim, would true the wheel.
@@ -11,7 +11,11 @@ const close_enough = 0.4
 const most_swaps = 400
 const most_retries = 5
 
-// A search by swaps can get stuck short of its goal, so this keeps the best of a few.
+// Heavy rooms may be bunched together only if that saves more than this many tonnes.
+const clump_tonnes = 5.0
+
+// A search by swaps can get stuck short of its goal, or undo the spread of the heavy rooms, so this
+// keeps the best of a few.
 pub fn arrange(edit decks: List<Deck>, seed: Int) {
   proved require not decks.is_empty()
   claim hold_same_rooms(decks, old decks)
@@ -20,11 +24,15 @@ pub fn arrange(edit decks: List<Deck>, seed: Int) {
   var rng = random.new(seed)
   spread_and_trim(edit decks, edit rng)
   for _ in 0..most_retries {
-    if counterweight(decks) <= close_enough { break }
+    if fault(decks) <= close_enough { break }
     var rival = copy decks
     spread_and_trim(edit rival, edit rng)
-    if counterweight(rival) < counterweight(decks) { decks = rival }
+    if fault(rival) < fault(decks) { decks = rival }
   }
+}
+
+fn fault(decks: [Deck]) -> F64 {
+  counterweight(decks) + if has_clump(decks) { clump_tonnes } else { 0.0 }
 }
 
 fn spread_and_trim(edit decks: List<Deck>, edit rng: random.Rng) {
@@ -46,21 +54,18 @@ pub fn counterweight(decks: [Deck]) -> F64 { moment(decks).length() / F64(decks[
 
 type Swap { deck: Int, slot: Int, other_slot: Int }
 
-// Light rooms and neighbors are tried first, since trading those does least harm to the spread of
-// the heavy ones.
+// Neighbors are tried first, since trading those does least harm to the even spacing.
 fn next_swap(decks: [Deck]) -> Swap? {
   if counterweight(decks) <= close_enough { return none }
-  for may_move_heavy in [false, true] {
-    for reach in [1, 3, decks[0].segments.size / 2] {
-      if best_swap(decks, reach, may_move_heavy) is some(swap) { return swap }
-    }
+  for reach in [1, 3, decks[0].segments.size / 2] {
+    if best_swap(decks, reach) is some(swap) { return swap }
   }
 
   none
 }
 
 // Of the swaps between segments at most `reach` apart, finds the one that helps most, if any does.
-fn best_swap(decks: [Deck], reach: Size, may_move_heavy: Bool) -> Swap? {
+fn best_swap(decks: [Deck], reach: Size) -> Swap? {
   claim if result is some(swap) {
     Place { deck: swap.deck, slot: swap.slot }.is_in(decks)
       and Place { deck: swap.deck, slot: swap.other_slot }.is_in(decks)
@@ -75,9 +80,7 @@ fn best_swap(decks: [Deck], reach: Size, may_move_heavy: Bool) -> Swap? {
     for slot, segment in deck.segments {
       for step in 1..=reach {
         other_slot = (slot + step) % arms.size
-        other = deck.segments[other_slot]
-        if not may_move_heavy and (is_heavy(segment) or is_heavy(other)) { continue }
-        moved = tonnes(segment) - tonnes(other)
+        moved = tonnes(segment) - tonnes(deck.segments[other_slot])
         after = before.plus(arms[other_slot].minus(arms[slot]).times(moved)).length()
         if after < least {
           (best, least) = (Swap { deck: index, slot, other_slot }, after)
@@ -105,5 +108,3 @@ fn arms_of(deck: Deck) -> List<Vector> {
 }
 
 fn tonnes(segment: Room?) -> F64 { F64(segment?.part.tonnes else 0) }
-
-fn is_heavy(segment: Room?) -> Bool { segment is some(room) and room.part.is_heavy() }

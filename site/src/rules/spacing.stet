@@ -47,6 +47,24 @@ pub fn even_slots(decks: [Deck], edit rng: random.Rng) -> List<List<Int>> {
   moves
 }
 
+// Whether the rooms of some heavy part leave a gap that's over a quarter of a turn wider than it
+// would be if they were evenly spaced.
+pub fn has_clump(decks: [Deck]) -> Bool {
+  Part.all.any(part => part.is_heavy() and is_clumped(decks, part))
+}
+
+fn is_clumped(decks: [Deck], part: Part) -> Bool {
+  angles = interleaved(decks, part)
+    .map(place => decks[place.deck].angle_of(place.slot))
+    .sorted_by(angle => angle.sort_key())
+  for at, angle in angles {
+    next = angles.get(at + 1) else angles[0] + 360.0
+    if next - angle > 360.0 / F64(angles.size) + 90.0 { return true }
+  }
+
+  false
+}
+
 // Lists a part's places with the decks taking turns, so that each deck's share goes right round.
 fn interleaved(decks: [Deck], part: Part?) -> List<Place> {
   claim every place in result { place.is_in(decks) }
