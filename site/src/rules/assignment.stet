@@ -7,6 +7,10 @@ import ./parts { Part }
 
 pub data Assignment { decks: List<Deck>, left_out: List<Room> = [] }
 
+// How a room chooses among the decks that have space for it. An `even` layout fills them all alike.
+// `heavy_inward` puts heavy rooms near the axle, where they pull least, and light ones far out.
+pub type Layout = even | heavy_inward
+
 // These count the rooms that were left out as well as those on the decks.
 pub spec fn Assignment.beds(self) -> Int {
   @decks.sum(deck => deck.beds()) + @left_out.sum(room => room.beds)
@@ -24,7 +28,7 @@ pub spec fn Assignment.wastes_no_space(self) -> Bool {
 
 // Finds a deck for one more room, or leaves it out. Rooms that came earlier may be moved for it,
 // but they keep a place on board.
-pub fn Assignment.add(edit self, room: Room) {
+pub fn Assignment.add(edit self, room: Room, layout: Layout = :even) {
   claim are_built_alike(@decks, old @decks)
   claim @beds() == old @beds() + room.beds
   claim every part: Part {
@@ -55,7 +59,7 @@ pub fn Assignment.add(edit self, room: Room) {
     homeless = @decks[place.deck].exchange(place.slot, homeless)
   }
 
-  if emptiest_deck(@decks, homeless.part) is some(index) {
+  if best_deck(@decks, homeless.part, layout) is some(index) {
     @decks[index].add(homeless)
   } else {
     @left_out.push(homeless)
@@ -72,19 +76,27 @@ pub fn Assignment.balance(edit self, seed: Int) {
   arrange(edit @decks, seed)
 }
 
-// Of the decks that have space for `part`, finds the one with the largest share of vacancies.
-fn emptiest_deck(decks: [Deck], part: Part) -> Int? {
+// Of the decks that have space for `part`, finds the one that the layout favors.
+fn best_deck(decks: [Deck], part: Part, layout: Layout) -> Int? {
   claim (result is none) == every deck in decks { not deck.has_space_for(part) }
   claim if result is some(index) { 0 <= index < decks.size and decks[index].has_space_for(part) }
 
   var best: Int? = none
   for index, deck in decks {
     if not deck.has_space_for(part) { continue }
-    if best is some(rival) and vacant_share(decks[rival]) >= vacant_share(deck) { continue }
+    if best is some(rival) and layout.favor(decks[rival], part) >= layout.favor(deck, part) {
+      continue
+    }
+
     best = index
   }
 
   best
 }
 
-fn vacant_share(deck: Deck) -> F64 { F64(deck.vacancies()) / F64(deck.segments.size) }
+fn Layout.favor(self, deck: Deck, part: Part) -> F64 {
+  match self {
+    :even => F64(deck.vacancies()) / F64(deck.segments.size)
+    :heavy_inward => if part.is_heavy() { -F64(deck.radius) } else { F64(deck.radius) }
+  }
+}

@@ -1,5 +1,6 @@
 // A finished plan. All that the page draws and reports is read from one of these.
-import ./assignment { Assignment }
+import ./assignment { Assignment, Layout }
+import ./balance { counterweight }
 import ./deck { Deck, Place, are_built_alike }
 import ./design { Design, Room }
 import ./gravity { gravity_at }
@@ -40,14 +41,23 @@ pub type Station {
     }
   }
 
+// A wheel that's further off balance than this is laid out again.
+const tolerable_tonnes = 5.0
+
 pub fn grow(design: Design) -> Station {
   claim result.design == design
   claim never panics
 
   levels = hull.levels(design.radius)
   empty_decks = levels.map(level => Deck(level.radius, design.spin))
-  var plan = assign(design.wish_list(), empty_decks)
-  plan.balance(design.seed)
+  rooms = design.wish_list()
+  var plan = lay_out(rooms, empty_decks, :even, design.seed)
+
+  // One heavy room far from the axle can outweigh all the others, however they're arranged.
+  if counterweight(plan.decks) > tolerable_tonnes {
+    rival = lay_out(rooms, empty_decks, :heavy_inward, design.seed)
+    if counterweight(rival.decks) < counterweight(plan.decks) { plan = rival }
+  }
 
   Assignment { decks, left_out } = take plan
   unhoused = if design.parts.has(:bedrooms) {
@@ -59,7 +69,8 @@ pub fn grow(design: Design) -> Station {
   Station { design, levels, decks, left_out, unhoused }
 }
 
-fn assign(rooms: [Room], empty_decks: List<Deck>) -> Assignment {
+fn lay_out(rooms: [Room], empty_decks: List<Deck>, layout: Layout, seed: Int) -> Assignment {
+  proved require not empty_decks.is_empty()
   proved require every deck in empty_decks {
     deck.beds() == 0 and every part: Part { deck.rooms_of(part) == 0 }
   }
@@ -77,9 +88,10 @@ fn assign(rooms: [Room], empty_decks: List<Deck>) -> Assignment {
       plan.rooms_of(part) == rooms[..at].count(room => room.part == part)
     }
 
-    plan.add(next)
+    plan.add(next, layout: layout)
   }
 
+  plan.balance(seed)
   plan
 }
 
