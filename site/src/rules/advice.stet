@@ -8,6 +8,7 @@ import ./parts { Part }
 // Each result is a design in which everything fits. There are none if `design` is one already.
 pub fn remedies(design: Design) -> List<Design> {
   claim never panics
+  claim terminates
 
   if everything_fits(design) { return [] }
 

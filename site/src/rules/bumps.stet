@@ -12,20 +12,33 @@ pub fn find_bumps(decks: [Deck], part: Part) -> List<Place> {
   claim result.is_empty()
     or any deck in decks { deck.has_space_for(bumped(decks, part, result, result.size)) }
   claim never panics
+  claim terminates
 
-  var chains = Deque<(Part, List<Place>)>(), tried: List<Part> = [part]
+  var chains = Deque<(Part, List<Place>)>()
+  var untried: List<Part> = Part.all.filter(other => other != part)
   chains.push_back((part, []))
   while chains.pop_front() is some((homeless, chain)) {
-    invariant every lead in chains { is_lead(decks, part, tried, lead.0, lead.1) }
+    invariant every lead in chains { is_lead(decks, part, untried, lead.0, lead.1) }
+    decreases chains.size + untried.size
 
     if decks.any(deck => deck.has_space_for(homeless)) { return chain }
 
+    // Each new chain uses up a part, so the search ends.
+    spec steps_left = chains.size + untried.size
     for index, deck in decks {
+      invariant chains.size + untried.size <= steps_left
+      invariant is_lead(decks, part, untried, homeless, chain)
+      invariant every lead in chains { is_lead(decks, part, untried, lead.0, lead.1) }
+
       if not homeless.allows(deck.gravity) { continue }
       for slot, segment in deck.segments {
+        invariant chains.size + untried.size <= steps_left
+        invariant is_lead(decks, part, untried, homeless, chain)
+        invariant every lead in chains { is_lead(decks, part, untried, lead.0, lead.1) }
+
         room = segment else continue
-        if tried.has(room.part) { continue }
-        tried.push(room.part)
+        if not untried.has(room.part) { continue }
+        untried.retain(other => other != room.part)
         chains.push_back((room.part, chain + [Place { deck: index, slot }]))
       }
     }
@@ -56,8 +69,16 @@ pub spec fn is_chain(decks: [Deck], part: Part, chain: [Place]) -> Bool {
 
 // A chain that's being followed has only bumped parts that were tried, so a room of any other part
 // is in a place that it hasn't been to.
-spec fn is_lead(decks: [Deck], part: Part, tried: [Part], homeless: Part, chain: [Place]) -> Bool {
+spec fn is_lead(
+  decks: [Deck],
+  part: Part,
+  untried: [Part],
+  homeless: Part,
+  chain: [Place],
+) -> Bool {
   is_chain(decks, part, chain)
     and homeless == bumped(decks, part, chain, chain.size)
-    and every place in chain { part_at(decks, place) is some(moved) and tried.has(moved) }
+    and every place in chain {
+      part_at(decks, place) is some(moved) and not untried.has(moved)
+    }
 }

@@ -15,6 +15,7 @@ pub fn headcounts(station: Station, hour: Hour) -> List<List<Int>> {
   claim result.size == station.decks.size
   claim every at, deck in station.decks { has_room_for(deck.segments, result[at]) }
   claim never panics
+  claim terminates
 
   segments = station.decks.flat_map(deck => deck.segments)
   proof keeps_beds(station.decks)

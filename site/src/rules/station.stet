@@ -47,6 +47,7 @@ const tolerable_tonnes = 5.0
 pub fn grow(design: Design) -> Station {
   claim result.design == design
   claim never panics
+  claim terminates
 
   levels = hull.levels(design.radius)
   empty_decks = levels.map(level => Deck(level.radius, design.spin))
