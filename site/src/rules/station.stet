@@ -84,6 +84,7 @@ fn lay_out(rooms: [Room], empty_decks: List<Deck>, layout: Layout, seed: Int) ->
 
   var plan = Assignment { decks: empty_decks }
   for at, next in rooms {
+    // Every bed and room so far is on a deck or has been left out.
     invariant plan.beds() == rooms[..at].sum(room => room.beds)
     invariant every part: Part {
       plan.rooms_of(part) == rooms[..at].count(room => room.part == part)
