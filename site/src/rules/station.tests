@@ -61,3 +61,9 @@ test "both layouts leave out the same rooms" (design: Design, has_all: Bool) {
   expect lay_out(rooms, decks, :even, 1).left_out
     == lay_out(rooms, decks, :heavy_inward, 1).left_out
 }
+
+test "a second layout is only kept if it's better balanced" (design: Design) {
+  decks = hull.levels(design.radius).map(level => Deck(level.radius, design.spin))
+  first = lay_out(design.wish_list(), decks, :even, design.seed)
+  expect counterweight(grow(design).decks) <= counterweight(first.decks)
+}
