@@ -7,9 +7,20 @@ A web page that grows a cutaway drawing of a spinning space habitat. It works ou
     stet prove          # proves the claims
     stet release        # writes the site to site/dist
 
+## Questions for the owner
+
+The brief doesn't settle these. Each says what's built, and what could be built instead.
+
+1. **Should a room's range hold at its floor, or all through it?** It holds at the floor. Gravity is weaker higher up, and the top bunks are 5.3 m above it, so some of the Outpost's have 0.63 g, and one in the hub can have 0.53 g. Holding every bunk to 0.70 g would leave fewer decks for bedrooms, and the Outpost would need changing.
+2. **Should a range be compared with the exact gravity?** It's compared with the rounded figure that the page shows, so a room can be up to 0.005 g outside it. The Outpost's dock has 0.304 g, and its limit is 0.30 g. With the exact figure, a deck that's labeled 0.30 g could refuse a dock.
+3. **When space is short, should beds come before the other vital parts?** They share it. With 545 people, 50 m and 4 rpm there are 320 beds, with air and food for those people. Beds first would give 544, and almost nothing to live on.
+4. **Should the page warn of a missing vital part?** It warns only of bedrooms. With air works unticked, it still says that every room has a place.
+5. **Should a very bare station be given ballast?** It's left off balance, and the page says by how much. A lone pool with a dock and a flying hall is 371 t off, for 100 people at 66 m and 2.2 rpm. Ballast would balance any wheel, but it's a room that nobody chose.
+6. **Are the figures under The parts acceptable?** They're invented, and so are the limits in `is_hazard`.
+
 ## Using it
 
-- Set the **population**, **ring radius** and **spin**, and tick the parts that you want. Or start from one of four presets.
+- Set the **population**, **ring radius** and **spin**, and tick the parts that you want. A number counts as you type it. Or start from one of four presets.
 - **What wouldn't fit** lists the rooms that were left out, says why, and offers changes that would make everything fit.
 - **Click a room** to bring it upright and close. The arrow buttons walk round the ring and between decks. From the keyboard, use **Step inside** or **Go and see**, and Escape to leave.
 - **Night**, **Gravity** and **Weight** are other views of the same station. **Watch it turn** spins it at its real speed, and **Regrow** arranges the same rooms in another way.
@@ -27,10 +38,10 @@ These are proved of the plan that the page draws from, for every design. The cla
 3. **The beds plus the unhoused equal the population.**
 4. Each chosen part asks for just enough rooms to serve everyone, and each of those rooms is either built or counted as left out. No other room is built.
 5. No room is left out while a segment that suits it is empty. Vital rooms are ahead of comforts in the list of rooms to build, and adding a room never pushes an earlier one off the station.
-6. Nobody's bed is below 0.70 g or above 1.10 g. If bedrooms are chosen, nobody is unhoused while a deck in that range has an empty segment.
+6. No bedroom is on a deck below 0.70 g or above 1.10 g. That's the gravity at its floor, and the upper bunks have less. If bedrooms are chosen, nobody is unhoused while a deck in that range has an empty segment.
 7. No room is built where it would be useless or dangerous, such as a theater below 0.30 g or a dock above it. These limits are in `is_hazard`, and don't come from the table of parts. Many are wider than the table's, so they only catch a large slip in it.
 8. By day and by night, the people in the rooms plus the unhoused equal the population. Nobody is in a vacant segment, no bedroom has more people than beds, and no other room has more than it has spots to draw them in.
-9. Planning a station, sharing its people among the rooms and finding the changes to offer never panic. The last of those assumes that some library code works as its authors say.
+9. Planning a station, sharing its people among the rooms and finding the changes to offer always come to an end, and never panic. The last of those assumes that some library code works as its authors say.
 
 ### Only tested
 
@@ -38,9 +49,9 @@ These are proved of the plan that the page draws from, for every design. The cla
 - The gravity agrees with the formula in ordinary units, at every radius and spin.
 - Every figure of every part is the one in the table below.
 - No rearrangement would make space for a room that's left out, and no comfort keeps a vital room out. Generated designs are compared with a model that tries every set of decks.
-- The balance. It comes from a search, which may miss the best arrangement, and a few rooms alone can't always be balanced. The presets come within a tonne. The page always shows what's left, and that figure is compared with the rooms as they're drawn.
+- The balance. It comes from a search, which may miss the best arrangement, and the claims would allow any. The presets come within a tonne. Generated stations that have every vital part, and space for every room, come within 10 t, and have their reactors, tanks and pools each spread round the wheel. A barer station has no such limit. The page always shows what's left, and that figure is compared with the rooms as they're drawn.
 - Each change that's offered makes everything fit, and a change of one dial is the smallest that would.
-- That the searches come to an end.
+- That the design isn't lost. After each kind of change the address opens the same design, and Back undoes whatever a button did to it.
 - The figures, lists and tables on the screen, which page tests read back.
 
 ### Checked at run time, or by eye
@@ -79,10 +90,12 @@ A test compares this table with the one in site/src/rules/parts.stet, so a figur
 - When space is short, the vital parts share it first, in proportion to their needs. So people can be unhoused while a farm is on a deck that would suit a bedroom.
 - Any part can be unticked. Without bedrooms everyone is unhoused, and no other part affects that count except by taking space.
 - "Off balance" is the weight at the rim that would bring the rooms' center of mass onto the axle.
-- While a slider is moving, only the walls and beds are drawn, which keeps it quick.
+- Rooms fill the decks that suit them evenly. If that leaves the wheel more than 5 t off balance, it's laid out again with the heavy rooms near the axle, and the better of the two is kept. So Regrow can change a room's deck.
+- A heavy room weighs 300 t or more. The search accepts up to 5 t more off balance to keep those of one part from bunching together.
+- While a slider is moving, only the walls and beds are drawn, which keeps it quick. A saved drawing is always the finished one.
 
 ## The code
 
-In site/src, rules/ plans the station and has no vars or views. interiors/ has a flat sketch of each room, drawing/ bends those round the wheel, and panels/ has the controls and reports. state.stet holds the design, and camera.stet where you're looking.
+In site/src, rules/ plans the station and has no vars or views. interiors/ has a flat sketch of each room, drawing/ bends those round the wheel, and panels/ has the controls and reports. state.stet keeps the design in the address, and camera.stet holds where you're looking.
 
 The page uses Stet's look, icons, toasts, extra/zoomable and extra/data_table. It leaves out widgets/tabs, since the four views tint one picture and have no panels of their own; widgets/tooltips, since a room's card says the same and works by touch; and extra/panes, since the picture is square and the columns have to reflow on a phone.
