@@ -71,6 +71,13 @@ test "two reactors in the hub aren't put side by side to trim the balance" {
   expect angles.size == 2 and 90.0 <= angles[1] - angles[0] <= 270.0
 }
 
+test "two tanks are kept apart even where most tries of the search bring them together" {
+  parts = Part.all.filter(part => part.is_vital or part == :observatory)
+  angles =
+    angles_of(:water_tanks, grow(Design { population: 101, radius: 51, spin: 35, parts }).decks)
+  expect angles.size == 2 and 90.0 <= angles[1] - angles[0] <= 270.0
+}
+
 // A station that has every vital part and these comforts, on a ring where they all fit.
 fn complete_station(wish: Design) -> Station {
   parts = Part.all.filter(part => part.is_vital or wish.parts.has(part))
