@@ -91,7 +91,7 @@ A test compares this table with the one in site/src/rules/parts.stet, so a figur
 - Any part can be unticked. Without bedrooms everyone is unhoused, and no other part affects that count except by taking space.
 - "Off balance" is the weight at the rim that would bring the rooms' center of mass onto the axle.
 - Rooms fill the decks that suit them evenly. If that leaves the wheel more than 5 t off balance, it's laid out again with the heavy rooms near the axle, and the better of the two is kept. So Regrow can change a room's deck.
-- A heavy room weighs 300 t or more. The search accepts up to 5 t more off balance to keep those of one part from bunching together.
+- The heavy rooms are the reactors, tanks and pools. The search accepts up to 5 t more off balance to keep those of one part from bunching together.
 - While a slider is moving, only the walls and beds are drawn, which keeps it quick. A saved drawing is always the finished one.
 
 ## The code

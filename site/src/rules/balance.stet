@@ -10,6 +10,7 @@ import ./vector { Vector }
 const close_enough = 0.4
 const most_swaps = 400
 const most_retries = 5
+const most_retries_for_a_clump = 30
 
 // Heavy rooms may be bunched together only if that saves more than this many tonnes.
 const clump_tonnes = 5.0
@@ -23,8 +24,8 @@ pub fn arrange(edit decks: List<Deck>, seed: Int) {
 
   var rng = random.new(seed)
   spread_and_trim(edit decks, edit rng)
-  for _ in 0..most_retries {
-    if fault(decks) <= close_enough { break }
+  for retry in 0..most_retries_for_a_clump {
+    if fault(decks) <= close_enough or (retry >= most_retries and not has_clump(decks)) { break }
     var rival = copy decks
     spread_and_trim(edit rival, edit rng)
     if fault(rival) < fault(decks) { decks = rival }

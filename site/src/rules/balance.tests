@@ -85,7 +85,6 @@ fn complete_station(wish: Design) -> Station {
   grow(remedies(design).first() else design)
 }
 
-// Orchards are left out, since a small crew's may have to gather to offset its tank.
 test "a complete station's heavy rooms go right round the wheel" (wish: Design) {
   decks = complete_station(wish).decks
   for part in [Part.reactor, :water_tanks, :pool] {

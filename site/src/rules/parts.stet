@@ -25,7 +25,7 @@ pub table Part | label: Str | lightest: Gravity | heaviest: Gravity | serves: In
 
 pub fn Part.allows(self, gravity: Gravity) -> Bool { @lightest <= gravity <= @heaviest }
 
-pub fn Part.is_heavy(self) -> Bool { @tonnes >= 300 }
+pub fn Part.is_heavy(self) -> Bool { @tonnes >= 500 }
 
 pub fn Part.rooms_for(self, people: Size) -> Size {
   // That's enough for everyone, and one room fewer wouldn't be.
