@@ -7,17 +7,6 @@ A web page that grows a cutaway drawing of a spinning space habitat. It works ou
     stet prove          # proves the claims
     stet release        # writes the site to site/dist
 
-## Questions for the owner
-
-The brief doesn't settle these. Each says what's built, and what could be built instead.
-
-1. **Should a room's range hold at its floor, or all through it?** It holds at the floor. Gravity is weaker higher up, and the top bunks are 5.3 m above it, so some of the Outpost's have 0.63 g, and one in the hub can have 0.53 g. Holding every bunk to 0.70 g would leave fewer decks for bedrooms, and the Outpost would need changing.
-2. **Should a range be compared with the exact gravity?** It's compared with the rounded figure that the page shows, so a room can be up to 0.005 g outside it. The Outpost's dock has 0.304 g, and its limit is 0.30 g. With the exact figure, a deck that's labeled 0.30 g could refuse a dock.
-3. **When space is short, should beds come before the other vital parts?** They share it. With 545 people, 50 m and 4 rpm there are 320 beds, with air and food for those people. Beds first would give 544, and almost nothing to live on.
-4. **Should the page warn of a missing vital part?** It warns only of bedrooms. With air works unticked, it still says that every room has a place.
-5. **Should a very bare station be given ballast?** It's left off balance, and the page says by how much. A lone pool with a dock and a flying hall is 371 t off, for 100 people at 66 m and 2.2 rpm. Ballast would balance any wheel, but it's a room that nobody chose.
-6. **Are the figures under The parts acceptable?** They're invented, and so are the limits in `is_hazard`.
-
 ## Using it
 
 - Set the **population**, **ring radius** and **spin**, and tick the parts that you want. A number counts as you type it. Or start from one of four presets.
@@ -28,6 +17,20 @@ The brief doesn't settle these. Each says what's built, and what could be built 
 - **Save drawing** downloads the wheel as an SVG file.
 
 ## The rules
+
+### Settled by the owner
+
+- A room's range of gravity holds at its deck's floor. Gravity is weaker higher up, so a top bunk can have less.
+- A range includes its ends, and is compared with the rounded gravity that the page shows.
+- When space is short, the vital parts share it first, in proportion to their needs. So people can be unhoused while a farm is on a deck that would suit a bedroom.
+- The figures under The parts and the limits in `is_hazard` are invented, and stand as they are.
+- A vital part serves its rooms that were built, times the people that one room serves, so an unticked one serves nobody. The station **supports** the least that any of the seven serves, and never more than the population.
+- The report always says how many people the station supports. If that isn't everyone, it warns, and names each vital part that serves exactly that few, in the order of the parts list.
+- Each vital part that's unticked gets a warning, and a comfort gets none. The green "Nothing!" appears only when all seven are ticked and no room is left out.
+- There's no ballast. The wheel is called balanced if the figure shown for it is 10.0 t or less, and above that the report warns that it would wobble.
+- Good news and warnings differ in their words, and not only in color. At 1366x768 the bed sum, the people supported and the balance are in sight without scrolling.
+- In the three fields, zeros at the end of the decimals make no difference. A number that's between steps or out of range is refused and keeps the design, and the message says what the field takes.
+- The beds that can be seen, plus the unhoused, equal the population.
 
 ### Proved
 
@@ -85,9 +88,6 @@ A test compares this table with the one in site/src/rules/parts.stet, so a figur
 
 - There are 1 to 2,000 people, the radius is 50 to 250 m, and the spin is 0 to 6 rpm.
 - Decks are 8 m apart. The rim has two to four of them, and from 75 m there's an inner ring. There's always a hub. Every room is one segment, with 192 m² of floor.
-- The parts' ranges, capacities and weights are invented to be plausible. They're listed under The parts.
-- A range includes its ends, and is compared with the rounded gravity that the page shows.
-- When space is short, the vital parts share it first, in proportion to their needs. So people can be unhoused while a farm is on a deck that would suit a bedroom.
 - Any part can be unticked. Without bedrooms everyone is unhoused, and no other part affects that count except by taking space.
 - "Off balance" is the weight at the rim that would bring the rooms' center of mass onto the axle.
 - Rooms fill the decks that suit them evenly. If that leaves the wheel more than 5 t off balance, it's laid out again with the heavy rooms near the axle, and the better of the two is kept. So Regrow can change a room's deck.
