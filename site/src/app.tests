@@ -37,7 +37,7 @@ test "a number that's too large is answered with the limit" {
   tab.type("Population", "5000")
   tab.press("tab")
   wait(1s)
-  expect tab.screen().contains("Population: Value must be less than or equal to 2000.")
+  expect tab.screen().contains("Population: It takes a whole number from 1 to 2,000.")
 }
 
 test "a preset replaces the design, and Undo brings it back" {

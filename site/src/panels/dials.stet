@@ -1,26 +1,25 @@
 // The three numbers that shape the station. Each has a slider, and a field for an exact value.
-import ../rules/design { Population, Radius, largest_radius, most_people, smallest_radius }
-import ../rules/gravity { Spin, fastest_spin, seconds_a_turn }
+import browser
+import ../rules/design { largest_radius, most_people, smallest_radius }
+import ../rules/gravity { Spin, fastest_spin, seconds_a_turn, turns_a_minute }
 import ../state
 import ../words { in_g, in_rpm }
-
-type Tenths = Decimal(1)
-type Rpm = Tenths where 0 <= it.units <= fastest_spin
+import ./entries { PopulationEntry, RadiusEntry, SpinEntry }
 
 pub view Dials() {
   // A number counts as it's typed. If it waited for the field to be left, the page would shift
   // under the next click. A tied var goes back to what it had before the edit while the text isn't
   // valid.
-  var population: Population = state.wanted.population
-  var radius: Radius = state.wanted.radius
-  var rpm: Rpm = as_rpm(state.wanted.spin)
+  var population = PopulationEntry { population: state.wanted.population }
+  var radius = RadiusEntry { radius: state.wanted.radius }
+  var spin = SpinEntry { spin: state.wanted.spin }
 
   task follow_design {
     restart on state.wanted
 
-    @population = state.wanted.population
-    @radius = state.wanted.radius
-    @rpm = as_rpm(state.wanted.spin)
+    @population = PopulationEntry { population: state.wanted.population }
+    @radius = RadiusEntry { radius: state.wanted.radius }
+    @spin = SpinEntry { spin: state.wanted.spin }
   }
 
   wanted = state.wanted
@@ -33,7 +32,8 @@ pub view Dials() {
       min="1"
       max={most_people}
       value={edit @population}
-      on.input={state.set_population(@population)}
+      on.input={state.set_population(@population.population)}
+      on.mount={refuse_with(element, entries.population_limits)}
     />
     <span class="muted">"people"</span>
     <input
@@ -56,7 +56,8 @@ pub view Dials() {
       min={smallest_radius}
       max={largest_radius}
       value={edit @radius}
-      on.input={state.set_radius(@radius)}
+      on.input={state.set_radius(@radius.radius)}
+      on.mount={refuse_with(element, entries.radius_limits)}
     />
     <span class="muted">"m"</span>
     <input
@@ -77,10 +78,11 @@ pub view Dials() {
       id="spin"
       type="number"
       min="0"
-      max={as_rpm(fastest_spin)}
+      max={turns_a_minute(fastest_spin)}
       step="0.1"
-      value={edit @rpm}
-      on.input={state.set_spin(@rpm.units)}
+      value={edit @spin}
+      on.input={state.set_spin(@spin.spin)}
+      on.mount={refuse_with(element, entries.spin_limits)}
     />
     <span class="muted">"rpm"</span>
     <input
@@ -107,7 +109,11 @@ pub view Dials() {
   </p>
 }
 
-fn as_rpm(spin: Spin) -> Rpm { Tenths.units(spin) }
+// Left to itself, the browser names only the limit that was broken, or the two nearest steps.
+fn refuse_with(element: HTMLElement, message: Text) {
+  field = element.as<HTMLInputElement>() else panic("only a field refuses an entry")
+  field.on_input(_ => if not field.validity.valid { field.set_custom_validity(message) })
+}
 
 table comfort(spin: Spin) -> Str {
   0..=20  => "Hardly anyone will notice the spin."

@@ -1,0 +1,43 @@
+// What the three fields take. A field that's tied straight to an Int or a Decimal refuses zeros at
+// the end of the decimals, so each is tied to one of these, which reads its own text.
+import ../rules/design { Population, Radius, largest_radius, most_people, smallest_radius }
+import ../rules/gravity { Spin, fastest_spin, turns_a_minute }
+
+pub data PopulationEntry { population: Population }
+pub data RadiusEntry { radius: Radius }
+pub data SpinEntry { spin: Spin }
+
+pub const population_limits = whole_numbers(1, most_people)
+pub const radius_limits = whole_numbers(smallest_radius, largest_radius)
+pub const spin_limits = "It goes from 0 to {turns_a_minute(fastest_spin)} in steps of 0.1."
+
+type Whole = Decimal(0)
+type Tenths = Decimal(1)
+
+pub PopulationEntry is Shown, FromText {
+  fn text(self) -> Text { "{@population}" }
+
+  fn read(text: Str) -> PopulationEntry? {
+    PopulationEntry { population: try Population.of(try Whole.read(text)?.units) }
+  }
+}
+
+pub RadiusEntry is Shown, FromText {
+  fn text(self) -> Text { "{@radius}" }
+
+  fn read(text: Str) -> RadiusEntry? {
+    RadiusEntry { radius: try Radius.of(try Whole.read(text)?.units) }
+  }
+}
+
+pub SpinEntry is Shown, FromText {
+  fn text(self) -> Text { Tenths.units(@spin).text() }
+
+  fn read(text: Str) -> SpinEntry? {
+    SpinEntry { spin: try Spin.of(try Tenths.read(text)?.units) }
+  }
+}
+
+fn whole_numbers(least: Int, most: Int) -> Text {
+  "It takes a whole number from {least} to {most.with_commas()}."
+}
