@@ -1,0 +1,66 @@
+// How many people a station can keep alive. This only reports, and has no say in the plan.
+import ./parts { Part }
+import ./station { Station }
+
+pub fn people_supported(station: Station) -> Int {
+  // It's never more than the population, or than any one vital part serves.
+  claim 0 <= result <= station.design.population
+  claim every part: Part {
+    if part.is_vital { result <= people_served(station, part) }
+  }
+
+  // It's never fewer than all seven serve.
+  claim result == station.design.population
+    or any part: Part { part.is_vital and result == people_served(station, part) }
+  claim never panics
+
+  scarcest =
+    vital_parts.min_by(part => people_served(station, part)) else panic("some parts are vital")
+  min(people_served(station, scarcest), station.design.population)
+}
+
+// The vital parts that keep the station from supporting more of its people.
+pub fn limiting_parts(station: Station) -> List<Part> {
+  spec is_short = people_supported(station) < station.design.population
+  claim result.is_empty() == not is_short
+  claim every part: Part {
+    result.has(part)
+      == (is_short and part.is_vital and people_served(station, part) == people_supported(station))
+  }
+
+  supported = people_supported(station)
+  if supported == station.design.population { return [] }
+  vital_parts.filter(part => people_served(station, part) == supported)
+}
+
+fn people_served(station: Station, part: Part) -> Int {
+  // A room that was left out serves nobody.
+  claim result == (station.design.rooms_needed(part) - station.rooms_missing(part)) * part.serves
+  claim result >= 0
+
+  station.rooms_built(part) * part.serves
+}
+
+const vital_parts = Part.all.filter(part => part.is_vital)
+
+// The harm is that a station which nobody could live in is passed as fit, or the reverse.
+pub proof fn no_station_is_misjudged(station: Station) {
+  // Nobody lives without one of these, whatever the table of parts calls vital.
+  claim every part: Part {
+    if part is :bedrooms | :air_works | :water_tanks | :farms | :reactor | :docks | :clinic {
+      if not station.design.parts.has(part) or station.rooms_built(part) == 0 {
+        people_supported(station) == 0
+      }
+    }
+  }
+
+  // It supports everyone just when each vital part was chosen, and none of its rooms is left out.
+  claim (people_supported(station) == station.design.population) == every part: Part {
+    if part.is_vital {
+      station.design.parts.has(part) and station.rooms_missing(part) == 0
+    }
+  }
+
+  // It never supports everyone while somebody is unhoused.
+  claim if station.unhoused > 0 { people_supported(station) < station.design.population }
+}
