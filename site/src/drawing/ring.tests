@@ -67,6 +67,7 @@ fn expect_true_drawing(tab: BrowserTab, design: Design) {
   expect_allowed_gravity(segments, design)
   expect_as_planned(segments, design)
   expect_balance_as_reported(tab, segments)
+  expect_support_as_reported(tab, segments, design)
   expect_a_bed_each(tab, cutaway, design)
   expect_residents_indoors(cutaway, segments)
   expect_own_furniture(cutaway, segments)
@@ -122,6 +123,17 @@ fn expect_balance_as_reported(tab: BrowserTab, segments: [Element]) {
 
   tonnes = across.hypot(down) / walls_of(segments[0]).outer.round()
   expect tab.texts(css(".facts dd"))[2] == "{tonnes.to_fixed(1)} t"
+}
+
+fn expect_support_as_reported(tab: BrowserTab, segments: [Element], design: Design) {
+  var supported: Int = design.population
+  for part in Part.all.filter(part => part.is_vital) {
+    supported = min(supported, segments.count(segment => part_of(segment) == part) * part.serves)
+  }
+
+  [said] = tab.texts(css("#support")) else panic("the people supported are always shown")
+  expect said.replace(",", "").words().list().filter_map(word => word.to_int()).first() == supported
+  expect said.starts_with("Warning") == (supported < design.population)
 }
 
 fn beds_in(element: Element) -> List<Wedge> {

@@ -3,13 +3,15 @@ import icons { Icon }
 import ../rules/balance { counterweight }
 import ../rules/parts { Part }
 import ../rules/station { Station }
-import ../words { in_g, people, range_of }
+import ../rules/support { limiting_parts, people_supported }
+import ../words { in_g, listed, people, range_of }
 import ./remedies { Remedies }
 import ./swatch { Swatch }
 
 pub view Report(station: Station) {
   <h2>"Does it add up?"</h2>
   <BedCount station={station}/>
+  <Support station={station}/>
   <dl class="facts">
     <dt>"Segments in use"</dt>
     <dd>"{station.segments() - station.vacancies()} of {station.segments()}"</dd>
@@ -33,6 +35,42 @@ view BedCount(station: Station) {
     </span>
     " = "
     <span><b>{station.design.population.with_commas()}</b>" in all"</span>
+  </p>
+}
+
+view Support(station: Station) {
+  population = station.design.population
+  supported = people_supported(station)
+
+  <Finding id="support" role="status" is_good={supported == population}>
+    if supported < population {
+      "It supports {supported.with_commas()} of {people(population)}. {shortage(station)}"
+    } else if population == 1 {
+      "It supports its 1 person."
+    } else {
+      "It supports all {people(population)}."
+    }
+  </Finding>
+}
+
+fn shortage(station: Station) -> Text {
+  parts = limiting_parts(station)
+  if people_supported(station) == 0 { return "It has no {listed(parts.map(name_of), "or")}." }
+
+  counts =
+    parts.map(part => "{name_of(part)} ({station.rooms_built(part).with_noun("room", "rooms")})")
+  "The limit is set by its {listed(counts, "and")}."
+}
+
+fn name_of(part: Part) -> Text { part.label.lower_ascii() }
+
+view Finding(is_good: Bool, children: view(), ...p) {
+  <p class="finding" class.short={not is_good} ...>
+    <Icon name={if is_good { icons.circle_check } else { icons.triangle_alert }}/>
+    <span>
+      if not is_good { <strong>"Warning: "</strong> }
+      children()
+    </span>
   </p>
 }
 

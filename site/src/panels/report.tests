@@ -85,3 +85,48 @@ test "when neither dial alone would do, the offer names both and sets both" {
   expect offer == "Widen to {tab.value("Ring radius")} m and spin at {tab.value("Spin")} rpm"
   expect tab.texts(css(".verdict")) == ["Nothing! Every room has a place."]
 }
+
+test "a station that supports everyone says so" {
+  tab = open_tab("/")
+  expect tab.texts(css("#support:not(.short)")) == ["It supports all 420 people."]
+  tab.click("Outpost")
+  expect tab.texts(css("#support:not(.short)")) == ["It supports all 160 people."]
+  expect tab.texts(css(".verdict")) == ["Nothing! Every room has a place."]
+  enter(tab, "Population", "1")
+  expect tab.texts(css("#support:not(.short)")) == ["It supports its 1 person."]
+}
+
+test "comforts that are left out don't lower the people supported" {
+  tab = open_tab("/?people=500")
+  expect tab.texts(css("#support:not(.short)")) == ["It supports all 500 people."]
+  left_out = tab.texts(css(".misfits strong"))
+    .map(line => line.words().list().reversed()[4].to_int() else -99)
+  expect left_out.sum() == 9 and tab.count(css(".verdict")) == 0
+}
+
+test "a crowded station says how many it supports, and names just the parts that limit it" {
+  tab = open_tab("/?people=1200")
+  expect tab.texts(css(".sum")) == ["816 beds + 384 unhoused = 1,200 in all"]
+  expect tab.texts(css("#support.short")) == [
+    "Warning: It supports 800 of 1,200 people. The limit is set by its farms (25 rooms) and clinics (4 rooms).",
+  ]
+}
+
+test "a station with a bed for everyone supports nobody if it has no deck for a dock" {
+  tab = open_tab("/?spin=37")
+  expect tab.texts(css(".sum")) == ["420 beds + 0 unhoused = 420 in all"]
+  expect tab.texts(css("#support.short"))
+    == ["Warning: It supports 0 of 420 people. It has no docks."]
+}
+
+test "a station without air, water, food or power supports nobody" {
+  tab = open_tab("/")
+  for label in ["Reactors", "Air works", "Farms", "Water tanks"] {
+    tab.click(role(:checkbox, label))
+  }
+
+  expect tab.texts(css(".sum")) == ["420 beds + 0 unhoused = 420 in all"]
+  expect tab.texts(css("#support.short")) == [
+    "Warning: It supports 0 of 420 people. It has no air works, water tanks, farms or reactors.",
+  ]
+}
