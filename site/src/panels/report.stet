@@ -3,7 +3,7 @@ import icons { Icon }
 import ../rules/balance { counterweight }
 import ../rules/parts { Part }
 import ../rules/station { Station }
-import ../rules/support { limiting_parts, people_supported }
+import ../rules/support { is_complete, limiting_parts, people_supported, unchosen_vital_parts }
 import ../words { in_g, listed, people, range_of }
 import ./remedies { Remedies }
 import ./swatch { Swatch }
@@ -77,12 +77,13 @@ view Finding(is_good: Bool, children: view(), ...p) {
 view Misfits(station: Station) {
   short_parts = Part.all.filter(part => station.rooms_missing(part) > 0)
 
-  if not station.design.parts.has(:bedrooms) {
+  for part in unchosen_vital_parts(station.design) {
     <p class="verdict short">
-      <Icon name={icons.bed}/>
-      "You haven’t chosen bedrooms, which leaves {people(station.unhoused)} with nowhere to sleep."
+      <Icon name={if part == :bedrooms { icons.bed } else { icons.triangle_alert }}/>
+      "You haven’t chosen {name_of(part)}, which leaves {people(station.design.population)} {hardship_without(part)}."
     </p>
-  } else if short_parts.is_empty() {
+  }
+  if is_complete(station) {
     <p class="verdict"><Icon name={icons.circle_check}/>"Nothing! Every room has a place."</p>
   }
   <Remedies/>
@@ -96,6 +97,17 @@ view Misfits(station: Station) {
       </li>
     }
   </ul>
+}
+
+table hardship_without(part: Part) -> Str {
+  :bedrooms    => "with nowhere to sleep"
+  :air_works   => "with no air to breathe"
+  :water_tanks => "with nothing to drink"
+  :farms       => "with nothing to eat"
+  :reactor     => "with no power"
+  :docks       => "with no way in or out"
+  :clinic      => "with no medical care"
+  else         => "without them"
 }
 
 fn reason(station: Station, part: Part) -> Text {

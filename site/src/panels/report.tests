@@ -22,7 +22,7 @@ test "a crowded ring lists what's left out, and why" {
     "Docks: 2 of 2 left out. No deck is within 0.00–0.30 g. The nearest has 0.41 g.",
     "Pools: 2 of 10 left out. Every deck within 0.30–1.10 g is full.",
   ]
-  expect tab.count(css(".verdict")) == 0
+  expect tab.count(css(".verdict.short")) == 5 and tab.count(css(".verdict")) == 5
   expect tab.texts(css(".facts dd")) == ["42 of 42", "5,360 t", "0.0 t"]
 }
 
@@ -129,4 +129,36 @@ test "a station without air, water, food or power supports nobody" {
   expect tab.texts(css("#support.short")) == [
     "Warning: It supports 0 of 420 people. It has no air works, water tanks, farms or reactors.",
   ]
+  expect tab.texts(css(".verdict")) == [
+    "You haven’t chosen air works, which leaves 420 people with no air to breathe.",
+    "You haven’t chosen water tanks, which leaves 420 people with nothing to drink.",
+    "You haven’t chosen farms, which leaves 420 people with nothing to eat.",
+    "You haven’t chosen reactors, which leaves 420 people with no power.",
+  ]
+}
+
+test "unticking any vital part gives a warning in place of the praise, and a comfort gives none" {
+  set_time_limit(2m)
+  tab = open_tab("/?people=20")
+  warnings: List<(Part, Str)> = [
+    (:bedrooms, "bedrooms, which leaves 20 people with nowhere to sleep"),
+    (:air_works, "air works, which leaves 20 people with no air to breathe"),
+    (:water_tanks, "water tanks, which leaves 20 people with nothing to drink"),
+    (:farms, "farms, which leaves 20 people with nothing to eat"),
+    (:reactor, "reactors, which leaves 20 people with no power"),
+    (:docks, "docks, which leaves 20 people with no way in or out"),
+    (:clinic, "clinics, which leaves 20 people with no medical care"),
+  ]
+
+  for part in Part.all {
+    tab.click(role(:checkbox, part.label))
+    if warnings.first_where(warning => warning.0 == part) is some((_, words)) {
+      expect tab.texts(css(".verdict")) == ["You haven’t chosen {words}."]
+    } else {
+      expect tab.texts(css(".verdict")) == ["Nothing! Every room has a place."]
+      expect tab.texts(css("#support")) == ["It supports all 20 people."]
+    }
+
+    tab.click(role(:checkbox, part.label))
+  }
 }

@@ -1,4 +1,5 @@
 // How many people a station can keep alive. This only reports, and has no say in the plan.
+import ./design { Design }
 import ./parts { Part }
 import ./station { Station }
 
@@ -31,6 +32,29 @@ pub fn limiting_parts(station: Station) -> List<Part> {
   supported = people_supported(station)
   if supported == station.design.population { return [] }
   vital_parts.filter(part => people_served(station, part) == supported)
+}
+
+// Whether the station has every vital part, and a place for each room that was chosen.
+pub fn is_complete(station: Station) -> Bool {
+  claim result
+    == (station.left_out.is_empty() and every part: Part {
+      if part.is_vital { station.design.parts.has(part) }
+    })
+
+  // A station is never praised unless all of its people could live there.
+  claim if result {
+    people_supported(station) == station.design.population and station.unhoused == 0
+  }
+
+  station.left_out.is_empty() and unchosen_vital_parts(station.design).is_empty()
+}
+
+pub fn unchosen_vital_parts(design: Design) -> List<Part> {
+  claim every part: Part {
+    result.has(part) == (part.is_vital and not design.parts.has(part))
+  }
+
+  vital_parts.filter(part => not design.parts.has(part))
 }
 
 fn people_served(station: Station, part: Part) -> Int {

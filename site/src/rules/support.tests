@@ -1,4 +1,3 @@
-import ./design { Design }
 import ./gravity { gravity_at }
 import ./presets { Preset }
 import ./station { grow }
