@@ -99,9 +99,15 @@ test "a station that supports everyone says so" {
 test "comforts that are left out don't lower the people supported" {
   tab = open_tab("/?people=500")
   expect tab.texts(css("#support:not(.short)")) == ["It supports all 500 people."]
-  left_out = tab.texts(css(".misfits strong"))
-    .map(line => line.words().list().reversed()[4].to_int() else -99)
-  expect left_out.sum() == 9 and tab.count(css(".verdict")) == 0
+  expect tab.texts(css(".misfits strong")) == [
+    "Canteens: 2 of 9 left out.",
+    "Orchards: 2 of 14 left out.",
+    "Schools: 1 of 5 left out.",
+    "Workshops: 2 of 7 left out.",
+    "Gyms: 1 of 4 left out.",
+    "Theaters: 1 of 3 left out.",
+  ]
+  expect tab.count(css(".verdict")) == 0
 }
 
 test "a crowded station says how many it supports, and names just the parts that limit it" {
