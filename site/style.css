@@ -45,7 +45,7 @@ h2 { font: 600 1.05rem / 1.3 var(--font-heading) }
 
 .dials { grid-area: dials; gap: 0.3rem; padding-bottom: 0.5rem; overflow: visible }
 .parts { grid-area: parts }
-.report { grid-area: report; padding-top: 1.2rem }
+.report { grid-area: report; gap: 0.35rem; padding-top: 1.2rem }
 
 .facts { display: grid; grid-template-columns: auto auto; gap: 0.2rem 1rem; margin: 0 }
 .facts dt { font-size: inherit; color: var(--muted-foreground); font-weight: 400 }
@@ -54,7 +54,7 @@ h2 { font: 600 1.05rem / 1.3 var(--font-heading) }
 .swatch { flex: none; display: inline-block; width: 0.7rem; height: 0.7rem; margin-inline-end: 0.45rem; border-radius: 3px }
 
 .report h2:not(:first-child) { margin-top: 0.6rem }
-.report > footer { display: grid; gap: 0.5rem; margin-top: auto; padding-top: 1rem }
+.report > footer { display: grid; gap: 0.5rem; margin-top: auto; padding-top: 0.5rem }
 .button-row { display: flex; gap: 0.3rem }
 .button-row > * { flex: auto }
 

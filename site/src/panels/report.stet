@@ -1,6 +1,6 @@
 // Says whether the station adds up, and lists anything that wouldn't fit.
 import icons { Icon }
-import ../rules/balance { counterweight }
+import ../rules/balance { off_balance, would_wobble }
 import ../rules/parts { Part }
 import ../rules/station { Station }
 import ../rules/support { is_complete, limiting_parts, people_supported, unchosen_vital_parts }
@@ -18,8 +18,9 @@ pub view Report(station: Station) {
     <dt>"The rooms weigh"</dt>
     <dd>"{station.tonnes().with_commas()} t"</dd>
     <dt>"Off balance at the rim"</dt>
-    <dd>"{counterweight(station.decks).to_fixed(1)} t"</dd>
+    <dd>"{off_balance(station.decks)} t"</dd>
   </dl>
+  <Balance station={station}/>
   <h2>"What wouldn’t fit"</h2>
   <Misfits station={station}/>
 }
@@ -63,6 +64,14 @@ fn shortage(station: Station) -> Text {
 }
 
 fn name_of(part: Part) -> Text { part.label.lower_ascii() }
+
+view Balance(station: Station) {
+  wobbles = would_wobble(station.decks)
+
+  <Finding id="balance" is_good={not wobbles}>
+    if wobbles { "The wheel would wobble." } else { "The wheel is balanced." }
+  </Finding>
+}
 
 view Finding(is_good: Bool, children: view(), ...p) {
   <p class="finding" class.short={not is_good} ...>

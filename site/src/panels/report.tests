@@ -1,5 +1,7 @@
-import test_tabs { css, open_tab, role }
+import test_tabs { BrowserTab, css, open_tab, role }
 import ../helpers { enter, keep_only, set_dials }
+import ../link { address_of }
+import ../rules/design { Design }
 import ../rules/parts { Part }
 
 with test_tabs
@@ -167,4 +169,53 @@ test "unticking any vital part gives a warning in place of the praise, and a com
 
     tab.click(role(:checkbox, part.label))
   }
+}
+
+fn balance_shown(tab: BrowserTab) -> List<Text> {
+  tab.texts(css(".facts dd:last-of-type, .facts + #balance"))
+}
+
+test "the first design and the Outpost are balanced" {
+  tab = open_tab("/")
+  expect balance_shown(tab) == ["0.6 t", "The wheel is balanced."]
+  tab.click("Outpost")
+  expect balance_shown(tab) == ["0.8 t", "The wheel is balanced."]
+  expect tab.count(css(".report .short")) == 0
+}
+
+test "a wheel is balanced at 10.0 t, and would wobble at 10.1 t" {
+  tab = open_tab(
+    "/{address_of(Design { population: 1, radius: 147, spin: 25, parts: [:observatory] })}"
+  )
+  expect balance_shown(tab) == ["10.0 t", "The wheel is balanced."]
+  enter(tab, "Ring radius", "146")
+  expect balance_shown(tab) == ["10.1 t", "Warning: The wheel would wobble."]
+}
+
+const bare = Design { population: 100, radius: 66, spin: 22, parts: [:docks, :pool, :flying_hall] }
+
+test "a bare station would wobble, and supports nobody" {
+  tab = open_tab("/{address_of(bare)}")
+  expect balance_shown(tab) == ["371.1 t", "Warning: The wheel would wobble."]
+  expect tab.texts(css("#support")) == [
+    "Warning: It supports 0 of 100 people. It has no bedrooms, air works, water tanks, farms, reactors or clinics.",
+  ]
+  expect tab.count(css("#balance.short")) == 1 and tab.count(css(".verdict.short")) == 6
+}
+
+// The report scrolls by itself, so a line also has to be inside that.
+fn expect_in_sight(tab: BrowserTab, target: Str) {
+  (box, report) = (tab.bounding_box(target), tab.bounding_box(css(".report")))
+  expect max(report.y, 0.0) <= box.y and box.y + box.height <= min(report.y + report.height, 768.0)
+  expect report.x <= box.x and box.x + box.width <= 1366.0
+}
+
+test "on a laptop, the bed sum, the people supported and the balance are in sight" {
+  set_time_limit(2m)
+  design =
+    each(Design {}, bare, Design { population: 1200 }, Design { population: 2000, parts: [] })
+  tab = open_tab("/{address_of(design)}")
+  tab.resize(1366, 768)
+  for line in [".sum", "#support", ".facts", "#balance"] { expect_in_sight(tab, css(line)) }
+  if design == Design {} { expect_in_sight(tab, "Copy link") }
 }

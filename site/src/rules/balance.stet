@@ -53,6 +53,15 @@ fn spread_and_trim(edit decks: List<Deck>, edit rng: random.Rng) {
 // The weight, in tonnes, that would bring the center of mass onto the axle if it hung at the rim.
 pub fn counterweight(decks: [Deck]) -> F64 { moment(decks).length() / F64(decks[0].radius) }
 
+pub type Tonnes = Decimal(1)
+
+// The counterweight as the page shows it. The wheel is judged by this, so the two can't disagree.
+pub fn off_balance(decks: [Deck]) -> Tonnes {
+  Tonnes.read(counterweight(decks).to_fixed(1)) else panic("a counterweight is a finite number")
+}
+
+pub fn would_wobble(decks: [Deck]) -> Bool { off_balance(decks) > 10.0 }
+
 type Swap { deck: Int, slot: Int, other_slot: Int }
 
 // Neighbors are tried first, since trading those does least harm to the even spacing.

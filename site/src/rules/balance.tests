@@ -109,3 +109,11 @@ test "a complete station is within 10 t of balance" (wish: Design, is_small: Boo
   population = if is_small { wish.population % 100 + 1 } else { wish.population }
   expect counterweight(complete_station(Design { ..wish, population }).decks) < 10.0
 }
+
+test "the wheel is judged by the figure that's shown, and 10.0 t is balanced" {
+  // An observatory of 70 t, at 33 m, pulls like 10, 10.04 and 10.09 t at these rims.
+  (rim, shown, wobbles) = each((231, "10.0", false), (230, "10.0", false), (229, "10.1", true))
+  var decks: List<Deck> = [Deck(rim, 0), Deck(33, 0)]
+  decks[1].add(Room { part: :observatory })
+  expect "{off_balance(decks)}" == shown and would_wobble(decks) == wobbles
+}
