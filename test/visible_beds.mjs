@@ -37,6 +37,10 @@ await withTab(async tab => {
     await expectABedEach(tab, `the Outpost on ${name}`, 160);
   }
 
+  await open(tab, "/");
+  await expectABedEach(tab, "the first design", 420);
+  await open(tab, "/?people=2000&radius=234&spin=20");
+  await expectABedEach(tab, "the City", 2000);
   await open(tab, "/?people=1200");
   await expectABedEach(tab, "a crowded station", 1200);
 
