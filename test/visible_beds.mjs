@@ -15,6 +15,9 @@ const screens = {
   "paper": { width: 800, height: 1100, media: "print" },
 };
 
+// A large ring's beds are about a pixel thick on a laptop, and blur into whatever is next to them.
+const magnified = { ...screens["a laptop"], density: 4 };
+
 // Each of these has to lower the count, or the other checks would prove nothing.
 const waysToHide = [
   ".bed { opacity: 0 }",
@@ -39,14 +42,23 @@ await withTab(async tab => {
 
   await open(tab, "/");
   await expectABedEach(tab, "the first design", 420);
-  await open(tab, "/?people=2000&radius=234&spin=20");
+  await open(tab, "/?people=2000&radius=234&spin=20", magnified);
   await expectABedEach(tab, "the City", 2000);
   await open(tab, "/?people=1200");
   await expectABedEach(tab, "a crowded station", 1200);
 
+  await checkEverySize(tab);
   await checkWhileInUse(tab);
   await checkWaysToHide(tab);
 });
+
+// The larger the ring, the smaller its beds are beside whatever is drawn over it.
+async function checkEverySize(tab) {
+  for (const [radius, spin] of [[50, 40], [100, 30], [150, 24], [200, 21], [250, 19]]) {
+    await open(tab, `/?people=2000&radius=${radius}&spin=${spin}`, radius > 100 ? magnified : screens["a laptop"]);
+    await expectABedEach(tab, `a full ring of ${radius} m`, 2000);
+  }
+}
 
 async function checkWhileInUse(tab) {
   const firstBedroom = "[data-deck='0'] > :nth-child(1 of [data-part=bedrooms])";
