@@ -7,9 +7,17 @@ import ./paint { amber, glow, ink, night, red, silver, steel, white }
 
 const axle = Vector { x: 500.0, y: 500.0 }
 const elbow_radius = 496.0
+const dot_size = 8.6
+
+// A pin mustn't hide a bed, so it lies in the gap between a bedroom's two floors of bunks, and its
+// leader is much narrower than a bed is long. These are in meters.
+const pin_height = 3.1
+const thickest_pin = 1.6
+const widest_leader = 0.6
 
 pub view Annotations(station: Station) {
   meter = axle.x * F64(units_a_meter) / F64(reach(station.design.radius))
+  leader_width = min(2.0, widest_leader * meter)
 
   <svg
     class="annotations"
@@ -25,27 +33,30 @@ pub view Annotations(station: Station) {
       // A leader runs level until it's just outside the wheel, and then straight toward the axle.
       angle = ((F64(y) - axle.y) / elbow_radius).acos().to_degrees()
       elbow = axle.plus(Vector.polar(elbow_radius, angle))
-      on_deck = axle.plus(Vector.polar(F64(deck.radius - 4) * meter, angle))
+      on_deck = axle.plus(Vector.polar((F64(deck.radius) - pin_height) * meter, angle))
       leader = "M128 {y}L{written(elbow)}L{written(on_deck)}"
       <g class="callout">
         <text x="12" y={y + 5}>{station.levels[index].name()}</text>
         <text x="122" y={y + 5} text-anchor="end" fill={amber}>{in_g(deck.gravity)}</text>
-        <path d={leader} fill="none" stroke={night} stroke-width="2"/>
-        <path d={leader} fill="none" stroke={silver} stroke-width="0.8"/>
-        <circle
-          cx={on_deck.x}
-          cy={on_deck.y}
-          r="3.6"
-          fill={amber}
-          stroke={night}
-          stroke-width="1.4"
-        />
+        <path d={leader} fill="none" stroke={night} stroke-width={leader_width}/>
+        <path d={leader} fill="none" stroke={silver} stroke-width={leader_width * 0.4}/>
+        <Pin center={on_deck} angle={angle} thickness={min(dot_size, thickest_pin * meter)}/>
       </g>
     }
     <path class="scale-bar" d="M14 978v6h{20.0 * meter}v-6" fill="none" stroke={steel}/>
     <text x="14" y="970" fill={steel}>"20 m"</text>
     if station.unhoused > 0 { <Ferry passengers={station.unhoused}/> }
   </svg>
+}
+
+// Where there's no room for a dot, it's drawn out along the deck so that it still catches the eye.
+view Pin(center: Vector, angle: F64, thickness: F64) {
+  line = "M{thickness - dot_size} 0H{dot_size - thickness}"
+
+  <g class="pin" transform="translate({written(center)}) rotate({angle})" stroke-linecap="round">
+    <path d={line} stroke={night} stroke-width={thickness}/>
+    <path d={line} stroke={amber} stroke-width={max(thickness - 2.8, thickness / 3.0)}/>
+  </g>
 }
 
 // Those who have no bed wait on the ship that brought them.

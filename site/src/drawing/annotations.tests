@@ -4,7 +4,7 @@ test "each deck's gravity is pinned on that deck" with test_tabs {
   tab = open_tab("/?people=1")
   tab.resize(1440, 900)
   rim = tab.bounding_box(css("[data-deck='0']"))
-  pins = tab.bounding_boxes(css(".callout circle"))
+  pins = tab.bounding_boxes(css(".callout .pin"))
   expect pins.size == 5
   for at, floor in [80.0, 72.0, 64.0, 44.0, 21.0] {
     pin = pins[at]
