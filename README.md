@@ -2,15 +2,17 @@
 
 A web page that grows a cutaway drawing of a spinning space habitat. It works out the gravity on each deck, gives each use its floor, balances the wheel, and draws every bed and every resident. It's made of HTML and SVG, and written in Stet. Stet's pages are experimental, and this one has been tried only in Chromium.
 
-    stet run --watch    # serves the page, and prints its address
-    stet test           # runs the tests
-    stet prove          # proves the claims
-    stet release        # writes the site to site/dist
+    stet run --watch     # serves the page, and prints its address
+    stet test            # runs the tests
+    stet test --scripts  # also counts the beds in screenshots, with node and Chromium
+    stet prove           # proves the claims
+    stet release         # writes the site to site/dist
 
 ## Using it
 
 - Set the **population**, **ring radius** and **spin**, and tick the parts that you want. A number counts as you type it. Or start from one of four presets.
-- **What wouldn't fit** lists the rooms that were left out, says why, and offers changes that would make everything fit.
+- **Does it add up?** counts the beds, and says how many people the station supports and whether the wheel is balanced.
+- **What wouldn't fit** warns of each vital part that's unticked, lists the rooms that were left out, says why, and offers changes that would make everything fit.
 - **Click a room** to bring it upright and close. The arrow buttons walk round the ring and between decks. From the keyboard, use **Step inside** or **Go and see**, and Escape to leave.
 - **Night**, **Gravity** and **Weight** are other views of the same station. **Watch it turn** spins it at its real speed, and **Regrow** arranges the same rooms in another way.
 - The design is kept in the address, so it outlasts a reload, and **Copy link** shares it. The browser's **Back** button undoes a preset, an offered change, a Regrow or an Undo.
@@ -45,10 +47,16 @@ These are proved of the plan that the page draws from, for every design. The cla
 7. No room is built where it would be useless or dangerous, such as a theater below 0.30 g or a dock above it. These limits are in `is_hazard`, and don't come from the table of parts. Many are wider than the table's, so they only catch a large slip in it.
 8. By day and by night, the people in the rooms plus the unhoused equal the population. Nobody is in a vacant segment, no bedroom has more people than beds, and no other room has more than it has spots to draw them in.
 9. Planning a station, sharing its people among the rooms and finding the changes to offer always come to an end, and never panic. The last of those assumes that some library code works as its authors say.
+10. **The number of people supported is never more than any one vital part serves, and never fewer than all seven serve,** up to the population. It's 0 if one of the seven is unticked or has no room. It's everyone just when all seven are ticked and none of their rooms is left out, and never while somebody is unhoused.
+11. If it isn't everyone, the parts that are picked to be named are just the vital ones that serve exactly that few. The parts that are picked for a warning are just the vital ones that are unticked. A station counts as complete, which earns the green "Nothing!", only if it supports everyone, and just when all seven are ticked and no room is left out.
 
 ### Only tested
 
 - **The three rules in the drawing.** The tests read the SVG back and measure it. No two segments overlap, and each room is where the plan has it, at a radius whose gravity suits it. Each bed is inside a bedroom and clear of the others, and those beds plus the reported unhoused equal the population. Residents and furniture stay in their own rooms. That's done for eight designs, including the largest ring, a crowded one and one with beds in the hub. The shapes of the rooms and bunks are also measured on a deck of every radius. For one design, the browser's layout of each bed is compared with the markup.
+- **That the beds can be seen.** test/visible_beds.mjs takes screenshots of the built site, and counts a bed if more than half of its mattress and blanket looks as the unstyled markup does. Those beds plus the reported unhoused equal the population. That's done by day for eight designs from 50 to 250 m. The Outpost is also checked on five kinds of screen, by night, under the pointer and as it turns, and one of its bedrooms from inside. An animation that outlasts 3 s fails, other than the turning. The script plants twelve styles that hide beds, and each has to lower the count. It would miss a style that holds only in some other state or screen.
+- The order of the parts that are named, and that the people supported never outnumber the beds. The figure on the page is compared with the rooms as they're drawn.
+- The verdict on the balance, on both sides of 10.0 t.
+- What the fields take and refuse, and their messages.
 - The gravity agrees with the formula in ordinary units, at every radius and spin.
 - Every figure of every part is the one in the table below.
 - No rearrangement would make space for a room that's left out, and no comfort keeps a vital room out. Generated designs are compared with a model that tries every set of decks.
@@ -59,7 +67,7 @@ These are proved of the plan that the page draws from, for every design. The cla
 
 ### Checked at run time, or by eye
 
-The views aren't proved, so their indexes are checked as they run, as is that a room is given no more people than it holds. What the furniture looks like has only been checked by eye. No test looks at pixels, so none would notice a style sheet that made the beds transparent.
+The views aren't proved, so their indexes are checked as they run, as is that a room is given no more people than it holds. What the furniture looks like has only been checked by eye.
 
 ## The parts
 
@@ -92,10 +100,11 @@ A test compares this table with the one in site/src/rules/parts.stet, so a figur
 - "Off balance" is the weight at the rim that would bring the rooms' center of mass onto the axle.
 - Rooms fill the decks that suit them evenly. If that leaves the wheel more than 5 t off balance, it's laid out again with the heavy rooms near the axle, and the better of the two is kept. So Regrow can change a room's deck.
 - The heavy rooms are the reactors, tanks and pools. The search accepts up to 5 t more off balance to keep those of one part from bunching together.
+- The Gravity and Weight views lay a strong tint and a figure over each room, so the beds are for counting by Day or Night.
 - While a slider is moving, only the walls and beds are drawn, which keeps it quick. A saved drawing is always the finished one.
 
 ## The code
 
-In site/src, rules/ plans the station and has no vars or views. interiors/ has a flat sketch of each room, drawing/ bends those round the wheel, and panels/ has the controls and reports. state.stet keeps the design in the address, and camera.stet holds where you're looking.
+In site/src, rules/ plans the station and has no vars or views. interiors/ has a flat sketch of each room, drawing/ bends those round the wheel, and panels/ has the controls and reports. state.stet keeps the design in the address, and camera.stet holds where you're looking. test/ has the script that looks at pixels, which is in JavaScript because Stet's page tests can't read an SVG's.
 
 The page uses Stet's look, icons, toasts, extra/zoomable and extra/data_table. It leaves out widgets/tabs, since the four views tint one picture and have no panels of their own; widgets/tooltips, since a room's card says the same and works by touch; and extra/panes, since the picture is square and the columns have to reflow on a phone.
