@@ -48,6 +48,7 @@ await withTab(async tab => {
   await expectABedEach(tab, "a crowded station", 1200);
 
   await checkEverySize(tab);
+  await checkNarrowScreens(tab);
   await checkWhileInUse(tab);
   await checkWaysToHide(tab);
 });
@@ -57,6 +58,15 @@ async function checkEverySize(tab) {
   for (const [radius, spin] of [[50, 40], [100, 30], [150, 24], [200, 21], [250, 19]]) {
     await open(tab, `/?people=2000&radius=${radius}&spin=${spin}`, radius > 100 ? magnified : screens["a laptop"]);
     await expectABedEach(tab, `a full ring of ${radius} m`, 2000);
+  }
+}
+
+// The smaller the picture, the nearer the buttons in its corner come to the wheel. It's smallest on a
+// phone, and where the dials first go beside it.
+async function checkNarrowScreens(tab) {
+  for (const width of [320, 360, 740]) {
+    await open(tab, "/?people=1200", { width, height: 740, density: 4 });
+    await expectABedEach(tab, `a crowded station on a screen of ${width} px`, 1200);
   }
 }
 
