@@ -53,7 +53,7 @@ These are proved of the plan that the page draws from, for every design. The cla
 ### Only tested
 
 - **The three rules in the drawing.** The tests read the SVG back and measure it. No two segments overlap, and each room is where the plan has it, at a radius whose gravity suits it. Each bed is inside a bedroom and clear of the others, and those beds plus the reported unhoused equal the population. Residents and furniture stay in their own rooms. That's done for eight designs, including the largest ring, a crowded one and one with beds in the hub. The shapes of the rooms and bunks are also measured on a deck of every radius. For one design, the browser's layout of each bed is compared with the markup.
-- **That the beds can be seen.** test/visible_beds.mjs takes screenshots of the built site, and counts a bed if more than half of its mattress and blanket looks as the unstyled markup does. Those beds plus the reported unhoused equal the population. That's done by day for eight designs from 50 to 250 m. The Outpost is also checked on five kinds of screen, by night, under the pointer and as it turns, and one of its bedrooms from inside. An animation that outlasts 3 s fails, other than the turning. The script plants twelve styles that hide beds, and each has to lower the count. It would miss a style that holds only in some other state or screen.
+- **That the beds can be seen.** test/visible_beds.mjs takes screenshots of the built site, and counts a bed if more than half of its mattress and blanket looks as the unstyled markup does. Those beds plus the reported unhoused equal the population. That's done by day for nine designs from 50 to 250 m, and for a crowded one on screens as narrow as 320 px. The Outpost is also checked on five kinds of screen, by night, under the pointer and as it turns, and one of its bedrooms from inside. An animation that outlasts 3 s fails, other than the turning. The script plants twelve styles that hide beds, and each has to lower the count. It would miss a style that holds only in some other state or screen.
 - The order of the parts that are named, and that the people supported never outnumber the beds. The figure on the page is compared with the rooms as they're drawn.
 - The verdict on the balance, on both sides of 10.0 t.
 - What the fields take and refuse, and their messages.

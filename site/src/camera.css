@@ -22,7 +22,8 @@
 }
 
 @media (max-width: 70rem) {
-  .window { width: 100%; aspect-ratio: 1; max-height: 85dvh }
+  /* A narrow window is taller than it's wide, or its zoom buttons would cover some beds. */
+  .window { width: 100%; aspect-ratio: 1; min-height: min(28rem, 120vw, 85dvh); max-height: 85dvh }
 }
 
 /* The callouts would be too small to read, and the table of decks has the same figures. */
