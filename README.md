@@ -24,15 +24,38 @@ A web page that grows a cutaway drawing of a spinning space habitat. It works ou
 
 - A room's range of gravity holds at its deck's floor. Gravity is weaker higher up, so a top bunk can have less.
 - A range includes its ends, and is compared with the rounded gravity that the page shows.
-- When space is short, the vital parts share it first, in proportion to their needs. So people can be unhoused while a farm is on a deck that would suit a bedroom.
+- When space is short, the vital parts share what isn't kept first, in proportion to their needs. So people can be unhoused while a farm is on a deck that would suit a bedroom.
 - The figures under The parts and the limits in `is_hazard` are invented, and stand as they are.
 - A vital part serves its rooms that were built, times the people that one room serves, so an unticked one serves nobody. The station **supports** the least that any of the seven serves, and never more than the population.
 - The report always says how many people the station supports. If that isn't everyone, it warns, and names each vital part that serves exactly that few, in the order of the parts list.
-- Each vital part that's unticked gets a warning, and a comfort gets none. The green "Nothing!" appears only when all seven are ticked and no room is left out.
+- Each vital part that's unticked gets a warning, and a comfort gets none. The green "Nothing!" appears only when all seven are ticked, no room is left out and no kept room waits.
 - There's no ballast. The wheel is called balanced if the figure shown for it is 10.0 t or less, and above that the report warns that it would wobble.
 - Good news and warnings differ in their words, and not only in color. At 1366x768 the bed sum, the people supported and the balance are in sight without scrolling.
 - In the three fields, zeros at the end of the decimals make no difference. A number that's between steps or out of range is refused and keeps the design, and the message says what the field takes.
-- The beds that can be seen, plus the unhoused, equal the population.
+- The beds that can be seen by Day or Night, plus the unhoused, equal the population.
+
+**Counts**
+
+- A comfort is either "enough for everyone" or a count from 1 to 99. Anything else is refused, as in the other fields. Vital parts have no count.
+- A count outlasts changes of population and unticking. Its rooms take their turn for space like any others, and the floor needed follows it.
+
+**Kept rooms**
+
+- Any ticked part can be kept in a segment whose gravity suits it, in the place of whatever was kept there. A kept room is one of its part's rooms and never an extra, so if they're all kept already, another is refused.
+- Its place is its deck's name and its segment's number. Regrow, the dials and the ticks never move it.
+- Kept rooms get their floor first, even ahead of vital rooms, and count as their part's first rooms. If releasing them all would support more people, the report says how many.
+- The other rooms are arranged to balance them, even if that bunches heavy rooms.
+- A kept room **waits** while its deck or segment doesn't exist, the gravity there doesn't suit it, or its part is unticked. If a part has fewer rooms than could stay kept, those nearest the rim stay, then the lowest segment numbers, and the rest wait.
+- The station is planned as if a waiting room had never been kept. It's listed under What wouldn't fit with its place and reason, takes away the green "Nothing!", and returns by itself when the reason goes.
+- Every kept room is either drawn exactly where it was kept, or listed as waiting for a true reason. It's never both, and never lost.
+
+**With the rest of the page**
+
+- An offered change makes every room fit, with the counts and kept rooms, and makes no further kept room wait. It's the smallest such change.
+- Counts and kept rooms, waiting or not, are part of the address. Back undoes a keep or a release. A preset clears both, and Undo restores them.
+- In a link, an unreadable count or kept room is dropped and the rest stands. Of two kept in one place, the first stands.
+- With no counts and nothing kept, every design and old link has the rooms, places and report that it had before there were any.
+- All of it works by keyboard and on a phone. A side column shows when there's more to scroll to, and the Weight view has a key from color to tonnes.
 
 ### Proved
 
