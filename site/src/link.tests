@@ -1,0 +1,43 @@
+import random
+import ./rules/advice { remedies }
+import ./rules/gravity { gravity_at }
+import ./rules/station { grow }
+
+fn design_at(address: Str) -> Design {
+  pairs = address[1..].split('&').list().map(pair => pair.cut('='))
+  design_from(name => "{try (try pairs.first_where(pair => pair.0 == name)).1}")
+}
+
+// A link as the page wrote them before it had counts or kept rooms. Most have a spin to live at.
+fn old_link(edit rng: random.Rng) -> Text {
+  radius = rng.between(50, 250)
+  livable = List.filled_by(61, at => at).partition_point(spin => gravity_at(radius, spin) < 90)
+  spin = if rng.chance(0.8) { livable } else { rng.between(0, 60) }
+  without = rng.sample(Part.all, [0, 0, 2, 12][rng.below(4)]).map(part => part.name).join("-")
+  "?people={rng.between(1, 2000)}&radius={radius}&spin={spin}&without={without}&seed={rng.below(99)}"
+}
+
+// Every room in its place, those that were left out, and the changes that are offered.
+fn plan_in_words(design: Design) -> Text {
+  station = grow(design)
+  segments = station.decks.flat_map(deck => deck.segments)
+  rooms = (segments + station.left_out.map(room => some(room))).map(
+    room => "{room?.part.name else "vacant"} {room?.beds else 0}"
+  )
+  offers = remedies(design).map(offer => "{offer.population} {offer.radius} {offer.spin}")
+  (rooms + offers).join(",")
+}
+
+// The figures were recorded from the page as it was then.
+test "an old link has the same rooms in the same places, and the same offers" {
+  set_time_limit(2m)
+  (batch, recorded) = each((1, 3397858260), (2, 3795334829), (3, 1342175579), (4, 3284409933))
+  var rng = random.new(batch), fingerprint: u32 = 0
+  for _ in 0..25 {
+    for byte in plan_in_words(design_at(old_link(edit rng))).bytes {
+      fingerprint = fingerprint *% 31 +% u32(byte)
+    }
+  }
+
+  expect Int(fingerprint) == recorded
+}
