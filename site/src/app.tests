@@ -1,5 +1,6 @@
 import test_tabs { css, open_tab, role, wait }
 import ./helpers { enter }
+import ./rules/parts { Part }
 
 with test_tabs
 
@@ -92,7 +93,9 @@ test "leaving a field changes nothing on the page" {
   set_time_limit(2m)
   tab = open_tab("/?people=20")
   fields = tab.count(css("input:not([type=range]):not([type=checkbox])"))
-  entries = [("Population", "35"), ("Ring radius", "60"), ("Spin", "2.5")]
+  dials: List<(Text, Text)> = [("Population", "35"), ("Ring radius", "60"), ("Spin", "2.5")]
+  comforts = Part.all.filter(part => not part.is_vital)
+  entries = dials + comforts.map(part => ("Count of {part.label.lower_ascii()}", "2"))
   expect entries.size == fields
   for (field, text) in entries {
     tab.type(field, text)

@@ -1,12 +1,16 @@
 // A design as an address, which is how it's kept and shared.
-import ./rules/design { Design, Population, Radius }
+import ./rules/design { Count, Design, Population, Radius }
 import ./rules/gravity { Spin }
-import ./rules/parts { Part }
+import ./rules/parts { Comfort, Part }
 
 pub fn address_of(design: Design) -> Href {
   without = Part.all.filter(part => not design.parts.has(part)).map(part => part.name).join("-")
   (people, radius, spin) = (design.population, design.radius, design.spin)
-  "?people={people}&radius={radius}&spin={spin}&without={without}&seed={design.seed}"
+  counts = Part.all.filter_map(part => "{part.name}.{try design.count_of(part)}").join("-")
+  var address: Href =
+    "?people={people}&radius={radius}&spin={spin}&without={without}&seed={design.seed}"
+  if counts != "" { address = "{address}&counts={counts}" }
+  address
 }
 
 // A link may have been cut short or edited, so whatever can't be read takes its usual value.
@@ -20,7 +24,22 @@ pub fn design_from(query: fn(Str) -> Text?) -> Design {
     spin: Spin.of(query("spin")?.to_int() else -1) else usual.spin,
     parts: Part.all.filter(part => not unwanted.has(part.name)),
     seed: u16.of(query("seed")?.to_int() else -1) else usual.seed,
+    counts: counts_from(query("counts") else ""),
   }
+}
+
+// Reads text such as "pool.1-gym.12".
+fn counts_from(text: Str) -> Map<Comfort, Count> {
+  var counts = Map<Comfort, Count>()
+  for entry in text.split('-') {
+    (name, some(number)) = entry.cut('.') else continue
+    part = Part.from_name(name) else continue
+    comfort = Comfort.of(part) else continue
+    count = Count.of(number.to_int() else continue) else continue
+    if not counts.has(comfort) { counts[comfort] = count }
+  }
+
+  counts
 }
 
 test "a design comes back from its address" (design: Design) {

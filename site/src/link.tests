@@ -41,3 +41,10 @@ test "an old link has the same rooms in the same places, and the same offers" {
 
   expect Int(fingerprint) == recorded
 }
+
+test "an unreadable count is dropped, and the rest of the link stands" {
+  bad = "gym.0-gym.100-gym.1.5-gym.-2-gym.x-gym.-gym-moat.3-farms.2--.4"
+  design = design_at("?people=77&counts=pool.1-{bad}-theater.99-pool.2")
+  expect design.population == 77
+  expect design.counts.map((part, count) => "{part.name} {count}") == ["pool 1", "theater 99"]
+}

@@ -1,9 +1,9 @@
 // The design that's being worked on, and the station that grows from it.
 import router
 import ./link
-import ./rules/design { Design, Population, Radius }
+import ./rules/design { Count, Design, Population, Radius }
 import ./rules/gravity { Spin }
-import ./rules/parts { Part }
+import ./rules/parts { Comfort, Part }
 import ./rules/station { grow }
 
 // The design is kept only in the address, so a reload or a link can't differ from what's shown.
@@ -31,7 +31,11 @@ pub fn choose(part: Part, is_chosen: Bool) {
   adjust(Design { ..@wanted, parts })
 }
 
-// A dial or a tick is easy to put back, so it adds nothing to the browser's history.
+pub fn set_count(part: Comfort, count: Count?) { adjust(@wanted.with_count(part, count)) }
+
+pub fn clear_count(part: Comfort) { adopt(@wanted.with_count(part, none)) }
+
+// A field or a tick is easy to put back, so it adds nothing to the browser's history.
 fn adjust(design: Design) { router.replace(link.address_of(design)) }
 
 // The design that this replaces stays in the history, and Back returns to it.

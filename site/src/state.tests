@@ -23,6 +23,7 @@ type Step =
   | enter_radius
   | slide_spin
   | tick
+  | enter_count
   | regrow
   | start_again
   | start_again_and_undo
@@ -36,6 +37,7 @@ fn carry_out(tab: BrowserTab, step: Step, edit rng: random.Rng) {
     :enter_radius => enter(tab, "Ring radius", "{rng.between(50, 80)}")
     :slide_spin => tab.type("Spin slider", "{rng.between(0, 60)}")
     :tick => tab.click(role(:checkbox, Part.all[rng.below(Part.all.size)].label))
+    :enter_count => enter(tab, "Count of theaters", "{rng.between(2, 4)}")
     :regrow => tab.click("Regrow")
     :start_again => tab.click("Outpost")
     :start_again_and_undo => {
@@ -51,9 +53,10 @@ fn carry_out(tab: BrowserTab, step: Step, edit rng: random.Rng) {
   }
 }
 
-// The dials, the parts that are ticked, and how the rooms are arranged on the outer decks.
+// The dials, a count, the parts that are ticked, and how the rooms are arranged on the outer decks.
 fn design_shown(tab: BrowserTab) -> List<Text> {
-  dials: List<Text> = ["Population", "Ring radius", "Spin"].map(dial => tab.value(dial))
+  dials: List<Text> =
+    ["Population", "Ring radius", "Spin", "Count of theaters"].map(dial => tab.value(dial))
   rooms = List.filled_by(24, at => {
     tab.attribute(css("[data-deck='{at / 8}'] [data-slot='{at % 8}']"), "data-part") else "vacant"
   })
@@ -120,6 +123,8 @@ test "Back undoes whatever any button did to the design" {
   before = design_shown(tab)
   var undone = List<Text>()
   for label in tab.texts(css(".workbench button")).filter(label => label != "") {
+    // There's one of these for each comfort, and count_field.tests undoes one.
+    if label == "Enough for everyone" { continue }
     address = tab.address()
     tab.click(css(".workbench button", text: label))
     if tab.address() == address { continue }

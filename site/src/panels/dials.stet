@@ -4,7 +4,7 @@ import ../rules/design { largest_radius, most_people, smallest_radius }
 import ../rules/gravity { Spin, fastest_spin, seconds_a_turn, turns_a_minute }
 import ../state
 import ../words { in_g, in_rpm }
-import ./entries { PopulationEntry, RadiusEntry, SpinEntry }
+import ./entries { PopulationEntry, RadiusEntry, SpinEntry, refuse_with }
 
 pub view Dials() {
   // A number counts as it's typed. If it waited for the field to be left, the page would shift
@@ -107,12 +107,6 @@ pub view Dials() {
       "The wheel stands still, so everything floats."
     }
   </p>
-}
-
-// Left to itself, the browser names only the limit that was broken, or the two nearest steps.
-fn refuse_with(element: HTMLElement, message: Text) {
-  field = element.as<HTMLInputElement>() else panic("only a field refuses an entry")
-  field.on_input(_ => if not field.validity.valid { field.set_custom_validity(message) })
 }
 
 table comfort(spin: Spin) -> Str {

@@ -51,7 +51,7 @@ test "every field takes any number that it allows, however many zeros follow" {
   field = Field.all[each(0..Field.all.size)]
   var rng = random.new(1)
   tab = open_bare_station()
-  expect tab.count(css("input:not([type=range]):not([type=checkbox])")) == Field.all.size
+  expect tab.count(css(".dials input:not([type=range])")) == Field.all.size
   for steps in [field.least, field.most]
       + List.filled_by(4, _ => rng.between(field.least, field.most)) {
     text = field.spell(steps) + "0".repeat([1, 2, 3, 20][rng.below(4)])

@@ -5,6 +5,7 @@ test "every number is read exactly, with any zeros after it, and only if it's in
       expect PopulationEntry.read(whole)?.population
         == if 1 <= number <= 2000 { number } else { none }
       expect RadiusEntry.read(whole)?.radius == if 50 <= number <= 250 { number } else { none }
+      expect CountEntry.read(whole)?.count == if 1 <= number <= 99 { number } else { none }
       expect SpinEntry.read("{number / 10}.{number % 10}{zeros}")?.spin
         == if number <= 60 { number } else { none }
     }

@@ -21,11 +21,12 @@ pub data FloorRow {
 pub FloorRow is fields.Fields
 
 fn row_for(station: Station, part: Part) -> FloorRow {
+  for_everyone = (station.design.population * room_area).ceil_div(part.serves)
   FloorRow {
     part,
     label: part.label,
     serves: part.serves,
-    needed: (station.design.population * room_area).ceil_div(part.serves),
+    needed: station.design.count_of(part).map(count => count * room_area) else for_everyone,
     given: station.rooms_built(part) * room_area,
     rooms: station.rooms_built(part),
     missing: station.rooms_missing(part),

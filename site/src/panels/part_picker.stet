@@ -1,9 +1,10 @@
 // The list of parts to choose from. Each shows its range of gravity against that of the decks.
 import ../drawing/paint { wall_color }
 import ../rules/gravity { Gravity }
-import ../rules/parts { Part }
+import ../rules/parts { Comfort, Part }
 import ../state
 import ../words { range_of }
+import ./count_field { CountField }
 
 // The bars run from no gravity to a little more than any part can bear.
 const bar_end = 170
@@ -31,6 +32,7 @@ view Group(legend: Str, parts: List<Part>) {
         </label>
         <RangeBar part={part} gravities={state.grown.decks.map(deck => deck.gravity)}/>
         <small>{range_of(part)}</small>
+        if Comfort.of(part) is some(comfort) { <CountField part={comfort}/> }
       </div>
     }
   </fieldset>

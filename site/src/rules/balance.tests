@@ -78,11 +78,14 @@ test "two tanks are kept apart even where most tries of the search bring them to
   expect angles.size == 2 and 90.0 <= angles[1] - angles[0] <= 270.0
 }
 
-// A station that has every vital part and these comforts, on a ring where they all fit.
+// A station that has every vital part and these comforts, on a ring where they all fit. Some
+// counts fit on no ring, and then it goes without them.
 fn complete_station(wish: Design) -> Station {
   parts = Part.all.filter(part => part.is_vital or wish.parts.has(part))
   design = Design { ..wish, parts }
-  grow(remedies(design).first() else design)
+  station = grow(remedies(design).first() else design)
+  if station.left_out.is_empty() or wish.counts.is_empty() { return station }
+  complete_station(Design { ..wish, counts: Map() })
 }
 
 test "a complete station's heavy rooms go right round the wheel" (wish: Design) {

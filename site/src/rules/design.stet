@@ -1,23 +1,27 @@
 // What the person asks for, and the rooms that it calls for.
 import ./gravity { Spin }
-import ./parts { Part }
+import ./parts { Comfort, Part }
 
 pub const most_people = 2000
 pub const smallest_radius = 50
 pub const largest_radius = 250
 pub const beds_in_a_bedroom = 16
+pub const largest_count = 99
 
 pub type Population = Int where 1 <= it <= most_people
 pub type Radius = Int where smallest_radius <= it <= largest_radius
 pub type Beds = Int where 0 <= it <= beds_in_a_bedroom
+pub type Count = Int where 1 <= it <= largest_count
 
-// The seed picks one of the many ways to arrange the same rooms round the wheel.
+// The seed picks one of the many ways to arrange the same rooms round the wheel. A comfort that has
+// no count gets enough rooms for everyone.
 pub data Design {
   population: Population = 420,
   radius: Radius = 80,
   spin: Spin = 33,
   parts: List<Part> = Part.all,
   seed: u16 = 1,
+  counts: Map<Comfort, Count> = Map(),
 }
 
 // A room fills one segment of a deck.
@@ -27,8 +31,15 @@ pub spec fn Room.counts_as(self, part: Part) -> Int {
   if @part == part { 1 } else { 0 }
 }
 
+pub fn Design.count_of(self, part: Part) -> Count? { @counts.get(try Comfort.of(part)) }
+
+pub fn Design.with_count(take self, part: Comfort, count: Count?) -> Design {
+  if count is some(rooms) { @counts[part] = rooms } else { @counts.swap_remove(part) }
+  self
+}
+
 pub fn Design.rooms_needed(self, part: Part) -> Size {
-  if @parts.has(part) { part.rooms_for(@population) } else { 0 }
+  if @parts.has(part) { @count_of(part) else part.rooms_for(@population) } else { 0 }
 }
 
 // Lists the rooms to build, the most pressing first. The vital ones lead, and otherwise they come
@@ -51,7 +62,9 @@ pub fn Design.wish_list(self) -> List<Room> {
         == if Int(other) < at { @rooms_needed(other) } else { 0 }
     }
 
-    if @parts.has(part) { wishes.append(wishes_for(part, @population)) }
+    if @parts.has(part) {
+      wishes.append(wishes_for(part, @rooms_needed(part), @population))
+    }
   }
 
   wishes.sort_by(wish => (not wish.room.part.is_vital, wish.already_served))
@@ -60,15 +73,15 @@ pub fn Design.wish_list(self) -> List<Room> {
 
 type Wish { room: Room, already_served: Int }
 
-fn wishes_for(part: Part, people: Population) -> List<Wish> {
+fn wishes_for(part: Part, rooms: Size, people: Population) -> List<Wish> {
+  proved require if part == :bedrooms { rooms == part.rooms_for(people) }
   claim result.sum(wish => wish.room.beds) == if part == :bedrooms { people } else { 0 }
   claim every other: Part {
-    result.count(wish => wish.room.part == other)
-      == if other == part { part.rooms_for(people) } else { 0 }
+    result.count(wish => wish.room.part == other) == if other == part { rooms } else { 0 }
   }
 
   var wishes = List<Wish>()
-  for index in 0..part.rooms_for(people) {
+  for index in 0..rooms {
     // Every bedroom is full, but for the last.
     invariant wishes.sum(wish => wish.room.beds)
       == if part == :bedrooms { min(people, index * beds_in_a_bedroom) } else { 0 }

@@ -23,6 +23,8 @@ pub table Part | label: Str | lightest: Gravity | heaviest: Gravity | serves: In
   observatory | "Observatories" | 0  | 40  | 1000 | 70  | false
 }
 
+pub type Comfort = Part where not it.is_vital
+
 pub fn Part.allows(self, gravity: Gravity) -> Bool { @lightest <= gravity <= @heaviest }
 
 pub fn Part.is_heavy(self) -> Bool { @tonnes >= 500 }

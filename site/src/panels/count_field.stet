@@ -1,0 +1,39 @@
+// Sets how many rooms a comfort has. Until then the field is blank, and hints at enough for
+// everyone.
+import browser
+import ../rules/design { largest_count }
+import ../rules/parts { Comfort }
+import ../state
+import ./entries { CountEntry, refuse_with }
+
+pub view CountField(part: Comfort) {
+  live count = state.wanted.count_of(part)
+  var entry = CountEntry { count: state.wanted.count_of(part) }
+
+  task follow_design {
+    restart on @count
+
+    @entry = CountEntry { count: @count }
+  }
+
+  <div class="count">
+    <input
+      type="number"
+      aria-label="Count of {part.label.lower_ascii()}"
+      min="1"
+      max={largest_count}
+      placeholder="{part.rooms_for(state.wanted.population)}"
+      value={edit @entry}
+      on.input={state.set_count(part, @entry.count)}
+      on.mount={refuse_with(element, entries.count_limits)}
+    />
+    <button
+      class="small ghost"
+      aria-label="{part.label}: enough for everyone"
+      aria-pressed={@count is none}
+      on.click={state.clear_count(part)}
+    >
+      "Enough for everyone"
+    </button>
+  </div>
+}
