@@ -1,6 +1,7 @@
 // A design as an address, which is how it's kept and shared.
 import ./rules/design { Count, Design, Population, Radius }
 import ./rules/gravity { Spin }
+import ./rules/hull { DeckName, Site }
 import ./rules/parts { Comfort, Part }
 
 pub fn address_of(design: Design) -> Href {
@@ -10,7 +11,18 @@ pub fn address_of(design: Design) -> Href {
   var address: Href =
     "?people={people}&radius={radius}&spin={spin}&without={without}&seed={design.seed}"
   if counts != "" { address = "{address}&counts={counts}" }
+  if not design.kept.is_empty() { address = "{address}&kept={kept_text(design)}" }
   address
+}
+
+// A part's rooms on one deck share an entry, so that a server will take the link to a full station.
+fn kept_text(design: Design) -> Text {
+  var segments = Map<Text, Text>()
+  for (site, part) in design.kept_in_order() {
+    segments.get_or_insert("{part.name}.{site.deck.name}", "").add(".{site.segment}")
+  }
+
+  segments.map((rooms, numbers) => "{rooms}{numbers}").join("-")
 }
 
 // A link may have been cut short or edited, so whatever can't be read takes its usual value.
@@ -25,6 +37,7 @@ pub fn design_from(query: fn(Str) -> Text?) -> Design {
     parts: Part.all.filter(part => not unwanted.has(part.name)),
     seed: u16.of(query("seed")?.to_int() else -1) else usual.seed,
     counts: counts_from(query("counts") else ""),
+    kept: kept_from(query("kept") else ""),
   }
 }
 
@@ -40,6 +53,24 @@ fn counts_from(text: Str) -> Map<Comfort, Count> {
   }
 
   counts
+}
+
+// Reads text such as "pool.rim1.4.9-docks.hub.1".
+fn kept_from(text: Str) -> Map<Site, Part> {
+  var kept = Map<Site, Part>()
+  for entry in text.split('-') {
+    pieces = entry.split('.').list()
+    [part_name, deck_name, ..] = pieces else continue
+    part = Part.from_name(part_name) else continue
+    deck = DeckName.from_name(deck_name) else continue
+    for segment in pieces[2..].filter_map(number => number.to_int()) {
+      if segment < 1 { continue }
+      site = Site { deck, segment }
+      if not kept.has(site) { kept[site] = part }
+    }
+  }
+
+  kept
 }
 
 test "a design comes back from its address" (design: Design) {

@@ -48,3 +48,22 @@ test "an unreadable count is dropped, and the rest of the link stands" {
   expect design.population == 77
   expect design.counts.map((part, count) => "{part.name} {count}") == ["pool 1", "theater 99"]
 }
+
+test "an unreadable kept room is dropped, and of two in one place the first stands" {
+  bad = "moat.rim1.1-gym.rim9.1-gym.hub2.1-gym.rim1-gym.rim1.0-gym.rim1.-3-gym--gym.rim1.{"9".repeat(30)}"
+  design = design_at("?people=77&kept=docks.hub.1-pool.rim1.9.x.4-{bad}-gym.rim1.9.500")
+  expect design.population == 77
+  expect design.kept_in_order()
+      .map(((site, part)) => "{part.name} {site.deck.label} {site.segment}")
+    == ["pool Rim 1 4", "pool Rim 1 9", "gym Rim 1 500", "docks Hub 1"]
+}
+
+// Many servers refuse an address of over 8 KB.
+test "the link is short enough to open, even with a room kept in every segment" {
+  var design = Design {}
+  for deck in DeckName.all {
+    for segment in 1..=98 { design.kept[Site { deck, segment }] = Part.all[segment % 16] }
+  }
+
+  expect "{address_of(design)}".size < 4096 and design_at("{address_of(design)}") == design
+}

@@ -36,7 +36,7 @@ pub view Annotations(station: Station) {
       on_deck = axle.plus(Vector.polar((F64(deck.radius) - pin_height) * meter, angle))
       leader = "M128 {y}L{written(elbow)}L{written(on_deck)}"
       <g class="callout">
-        <text x="12" y={y + 5}>{station.levels[index].name()}</text>
+        <text x="12" y={y + 5}>{station.levels[index].name.label}</text>
         <text x="122" y={y + 5} text-anchor="end" fill={amber}>{in_g(deck.gravity)}</text>
         <path d={leader} fill="none" stroke={night} stroke-width={leader_width}/>
         <path d={leader} fill="none" stroke={silver} stroke-width={leader_width * 0.4}/>

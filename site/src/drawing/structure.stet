@@ -9,7 +9,7 @@ data Band { inner: Int, outer: Int }
 
 fn bands(levels: [Level]) -> List<Band> {
   Wheel.all.filter_map(wheel => {
-    floors = levels.filter(level => level.wheel == wheel).map(level => level.radius)
+    floors = levels.filter(level => level.name.wheel == wheel).map(level => level.radius)
     (highest, lowest) = (try floors.min(), try floors.max())
     Band { inner: (highest - deck_height) * units_a_meter, outer: lowest * units_a_meter + 6 }
   })

@@ -17,7 +17,7 @@ fn rows_of(station: Station) -> List<DeckRow> {
     used = deck.segments.size - deck.vacancies()
     DeckRow {
       index,
-      name: station.levels[index].name(),
+      name: station.levels[index].name.label,
       radius: deck.radius,
       gravity: deck.gravity,
       used,

@@ -16,7 +16,7 @@ pub view RoomCard(station: Station, place: Place) {
     <div role="status">
       <h2><Swatch part={segment?.part}/>{title}</h2>
       <p class="address">
-        "{station.levels[place.deck].name()}, segment {place.slot + 1} of {deck.segments.size} · {in_g(deck.gravity)} · 70 kg feels like {(70 * deck.gravity + 50) / 100} kg"
+        "{station.levels[place.deck].name.label}, segment {place.slot + 1} of {deck.segments.size} · {in_g(deck.gravity)} · 70 kg feels like {(70 * deck.gravity + 50) / 100} kg"
       </p>
       <p>{story}</p>
       if segment is some(room) {

@@ -1,5 +1,6 @@
 // What the person asks for, and the rooms that it calls for.
 import ./gravity { Spin }
+import ./hull { Site }
 import ./parts { Comfort, Part }
 
 pub const most_people = 2000
@@ -22,6 +23,7 @@ pub data Design {
   parts: List<Part> = Part.all,
   seed: u16 = 1,
   counts: Map<Comfort, Count> = Map(),
+  kept: Map<Site, Part> = Map(),
 }
 
 // A room fills one segment of a deck.
@@ -36,6 +38,11 @@ pub fn Design.count_of(self, part: Part) -> Count? { @counts.get(try Comfort.of(
 pub fn Design.with_count(take self, part: Comfort, count: Count?) -> Design {
   if count is some(rooms) { @counts[part] = rooms } else { @counts.swap_remove(part) }
   self
+}
+
+// Lists the rooms that are kept, waiting or not, from the rim inward.
+pub fn Design.kept_in_order(self) -> List<(Site, Part)> {
+  @kept.map((site, part) => (site, part)).sorted_by(((site, _)) => site.rank())
 }
 
 pub fn Design.rooms_needed(self, part: Part) -> Size {
