@@ -1,7 +1,7 @@
 // Decides which deck each room goes on.
 import ./balance { arrange }
 import ./bumps { bumped, find_bumps, part_at }
-import ./deck { Deck, are_built_alike }
+import ./deck { Deck, Place, are_built_alike, keep_nothing }
 import ./design { Room }
 import ./parts { Part }
 
@@ -66,8 +66,44 @@ pub fn Assignment.add(edit self, room: Room, layout: Layout = :even) {
   }
 }
 
+// Puts a room where `model` has one of its part, or wherever it will go if those are all taken.
+pub fn Assignment.add_as_in(edit self, model: [Deck], room: Room) {
+  claim are_built_alike(@decks, old @decks)
+  claim @beds() == old @beds() + room.beds
+  claim every part: Part {
+    @rooms_of(part) == old @rooms_of(part) + room.counts_as(part)
+  }
+
+  claim if old @wastes_no_space() { @wastes_no_space() }
+  claim @left_out == old @left_out or @left_out == old @left_out + [room]
+
+  if vacancy_as_in(model, @decks, room.part) is some(place) {
+    @decks[place.deck].put(place.slot, room)
+  } else {
+    @add(room)
+  }
+}
+
+fn vacancy_as_in(model: [Deck], decks: [Deck], part: Part) -> Place? {
+  claim if result is some(place) {
+    place.is_in(decks)
+      and decks[place.deck].segments[place.slot] is none
+      and part.allows(decks[place.deck].gravity)
+  }
+
+  for index, deck in decks {
+    if not part.allows(deck.gravity) { continue }
+    for slot, segment in deck.segments {
+      place = Place { deck: index, slot }
+      if segment is none and part_at(model, place) == part { return place }
+    }
+  }
+
+  none
+}
+
 pub fn Assignment.balance(edit self, seed: Int) {
-  proved require not @decks.is_empty()
+  proved require not @decks.is_empty() and keep_nothing(@decks)
   claim are_built_alike(@decks, old @decks) and @left_out == old @left_out
   claim @beds() == old @beds()
   claim every part: Part { @rooms_of(part) == old @rooms_of(part) }

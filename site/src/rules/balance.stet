@@ -1,7 +1,7 @@
 // Arranges each deck's rooms round the wheel so that it turns without a wobble. No room changes
 // its deck here, so this can't break a rule about gravity.
 import random
-import ./deck { Deck, Place, hold_same_rooms }
+import ./deck { Deck, Place, hold_same_rooms, keep_nothing }
 import ./design { Room }
 import ./spacing { even_slots, has_clump }
 import ./vector { Vector }
@@ -18,7 +18,7 @@ const clump_tonnes = 5.0
 // A search by swaps can get stuck short of its goal, or undo the spread of the heavy rooms, so this
 // keeps the best of a few.
 pub fn arrange(edit decks: List<Deck>, seed: Int) {
-  proved require not decks.is_empty()
+  proved require not decks.is_empty() and keep_nothing(decks)
   claim hold_same_rooms(decks, old decks)
   claim never panics
 
@@ -37,7 +37,7 @@ fn fault(decks: [Deck]) -> F64 {
 }
 
 fn spread_and_trim(edit decks: List<Deck>, edit rng: random.Rng) {
-  proved require not decks.is_empty()
+  proved require not decks.is_empty() and keep_nothing(decks)
   claim hold_same_rooms(decks, old decks)
   claim never panics
 

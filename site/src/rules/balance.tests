@@ -45,7 +45,7 @@ test "the first design is true to a tonne, with a fair share in each quarter" {
 }
 
 test "the search ends only when it's done or no swap would help" (design: Design) {
-  expect next_swap(grow(design).decks) is none
+  expect next_swap(grow(design.with_all_released()).decks) is none
 }
 
 expect grow(Design { seed: 1 }).decks != grow(Design { seed: 2 }).decks
@@ -78,11 +78,11 @@ test "two tanks are kept apart even where most tries of the search bring them to
   expect angles.size == 2 and 90.0 <= angles[1] - angles[0] <= 270.0
 }
 
-// A station that has every vital part and these comforts, on a ring where they all fit. Some
-// counts fit on no ring, and then it goes without them.
+// A station that has every vital part and these comforts, on a ring where they all fit, with
+// nothing kept. Some counts fit on no ring, and then it goes without them.
 fn complete_station(wish: Design) -> Station {
   parts = Part.all.filter(part => part.is_vital or wish.parts.has(part))
-  design = Design { ..wish, parts }
+  design = Design { ..wish.with_all_released(), parts }
   station = grow(remedies(design).first() else design)
   if station.left_out.is_empty() or wish.counts.is_empty() { return station }
   complete_station(Design { ..wish, counts: Map() })

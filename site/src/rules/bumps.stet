@@ -37,7 +37,7 @@ pub fn find_bumps(decks: [Deck], part: Part) -> List<Place> {
         invariant every lead in chains { is_lead(decks, part, untried, lead.0, lead.1) }
 
         room = segment else continue
-        if not untried.has(room.part) { continue }
+        if deck.kept[slot] is not none or not untried.has(room.part) { continue }
         untried.retain(other => other != room.part)
         chains.push_back((room.part, chain + [Place { deck: index, slot }]))
       }
@@ -48,7 +48,7 @@ pub fn find_bumps(decks: [Deck], part: Part) -> List<Place> {
 }
 
 // This is none for a vacant segment, and for a place that isn't there.
-pub spec fn part_at(decks: [Deck], place: Place) -> Part? {
+pub fn part_at(decks: [Deck], place: Place) -> Part? {
   segment = try (try decks.get(place.deck)).segments.get(place.slot)
   segment?.part
 }
@@ -58,10 +58,11 @@ pub spec fn bumped(decks: [Deck], part: Part, chain: [Place], moves: Int) -> Par
   if 0 < moves <= chain.size { part_at(decks, chain[moves - 1]) else part } else { part }
 }
 
-// Each place of a chain has a room to bump, suits the room that moves in, and comes only once.
+// Each place of a chain has a room that isn't kept, suits the room that moves in, and comes only once.
 pub spec fn is_chain(decks: [Deck], part: Part, chain: [Place]) -> Bool {
   every at, place in chain {
     part_at(decks, place) is not none
+      and decks[place.deck].kept[place.slot] is none
       and bumped(decks, part, chain, at).allows(decks[place.deck].gravity)
       and every earlier in 0..at { chain[earlier] != place }
   }

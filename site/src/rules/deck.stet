@@ -17,11 +17,16 @@ pub spec fn Place.is_in(self, decks: [Deck]) -> Bool {
 }
 
 // `radius` is that of the floor. A segment holds one room or none, so it can't have two uses.
+// `kept` has the part that the person has kept in each segment, if any.
 pub type Deck {
   pub readonly radius: Meters,
   pub readonly gravity: Gravity,
   pub readonly segments: List<Room?>,
+  pub readonly kept: List<Part?>,
 }
+  // Nothing can move a kept room.
+  claim @kept.size == @segments.size
+  claim every slot, part in @kept { part is none or @segments[slot]?.part == part }
   // A room is only ever on a deck within its range of gravity.
   claim every segment in @segments {
     if segment is some(room) { room.part.lightest <= @gravity <= room.part.heaviest }
@@ -44,6 +49,7 @@ pub fn Deck.new(radius: Meters, spin: Spin) -> Deck {
     radius,
     gravity: gravity_at(radius, spin),
     segments: List.filled(segment_count(radius), none),
+    kept: List.filled(segment_count(radius), none),
   }
 }
 
@@ -56,10 +62,14 @@ pub fn Deck.beds(self) -> Int { @segments.sum(segment => segment?.beds else 0) }
 
 pub fn Deck.rooms_of(self, part: Part) -> Int { @segments.count(segment => segment?.part == part) }
 
+pub fn Deck.rooms_kept(self, part: Part) -> Int { @kept.count(kept => kept == part) }
+
+pub fn keep_nothing(decks: [Deck]) -> Bool { decks.all(deck => deck.kept.all(part => part is none)) }
+
 pub fn Deck.has_space_for(self, part: Part) -> Bool { part.allows(@gravity) and @vacancies() > 0 }
 
 pub spec fn Deck.is_built_like(self, other: Deck) -> Bool {
-  @radius == other.radius and @gravity == other.gravity and @segments.size == other.segments.size
+  @radius == other.radius and @gravity == other.gravity and @segments.size == other.segments.size and @kept == other.kept
 }
 
 pub spec fn are_built_alike(decks: [Deck], others: [Deck]) -> Bool {
@@ -70,6 +80,7 @@ pub spec fn are_built_alike(decks: [Deck], others: [Deck]) -> Bool {
 pub fn Deck.exchange(edit self, slot: Int, room: Room) -> Room {
   proved require room.part.allows(@gravity)
   proved require 0 <= slot < @segments.size and @segments[slot] is not none
+  proved require @kept[slot] is none
   claim @is_built_like(old self) and @vacancies() == old @vacancies()
   claim @beds() + result.beds == old @beds() + room.beds
   claim every part: Part {
@@ -89,7 +100,22 @@ pub fn Deck.add(edit self, room: Room) {
   }
 
   slot = @segments.find_where(segment => segment is none) else panic("the deck has space")
+  @put(slot, room)
+}
+
+pub fn Deck.put(edit self, slot: Int, room: Room) {
+  proved require room.part.allows(@gravity)
+  proved require 0 <= slot < @segments.size and @segments[slot] is none
+
   @segments[slot] = room
+}
+
+pub fn Deck.keep(edit self, slot: Int, room: Room) {
+  proved require room.part.allows(@gravity)
+  proved require 0 <= slot < @segments.size and @segments[slot] is none
+
+  @put(slot, room)
+  @kept[slot] = room.part
 }
 
 pub spec fn Deck.holds_same_as(self, other: Deck) -> Bool {
@@ -105,6 +131,7 @@ pub spec fn hold_same_rooms(decks: [Deck], others: [Deck]) -> Bool {
 
 pub fn Deck.swap(edit self, slot: Int, other_slot: Int) {
   proved require 0 <= slot < @segments.size and 0 <= other_slot < @segments.size
+  proved require @kept[slot] is none and @kept[other_slot] is none
   claim @holds_same_as(old self)
 
   @segments.swap(slot, other_slot)
@@ -112,7 +139,7 @@ pub fn Deck.swap(edit self, slot: Int, other_slot: Int) {
 
 // Reorders the segments' contents by their keys, of which there's one for each segment.
 pub fn Deck.sort_by(edit self, keys: [Int]) {
-  proved require keys.size == @segments.size
+  proved require keys.size == @segments.size and every part in @kept { part is none }
   claim @holds_same_as(old self)
 
   var keyed = List.filled_by(@segments.size, slot => (keys[slot], @segments[slot]))

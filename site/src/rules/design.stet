@@ -40,6 +40,8 @@ pub fn Design.with_count(take self, part: Comfort, count: Count?) -> Design {
   self
 }
 
+pub fn Design.with_all_released(self) -> Design { Design { ..self, kept: Map() } }
+
 // Lists the rooms that are kept, waiting or not, from the rim inward.
 pub fn Design.kept_in_order(self) -> List<(Site, Part)> {
   @kept.map((site, part) => (site, part)).sorted_by(((site, _)) => site.rank())

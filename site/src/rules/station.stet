@@ -1,10 +1,11 @@
 // A finished plan. All that the page draws and reports is read from one of these.
 import ./assignment { Assignment, Layout }
 import ./balance { counterweight }
-import ./deck { Deck, Place, are_built_alike }
+import ./deck { Deck, Place, are_built_alike, keep_nothing }
 import ./design { Design, Room }
 import ./gravity { gravity_at }
 import ./hull { Level }
+import ./keeping { Groundwork, lay_groundwork }
 import ./parts { Part }
 
 pub type Station {
@@ -49,15 +50,13 @@ pub fn grow(design: Design) -> Station {
   claim never panics
   claim terminates
 
-  levels = hull.levels(design.radius)
-  empty_decks = levels.map(level => Deck(level.radius, design.spin))
-  rooms = design.wish_list()
-  var plan = lay_out(rooms, empty_decks, :even, design.seed)
-
-  // One heavy room far from the axle can outweigh all the others, however they're arranged.
-  if counterweight(plan.decks) > tolerable_tonnes {
-    rival = lay_out(rooms, empty_decks, :heavy_inward, design.seed)
-    if counterweight(rival.decks) < counterweight(plan.decks) { plan = rival }
+  Groundwork { levels, decks: kept_decks, rest } = lay_groundwork(design)
+  plan = if keep_nothing(kept_decks) {
+    plan_freely(rest, kept_decks, design.seed)
+  } else {
+    // The others stay as near as they can to where they'd be with nothing kept.
+    empty_decks = levels.map(level => Deck(level.radius, design.spin))
+    fill_as_in(plan_freely(design.wish_list(), empty_decks, design.seed).decks, rest, kept_decks)
   }
 
   Assignment { decks, left_out } = take plan
@@ -70,8 +69,27 @@ pub fn grow(design: Design) -> Station {
   Station { design, levels, decks, left_out, unhoused }
 }
 
+fn plan_freely(rooms: [Room], empty_decks: List<Deck>, seed: Int) -> Assignment {
+  var plan = lay_out(rooms, empty_decks, :even, seed)
+
+  // One heavy room far from the axle can outweigh all the others, however they're arranged.
+  if counterweight(plan.decks) > tolerable_tonnes {
+    rival = lay_out(rooms, empty_decks, :heavy_inward, seed)
+    if counterweight(rival.decks) < counterweight(plan.decks) { plan = rival }
+  }
+
+  plan
+}
+
+fn fill_as_in(model: [Deck], rooms: [Room], kept_decks: List<Deck>) -> Assignment {
+  var plan = Assignment { decks: kept_decks }
+  for next in rooms { plan.add_as_in(model, next) }
+
+  plan
+}
+
 fn lay_out(rooms: [Room], empty_decks: List<Deck>, layout: Layout, seed: Int) -> Assignment {
-  proved require not empty_decks.is_empty()
+  proved require not empty_decks.is_empty() and keep_nothing(empty_decks)
   proved require every deck in empty_decks {
     deck.beds() == 0 and every part: Part { deck.rooms_of(part) == 0 }
   }
@@ -122,6 +140,8 @@ pub fn Station.vacancies(self) -> Int { @decks.sum(deck => deck.vacancies()) }
 pub fn Station.tonnes(self) -> Int { Part.all.sum(part => @rooms_built(part) * part.tonnes) }
 
 pub fn Station.rooms_built(self, part: Part) -> Int { @decks.sum(deck => deck.rooms_of(part)) }
+
+pub fn Station.rooms_kept(self, part: Part) -> Int { @decks.sum(deck => deck.rooms_kept(part)) }
 
 pub fn Station.rooms_missing(self, part: Part) -> Int { @left_out.count(room => room.part == part) }
 

@@ -1,3 +1,5 @@
+import ./samples { sample_design }
+
 test "the first design has space for everything" {
   station = grow(Design {})
   expect station.decks.map(deck => deck.gravity) == [97, 88, 78, 54, 26]
@@ -18,13 +20,14 @@ test "a wheel that stands still has docks, but no beds" {
 expect grow(Design { parts: [:pool] }).unhoused == 420
 
 // By Hall's theorem, rooms can all be placed unless some set of decks has fewer segments than there
-// are rooms that can go nowhere else. This tries every set, and places nothing.
+// are rooms that can go nowhere else. This tries every set, and places nothing. It leaves the
+// kept segments out.
 fn could_all_fit(decks: [Deck], count: fn(Part) -> Int) -> Bool {
   needs = Part.all.map(part => (suitable_set(decks, part), count(part)))
   for set in 0..(1 << decks.size) {
     var space = 0
     for at, deck in decks {
-      if (set >> at) & 1 == 1 { space += deck.segments.size }
+      if (set >> at) & 1 == 1 { space += deck.kept.count(part => part is none) }
     }
 
     confined = needs.sum(((suitable, rooms)) => if suitable & ~set == 0 { rooms } else { 0 })
@@ -44,12 +47,19 @@ fn suitable_set(decks: [Deck], part: Part) -> Int {
 }
 
 test "no rearranging would make space for a room that's left out" (design: Design, has_all: Bool) {
-  station = grow(if has_all { Design { ..design, parts: Part.all } } else { design })
+  expect_no_space(grow(if has_all { Design { ..design, parts: Part.all } } else { design }))
+}
+
+test "nor would any that leaves the kept rooms where they are" (seed: u16) {
+  expect_no_space(grow(sample_design(seed)))
+}
+
+fn expect_no_space(station: Station) {
   for missing in Part.all.filter(part => station.rooms_missing(part) > 0) {
     // A vital room mustn't have lost its place to a comfort, so for those the comforts don't count.
     expect not could_all_fit(station.decks, part => {
       if missing.is_vital and not part.is_vital { return 0 }
-      station.rooms_built(part) + if part == missing { 1 } else { 0 }
+      station.rooms_built(part) - station.rooms_kept(part) + if part == missing { 1 } else { 0 }
     })
   }
 }
@@ -65,5 +75,5 @@ test "both layouts leave out the same rooms" (design: Design, has_all: Bool) {
 test "a second layout is only kept if it's better balanced" (design: Design) {
   decks = hull.levels(design.radius).map(level => Deck(level.radius, design.spin))
   first = lay_out(design.wish_list(), decks, :even, design.seed)
-  expect counterweight(grow(design).decks) <= counterweight(first.decks)
+  expect counterweight(grow(design.with_all_released()).decks) <= counterweight(first.decks)
 }

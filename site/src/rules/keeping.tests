@@ -1,0 +1,75 @@
+import ./deck { segment_count }
+import ./gravity { gravity_at }
+import ./parts { Part }
+import ./samples { keeping, sample_design }
+import ./station { Station, grow }
+
+// The rooms that don't wait, by the ticket's words.
+fn staying(design: Design) -> Map<Site, Part> {
+  could_stay = design.kept.filter((site, part) => hull.levels(design.radius).any(level => {
+    level.name == site.deck
+      and site.segment <= segment_count(level.radius)
+      and part.lightest <= gravity_at(level.radius, design.spin) <= part.heaviest
+      and design.parts.has(part)
+  }))
+
+  could_stay.filter((site, part) => {
+    ahead = could_stay.count((other, its_part) => {
+      is_lower = other.deck == site.deck and other.segment < site.segment
+      its_part == part and (Int(other.deck) < Int(site.deck) or is_lower)
+    })
+
+    ahead < design.rooms_needed(part)
+  })
+}
+
+fn kept_on(station: Station) -> Map<Site, Part> {
+  var found = Map<Site, Part>()
+  for at, deck in station.decks {
+    for slot, segment in deck.segments {
+      if segment is some(room) and deck.kept[slot] is not none {
+        found[Site { deck: station.levels[at].name, segment: slot + 1 }] = room.part
+      }
+    }
+  }
+
+  found
+}
+
+test "just the rooms that can stay are in place, and the others make no difference" (seed: u16) {
+  design = sample_design(seed)
+  station = grow(design)
+  expect kept_on(station) == staying(design)
+
+  unburdened = grow(Design { ..design, kept: staying(design) })
+  expect station.decks == unburdened.decks and station.left_out == unburdened.left_out
+}
+
+test "kept rooms get their floor ahead of vital rooms" {
+  station = grow(keeping(Design { population: 1200 }, :pool, :rim1, [1, 2, 3, 4, 5]))
+  expect station.rooms_built(:pool) == 5 and station.rooms_built(:farms) == 24
+  expect station.beds() == 784 and station.unhoused == 416
+}
+
+test "kept bedrooms are the first, so the one that's part empty is kept only if they all are" {
+  beds = [[7][..], [7, 3][..], [7, 3, 5][..]].map(segments => {
+    rim = grow(keeping(Design { population: 35 }, :bedrooms, :rim1, segments)).decks[0]
+    segments.map(segment => rim.segments[segment - 1]?.beds else 0)
+  })
+
+  expect beds == [[16], [16, 16], [3, 16, 16]]
+}
+
+fn parts_on(station: Station) -> List<Part?> {
+  station.decks.flat_map(deck => deck.segments.map(segment => segment?.part))
+}
+
+test "keeping rooms where they grew moves nothing" {
+  var design = Design { population: each(420, 1200) }
+  before = grow(design)
+  for place in before.places_of([:bedrooms, :pool, :reactor]) {
+    room = before.decks[place.deck].segments[place.slot] else panic("that's a room's place")
+    design.kept[before.levels[place.deck].site(place.slot)] = room.part
+    expect parts_on(grow(design)) == parts_on(before)
+  }
+}

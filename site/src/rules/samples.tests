@@ -1,0 +1,42 @@
+// Designs with kept rooms, for tests. A generated Design seldom keeps a room that can stay.
+import random
+import ./deck { segment_count }
+import ./design { Design }
+import ./gravity { gravity_at }
+import ./hull { DeckName, Site, levels }
+import ./parts { Comfort, Part }
+
+pub fn keeping(take design: Design, part: Part, deck: DeckName, segments: [Int]) -> Design {
+  for segment in segments { design.kept[Site { deck, segment }] = part }
+
+  design
+}
+
+// It may be roomy or crowded, and most of its kept rooms are in segments that suit them.
+pub fn sample_design(seed: u16) -> Design {
+  var rng = random.new(seed)
+  radius = rng.between(50, 130)
+  livable = List.filled_by(61, at => at).partition_point(spin => gravity_at(radius, spin) < 90)
+  without = rng.sample(Part.all, [0, 0, 1, 9][rng.below(4)])
+  var design = Design {
+    population: rng.between(1, radius * 9),
+    radius,
+    spin: livable + rng.between(-2, 2),
+    parts: Part.all.filter(part => not without.has(part)),
+    seed,
+  }
+
+  for part in rng.sample(Part.all, rng.below(3)) {
+    if Comfort.of(part) is some(comfort) { design.counts[comfort] = rng.between(1, 12) }
+  }
+
+  for _ in 0..[1, 3, 10, 60][rng.below(4)] {
+    level = rng.choice(levels(radius)) else panic("every station has a hub")
+    suited = Part.all.filter(part => part.allows(gravity_at(level.radius, design.spin)))
+    part = rng.choice(if rng.chance(0.9) { suited[..] } else { Part.all[..] }) else continue
+    deck = if rng.chance(0.9) { level.name } else { DeckName.all[rng.below(DeckName.all.size)] }
+    design.kept[Site { deck, segment: rng.between(1, segment_count(level.radius) + 1) }] = part
+  }
+
+  design
+}
