@@ -78,7 +78,7 @@ pub fn Assignment.add_as_in(edit self, model: [Deck], room: Room) {
   claim @left_out == old @left_out or @left_out == old @left_out + [room]
 
   if vacancy_as_in(model, @decks, room.part) is some(place) {
-    @decks[place.deck].put(place.slot, room)
+    @decks[place.deck].refill(place.slot, room)
   } else {
     @add(room)
   }
@@ -100,6 +100,34 @@ fn vacancy_as_in(model: [Deck], decks: [Deck], part: Part) -> Place? {
   }
 
   none
+}
+
+pub fn Assignment.can_trade(self, one: Place, other: Place) -> Bool {
+  one.is_in(@decks)
+    and other.is_in(@decks)
+    and @can_refill(one, @decks[other.deck].segments[other.slot])
+    and @can_refill(other, @decks[one.deck].segments[one.slot])
+}
+
+// A segment may only fall vacant if it would suit no room that's left out.
+fn Assignment.can_refill(self, place: Place, segment: Room?) -> Bool {
+  deck = @decks[place.deck]
+  deck.kept[place.slot] is none and match segment {
+    some(room) => room.part.allows(deck.gravity)
+    none => not @left_out.any(room => room.part.allows(deck.gravity))
+  }
+}
+
+pub fn Assignment.trade(edit self, one: Place, other: Place) {
+  proved require @can_trade(one, other)
+  claim are_built_alike(@decks, old @decks) and @left_out == old @left_out
+  claim @beds() == old @beds()
+  claim every part: Part { @rooms_of(part) == old @rooms_of(part) }
+  claim if old @wastes_no_space() { @wastes_no_space() }
+
+  (first, second) = (@decks[one.deck].segments[one.slot], @decks[other.deck].segments[other.slot])
+  @decks[one.deck].refill(one.slot, second)
+  @decks[other.deck].refill(other.slot, first)
 }
 
 pub fn Assignment.balance(edit self, seed: Int) {

@@ -7,7 +7,7 @@ import ./spacing { even_slots, has_clump }
 import ./vector { Vector }
 
 // The search stops once a counterweight of this many tonnes, at the rim, would true the wheel.
-const close_enough = 0.4
+pub const close_enough = 0.4
 const most_swaps = 400
 const most_retries = 5
 const most_retries_for_a_clump = 30
@@ -103,7 +103,7 @@ fn best_swap(decks: [Deck], reach: Size) -> Swap? {
 }
 
 // The sum of each room's mass times its position, in tonne-meters.
-fn moment(decks: [Deck]) -> Vector {
+pub fn moment(decks: [Deck]) -> Vector {
   var total = Vector {}
   for deck in decks {
     for slot, arm in arms_of(deck) { total = total.plus(arm.times(tonnes(deck.segments[slot]))) }
@@ -113,8 +113,8 @@ fn moment(decks: [Deck]) -> Vector {
 }
 
 // Where the middle of each segment's floor is, from the axle.
-fn arms_of(deck: Deck) -> List<Vector> {
+pub fn arms_of(deck: Deck) -> List<Vector> {
   List.filled_by(deck.segments.size, slot => Vector.polar(F64(deck.radius), deck.angle_of(slot)))
 }
 
-fn tonnes(segment: Room?) -> F64 { F64(segment?.part.tonnes else 0) }
+pub fn tonnes(segment: Room?) -> F64 { F64(segment?.part.tonnes else 0) }

@@ -110,7 +110,15 @@ test "a small crew's tank isn't hung on the rim, where nothing could offset it" 
 // A small crew is the hard case, since it has few rooms to offset the tank and the reactor.
 test "a complete station is within 10 t of balance" (wish: Design, is_small: Bool) {
   population = if is_small { wish.population % 100 + 1 } else { wish.population }
-  expect counterweight(complete_station(Design { ..wish, population }).decks) < 10.0
+  expect counterweight(complete_station(Design { ..wish, population, counts: Map() }).decks) < 10.0
+}
+
+test "a count can leave a complete station with no way to balance" {
+  // The rim is full of light rooms, so the heavy ones are all in the hub. Trying every order of
+  // those finds nothing better than this.
+  wish = Design { population: 1, radius: 50, parts: [:canteens] }.with_count(:canteens, 32)
+  station = complete_station(wish)
+  expect station.rooms_built(:canteens) == 32 and "{off_balance(station.decks)}" == "13.4"
 }
 
 test "the wheel is judged by the figure that's shown, and 10.0 t is balanced" {

@@ -12,7 +12,7 @@ pub const room_area = room_length * room_width
 // Where a segment is. Decks count inward from the rim, and slots clockwise from the bottom.
 pub data Place { deck: Int, slot: Int }
 
-pub spec fn Place.is_in(self, decks: [Deck]) -> Bool {
+pub fn Place.is_in(self, decks: [Deck]) -> Bool {
   0 <= @deck < decks.size and 0 <= @slot < decks[@deck].segments.size
 }
 
@@ -90,6 +90,13 @@ pub fn Deck.exchange(edit self, slot: Int, room: Room) -> Room {
   replace(edit @segments[slot], room) else panic("only a room can be bumped")
 }
 
+pub fn Deck.refill(edit self, slot: Int, segment: Room?) {
+  proved require if segment is some(room) { room.part.allows(@gravity) }
+  proved require 0 <= slot < @segments.size and @kept[slot] is none
+
+  @segments[slot] = segment
+}
+
 // Puts a room in the first vacant segment.
 pub fn Deck.add(edit self, room: Room) {
   proved require @has_space_for(room.part)
@@ -100,13 +107,6 @@ pub fn Deck.add(edit self, room: Room) {
   }
 
   slot = @segments.find_where(segment => segment is none) else panic("the deck has space")
-  @put(slot, room)
-}
-
-pub fn Deck.put(edit self, slot: Int, room: Room) {
-  proved require room.part.allows(@gravity)
-  proved require 0 <= slot < @segments.size and @segments[slot] is none
-
   @segments[slot] = room
 }
 
@@ -114,7 +114,7 @@ pub fn Deck.keep(edit self, slot: Int, room: Room) {
   proved require room.part.allows(@gravity)
   proved require 0 <= slot < @segments.size and @segments[slot] is none
 
-  @put(slot, room)
+  @segments[slot] = room
   @kept[slot] = room.part
 }
 

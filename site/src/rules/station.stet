@@ -7,6 +7,7 @@ import ./gravity { gravity_at }
 import ./hull { Level }
 import ./keeping { Groundwork, lay_groundwork }
 import ./parts { Part }
+import ./trades { trade_for_balance }
 
 pub type Station {
   pub readonly design: Design,
@@ -45,6 +46,9 @@ pub type Station {
 // A wheel that's further off balance than this is laid out again.
 const tolerable_tonnes = 5.0
 
+// Rooms are only traded about if the wheel is further off than this, where it would wobble.
+const wobble_tonnes = 10.0
+
 pub fn grow(design: Design) -> Station {
   claim result.design == design
   claim never panics
@@ -54,9 +58,9 @@ pub fn grow(design: Design) -> Station {
   plan = if keep_nothing(kept_decks) {
     plan_freely(rest, kept_decks, design.seed)
   } else {
-    // The others stay as near as they can to where they'd be with nothing kept.
     empty_decks = levels.map(level => Deck(level.radius, design.spin))
-    fill_as_in(plan_freely(design.wish_list(), empty_decks, design.seed).decks, rest, kept_decks)
+    model = plan_freely(design.wish_list(), empty_decks, design.seed)
+    plan_round_kept(rest, kept_decks, model.decks, design.seed)
   }
 
   Assignment { decks, left_out } = take plan
@@ -81,10 +85,13 @@ fn plan_freely(rooms: [Room], empty_decks: List<Deck>, seed: Int) -> Assignment 
   plan
 }
 
-fn fill_as_in(model: [Deck], rooms: [Room], kept_decks: List<Deck>) -> Assignment {
+// The rooms stay as near as they can to `model`, which is where they'd be with nothing kept. So
+// keeping one room doesn't shuffle all the others.
+fn plan_round_kept(rooms: [Room], kept_decks: List<Deck>, model: [Deck], seed: Int) -> Assignment {
   var plan = Assignment { decks: kept_decks }
   for next in rooms { plan.add_as_in(model, next) }
 
+  if counterweight(plan.decks) > wobble_tonnes { trade_for_balance(edit plan, tolerable_tonnes, seed) }
   plan
 }
 
