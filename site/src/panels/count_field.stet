@@ -4,6 +4,7 @@ import browser
 import ../rules/design { largest_count }
 import ../rules/parts { Comfort }
 import ../state
+import ../words { name_of }
 import ./entries { CountEntry, refuse_with }
 
 pub view CountField(part: Comfort) {
@@ -19,7 +20,7 @@ pub view CountField(part: Comfort) {
   <div class="count">
     <input
       type="number"
-      aria-label="Count of {part.label.lower_ascii()}"
+      aria-label="Count of {name_of(part)}"
       min="1"
       max={largest_count}
       placeholder="{part.rooms_for(state.wanted.population)}"

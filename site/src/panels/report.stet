@@ -3,8 +3,11 @@ import icons { Icon }
 import ../rules/balance { off_balance, would_wobble }
 import ../rules/parts { Part }
 import ../rules/station { Station }
-import ../rules/support { is_complete, limiting_parts, people_supported, unchosen_vital_parts }
-import ../words { in_g, listed, people, range_of }
+import ../rules/support {
+  is_complete, limiting_parts, people_supported, people_supported_if_released, unchosen_vital_parts,
+}
+import ../rules/waiting { waiting_rooms }
+import ../words { in_g, kept_at, listed, name_of, people, range_of, why_waiting }
 import ./remedies { Remedies }
 import ./swatch { Swatch }
 
@@ -40,12 +43,17 @@ view BedCount(station: Station) {
 }
 
 view Support(station: Station) {
+  live with_all_released = people_supported_if_released(station)
+
   population = station.design.population
   supported = people_supported(station)
 
   <Finding id="support" role="status" is_good={supported == population}>
     if supported < population {
       "It supports {supported.with_commas()} of {people(population)}. {shortage(station)}"
+      if @with_all_released > supported {
+        " It would support {@with_all_released.with_commas()} with your kept rooms released."
+      }
     } else if population == 1 {
       "It supports its 1 person."
     } else {
@@ -62,8 +70,6 @@ fn shortage(station: Station) -> Text {
     parts.map(part => "{name_of(part)} ({station.rooms_built(part).with_noun("room", "rooms")})")
   "The limit is set by its {listed(counts, "and")}."
 }
-
-fn name_of(part: Part) -> Text { part.label.lower_ascii() }
 
 view Balance(station: Station) {
   wobbles = would_wobble(station.decks)
@@ -103,6 +109,14 @@ view Misfits(station: Station) {
         <Swatch part={part}/>
         <strong>"{part.label}: {station.rooms_missing(part)} of {needed} left out. "</strong>
         <small>{reason(station, part)}</small>
+      </li>
+    }
+    for room in waiting_rooms(station) {
+      wait = room.wait else continue
+      <li>
+        <Swatch part={room.part}/>
+        <strong>"{kept_at(room)} is waiting. "</strong>
+        <small>{why_waiting(room, wait, station.design)}</small>
       </li>
     }
   </ul>

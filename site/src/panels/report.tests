@@ -3,6 +3,7 @@ import ../helpers { enter, keep_only, set_dials }
 import ../link { address_of }
 import ../rules/design { Design }
 import ../rules/parts { Part }
+import ../rules/samples { keeping }
 
 with test_tabs
 
@@ -212,10 +213,81 @@ fn expect_in_sight(tab: BrowserTab, target: Str) {
 
 test "on a laptop, the bed sum, the people supported and the balance are in sight" {
   set_time_limit(2m)
-  design =
-    each(Design {}, bare, Design { population: 1200 }, Design { population: 2000, parts: [] })
+  design = each(
+    Design {},
+    bare,
+    Design { population: 1200 },
+    Design { population: 2000, parts: [] },
+    keeping(Design { population: 1200 }, :pool, :rim1, [1, 2, 3, 4, 5]),
+  )
   tab = open_tab("/{address_of(design)}")
   tab.resize(1366, 768)
   for line in [".sum", "#support", ".facts", "#balance"] { expect_in_sight(tab, css(line)) }
   if design == Design {} { expect_in_sight(tab, "Copy link") }
+}
+
+test "a kept room waits while its place doesn't suit it, and comes back by itself" {
+  set_time_limit(3m)
+  tab = open_tab("/?kept=gym.rim1.30")
+  (gyms, gym_there) =
+    (css(".segment[data-part=gym]"), css("[data-deck='0'] [data-slot='29'][data-part=gym]"))
+  waiting = "Gym at Rim 1, segment 30 is waiting."
+
+  enter(tab, "Spin", "3.1")
+  expect tab.texts(css(".misfits li")) == [
+    "Gyms: 3 of 3 left out. No deck is within 0.90–1.60 g. The nearest has 0.86 g.",
+    "{waiting} Rim 1 has 0.86 g, and gyms need 0.90–1.60 g.",
+  ]
+  enter(tab, "Spin", "3.3")
+  expect tab.count(gym_there) == 1 and tab.count(css(".misfits li")) == 0
+
+  enter(tab, "Ring radius", "76")
+  expect tab.texts(css(".misfits li")) == ["{waiting} Rim 1 has only 28 segments."]
+  expect tab.count(gyms) == 3 and tab.count(css(".verdict")) == 0
+  enter(tab, "Ring radius", "80")
+  expect tab.count(gym_there) == 1 and tab.count(css(".misfits li")) == 0
+
+  tab.click(role(:checkbox, "Gyms"))
+  expect tab.texts(css(".misfits li")) == ["{waiting} Gyms aren’t ticked."] and tab.count(gyms) == 0
+  tab.click(role(:checkbox, "Gyms"))
+  expect tab.count(gym_there) == 1
+  expect tab.texts(css(".verdict")) == ["Nothing! Every room has a place."]
+}
+
+test "a link can't put a room where it doesn't belong" {
+  tab = open_tab("/?kept=docks.rim1.1-farms.inner2.3")
+  expect tab.texts(css(".misfits li")) == [
+    "Dock at Rim 1, segment 1 is waiting. Rim 1 has 0.97 g, and docks need 0.00–0.30 g.",
+    "Farm at Inner 2, segment 3 is waiting. This ring has no Inner 2.",
+  ]
+  expect tab.count(css("[data-part=docks]")) == 1
+  expect tab.count(css("[data-deck='4'] [data-part=docks]")) == 1
+}
+
+test "the pool that's furthest from the rim waits until there are people for it" {
+  tab = open_tab("/?people=200&kept=pool.rim2.5-pool.rim1.9-pool.rim1.4")
+  on_rim1 = css("[data-deck='0'] :is([data-slot='3'], [data-slot='8'])[data-part=pool]")
+  expect tab.count(css("[data-part=pool]")) == 2 and tab.count(on_rim1) == 2
+  expect tab.texts(css(".misfits li")) == [
+    "Pool at Rim 2, segment 5 is waiting. The station has only 2 pools, and they’re all kept elsewhere.",
+  ]
+  enter(tab, "Population", "201")
+  expect tab.count(on_rim1) == 2 and tab.count(css(".misfits li")) == 0
+  expect tab.count(css("[data-deck='1'] [data-slot='4'][data-part=pool]")) == 1
+}
+
+test "the report says how many more people the kept rooms cost, if they cost any" {
+  set_time_limit(2m)
+  tab = open_tab("/?kept=pool.rim1.1.2.3.4.5")
+  expect tab.texts(css(".verdict, #balance"))
+    == ["The wheel is balanced.", "Nothing! Every room has a place."]
+  enter(tab, "Population", "1200")
+  expect tab.texts(css(".sum")) == ["784 beds + 416 unhoused = 1,200 in all"]
+  expect tab.texts(css("#support")) == [
+    "Warning: It supports 768 of 1,200 people. The limit is set by its farms (24 rooms). It would support 800 with your kept rooms released.",
+  ]
+  tab.visit("/?people=1200&kept=bedrooms.rim1.1")
+  expect tab.texts(css("#support")) == [
+    "Warning: It supports 800 of 1,200 people. The limit is set by its farms (25 rooms) and clinics (4 rooms).",
+  ]
 }

@@ -4,13 +4,13 @@ import ../camera
 import ../rules/deck { Place }
 import ../rules/parts { Part }
 import ../rules/station { Station }
-import ../words { in_g, people, range_of }
+import ../words { in_g, one_room, people, range_of }
 import ./swatch { Swatch }
 
 pub view RoomCard(station: Station, place: Place) {
   deck = station.decks[place.deck]
   segment = deck.segments[place.slot]
-  (title, story) = describe(segment?.part)
+  title = if segment is some(room) { one_room(room.part) } else { "Vacant" }
 
   <aside class="room-card" aria-label="This room">
     <div role="status">
@@ -18,7 +18,7 @@ pub view RoomCard(station: Station, place: Place) {
       <p class="address">
         "{station.levels[place.deck].name.label}, segment {place.slot + 1} of {deck.segments.size} · {in_g(deck.gravity)} · 70 kg feels like {(70 * deck.gravity + 50) / 100} kg"
       </p>
-      <p>{story}</p>
+      <p>{story_of(segment?.part)}</p>
       if segment is some(room) {
         capacity = if room.beds > 0 {
           room.beds.with_noun("bed", "beds")
@@ -57,22 +57,22 @@ pub view RoomCard(station: Station, place: Place) {
   </aside>
 }
 
-table describe(part: Part?) -> (Str, Str) {
-  none               => ("Vacant", "Bare bracing, kept for when the town grows.")
-  some(:bedrooms)    => ("Bedroom", "Bones stay strong only near their Earth weight.")
-  some(:air_works)   => ("Air works", "Columns of algae turn stale breath into fresh air.")
-  some(:water_tanks) => ("Water tanks", "Every drop here has been tea at least once.")
-  some(:farms)       => ("Farm", "Roots need a little weight to know which way is down.")
-  some(:reactor)     => ("Reactor", "Its shielding is too much to carry at full weight.")
-  some(:docks)       => ("Dock", "Pilots will only land where the floor hardly pulls.")
-  some(:clinic)      => ("Clinic", "Drips have to drip, and wounds have to drain.")
-  some(:canteens)    => ("Canteen", "Poured soup falls in a curve. The cooks allow for it.")
-  some(:orchards)    => ("Orchard", "An apple that drops lands a little behind its tree.")
-  some(:pool)        => ("Pool", "The water curves up with the wheel, and never spills.")
-  some(:school)      => ("School", "Children who grow up at this weight can visit Earth.")
-  some(:workshops)   => ("Workshop", "Satellites are easy to lift here, yet screws stay put.")
-  some(:gym)         => ("Gym", "The one room where more weight is the whole point.")
-  some(:theater)     => ("Theater", "Tonight’s play is about a thing called weather.")
-  some(:flying_hall) => ("Flying hall", "Strap on a pair of wings. Up here, they work.")
-  some(:observatory) => ("Observatory", "The telescope turns backward to hold the stars still.")
+table story_of(part: Part?) -> Str {
+  none               => "Bare bracing, kept for when the town grows."
+  some(:bedrooms)    => "Bones stay strong only near their Earth weight."
+  some(:air_works)   => "Columns of algae turn stale breath into fresh air."
+  some(:water_tanks) => "Every drop here has been tea at least once."
+  some(:farms)       => "Roots need a little weight to know which way is down."
+  some(:reactor)     => "Its shielding is too much to carry at full weight."
+  some(:docks)       => "Pilots will only land where the floor hardly pulls."
+  some(:clinic)      => "Drips have to drip, and wounds have to drain."
+  some(:canteens)    => "Poured soup falls in a curve. The cooks allow for it."
+  some(:orchards)    => "An apple that drops lands a little behind its tree."
+  some(:pool)        => "The water curves up with the wheel, and never spills."
+  some(:school)      => "Children who grow up at this weight can visit Earth."
+  some(:workshops)   => "Satellites are easy to lift here, yet screws stay put."
+  some(:gym)         => "The one room where more weight is the whole point."
+  some(:theater)     => "Tonight’s play is about a thing called weather."
+  some(:flying_hall) => "Strap on a pair of wings. Up here, they work."
+  some(:observatory) => "The telescope turns backward to hold the stars still."
 }

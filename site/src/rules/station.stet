@@ -4,7 +4,7 @@ import ./balance { counterweight }
 import ./deck { Deck, Place, are_built_alike, keep_nothing }
 import ./design { Design, Room }
 import ./gravity { gravity_at }
-import ./hull { Level }
+import ./hull { Level, Site }
 import ./keeping { Groundwork, lay_groundwork }
 import ./parts { Part }
 import ./trades { trade_for_balance }
@@ -125,6 +125,8 @@ fn lay_out(rooms: [Room], empty_decks: List<Deck>, layout: Layout, seed: Int) ->
 pub fn Station.has(self, place: Place) -> Bool {
   @decks.get(place.deck) is some(deck) and 0 <= place.slot < deck.segments.size
 }
+
+pub fn Station.site_of(self, place: Place) -> Site { @levels[place.deck].site(place.slot) }
 
 // Lists where the rooms of these parts are, from the rim inward.
 pub fn Station.places_of(self, parts: [Part]) -> List<Place> {

@@ -1,7 +1,9 @@
 // How many people a station can keep alive. This only reports, and has no say in the plan.
+import ./deck { keep_nothing }
 import ./design { Design }
 import ./parts { Part }
-import ./station { Station }
+import ./station { Station, grow }
+import ./waiting { waiting_rooms }
 
 pub fn people_supported(station: Station) -> Int {
   // It's never more than the population, or than any one vital part serves.
@@ -20,6 +22,15 @@ pub fn people_supported(station: Station) -> Int {
   min(people_served(station, scarcest), station.design.population)
 }
 
+// How many it would support with every kept room released.
+pub fn people_supported_if_released(station: Station) -> Int {
+  supported = people_supported(station)
+
+  // In these cases that would change nothing, so there's no need to plan again.
+  if supported == station.design.population or keep_nothing(station.decks) { return supported }
+  people_supported(grow(station.design.with_all_released()))
+}
+
 // The vital parts that keep the station from supporting more of its people.
 pub fn limiting_parts(station: Station) -> List<Part> {
   spec is_short = people_supported(station) < station.design.population
@@ -34,10 +45,10 @@ pub fn limiting_parts(station: Station) -> List<Part> {
   vital_parts.filter(part => people_served(station, part) == supported)
 }
 
-// Whether the station has every vital part, and a place for each room that was chosen.
+// Whether the station has every vital part, and a place for each room that was chosen or kept.
 pub fn is_complete(station: Station) -> Bool {
   claim result
-    == (station.left_out.is_empty() and every part: Part {
+    == (station.left_out.is_empty() and waiting_rooms(station).is_empty() and every part: Part {
       if part.is_vital { station.design.parts.has(part) }
     })
 
@@ -46,7 +57,9 @@ pub fn is_complete(station: Station) -> Bool {
     people_supported(station) == station.design.population and station.unhoused == 0
   }
 
-  station.left_out.is_empty() and unchosen_vital_parts(station.design).is_empty()
+  station.left_out.is_empty()
+    and waiting_rooms(station).is_empty()
+    and unchosen_vital_parts(station.design).is_empty()
 }
 
 pub fn unchosen_vital_parts(design: Design) -> List<Part> {

@@ -1,5 +1,6 @@
 import ./gravity { gravity_at }
 import ./presets { Preset }
+import ./samples { sample_design }
 import ./station { grow }
 
 fn support_of(design: Design) -> (Int, List<Part>) {
@@ -51,4 +52,10 @@ test "the people supported agree with a slow count, and each has a bed" (
   station = grow(if has_all { Design { ..design, spin, parts: Part.all } } else { design })
   expect people_supported(station) == admitted(station)
   expect people_supported(station) <= station.beds()
+}
+
+test "the figure for releasing every room is what the station then supports" (seed: u16) {
+  design = sample_design(seed)
+  released = grow(Design { ..design, kept: Map() })
+  expect people_supported_if_released(grow(design)) == admitted(released)
 }
