@@ -291,3 +291,18 @@ test "the report says how many more people the kept rooms cost, if they cost any
     "Warning: It supports 800 of 1,200 people. The limit is set by its farms (25 rooms) and clinics (4 rooms).",
   ]
 }
+
+test "an offer leaves a kept room in its place" {
+  set_time_limit(2m)
+  tab = open_tab("/?people=500")
+  expect tab.texts(css(".remedies button")) == ["Widen to 87 m", "Take only 464 people"]
+  tab.visit("/?people=500&kept=workshops.rim2.18")
+  offers = tab.texts(css(".remedies button"))
+  expect offers == ["Widen to 87 m and spin at 3.2 rpm", "Take only 464 people"]
+  for offer in offers {
+    tab.click(offer)
+    expect tab.texts(css(".verdict")) == ["Nothing! Every room has a place."]
+    expect tab.count(css("[data-deck='1'] [data-slot='17'][data-part=workshops]")) == 1
+    tab.back()
+  }
+}

@@ -1,5 +1,5 @@
 // Gives the kept rooms their floor, before any other room has a turn.
-import ./deck { Deck, Place }
+import ./deck { Deck }
 import ./design { Design, Room }
 import ./hull { Level, Site }
 
@@ -21,4 +21,16 @@ pub fn lay_groundwork(design: Design) -> Groundwork {
   }
 
   Groundwork { levels, decks, rest }
+}
+
+// Where the kept rooms that don't wait are.
+pub fn Groundwork.sites(self) -> List<Site> {
+  var sites = List<Site>()
+  for at, deck in @decks {
+    for slot, part in deck.kept {
+      if part is not none { sites.push(@levels[at].site(slot)) }
+    }
+  }
+
+  sites
 }
