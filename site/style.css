@@ -12,6 +12,7 @@
   --space: #070b18;
   --amber: #f5b942;
   --coral: #ff9d8a;
+  --kept: #ff6ad5;
   --font-size: 14px;
   --font-heading: "Iowan Old Style", "Palatino Linotype", Palatino, Georgia, serif;
 }

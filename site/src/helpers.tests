@@ -1,4 +1,4 @@
-import test_tabs { BrowserTab, role }
+import test_tabs { BrowserTab, css, role }
 import ./rules/parts { Part }
 
 // Types in a field, and confirms it.
@@ -17,4 +17,13 @@ pub fn keep_only(tab: BrowserTab, kept: [Part]) {
   for part in Part.all {
     if not kept.has(part) { tab.click(role(:checkbox, part.label)) }
   }
+}
+
+// Decks count inward from 0, as in the drawing, and segments from 1, as on the page.
+pub fn segment_at(deck: Int, segment: Int) -> Text {
+  css("[data-deck='{deck}'] [data-slot='{segment - 1}']")
+}
+
+pub fn part_at(tab: BrowserTab, deck: Int, segment: Int) -> Text {
+  tab.attribute(segment_at(deck, segment), "data-part") else "vacant"
 }

@@ -1,8 +1,11 @@
 // The design that's being worked on, and the station that grows from it.
 import router
 import ./link
+import ./rules/choices { with_room_kept }
+import ./rules/deck { Place }
 import ./rules/design { Count, Design, Population, Radius }
 import ./rules/gravity { Spin }
+import ./rules/hull { Site }
 import ./rules/parts { Comfort, Part }
 import ./rules/station { grow }
 
@@ -34,6 +37,16 @@ pub fn choose(part: Part, is_chosen: Bool) {
 pub fn set_count(part: Comfort, count: Count?) { adjust(@wanted.with_count(part, count)) }
 
 pub fn clear_count(part: Comfort) { adopt(@wanted.with_count(part, none)) }
+
+// Returns false if the part has no room left to keep.
+pub fn keep(place: Place, part: Part) -> Bool {
+  adopt(with_room_kept(@grown, place, part) else return false)
+  true
+}
+
+pub fn release(site: Site) {
+  adopt(Design { ..@wanted, kept: @wanted.kept.filter((other, _) => other != site) })
+}
 
 // A field or a tick is easy to put back, so it adds nothing to the browser's history.
 fn adjust(design: Design) { router.replace(link.address_of(design)) }

@@ -1,10 +1,10 @@
 .room-card {
   position: absolute;
   inset: auto 8.5rem 2.4rem 0.6rem;
-  display: flex;
-  gap: 0.8rem;
+  display: grid;
+  grid-template-columns: minmax(0, 1fr) auto;
+  gap: 0.4rem 0.8rem;
   align-items: center;
-  justify-content: space-between;
   max-width: 36rem;
   padding: 0.7rem 0.9rem;
   border: 1px solid var(--border);

@@ -1,10 +1,11 @@
-// Describes the room that's being visited, and has the buttons for walking on from it.
+// Describes the room that's being visited, and has the buttons for keeping it and walking on.
 import icons { Icon }
 import ../camera
 import ../rules/deck { Place }
 import ../rules/parts { Part }
 import ../rules/station { Station }
 import ../words { in_g, one_room, people, range_of }
+import ./keep_controls { KeepControls }
 import ./swatch { Swatch }
 
 pub view RoomCard(station: Station, place: Place) {
@@ -54,6 +55,7 @@ pub view RoomCard(station: Station, place: Place) {
         <Icon name={icons.arrow_right}/>
       </button>
     </div>
+    <KeepControls station={station} place={place}/>
   </aside>
 }
 
