@@ -6,6 +6,7 @@
   /* The page is always dark, except on paper. */
   --background: light-dark(white, #0d1426);
   --card: light-dark(#f3f5fa, #151e36);
+  --popover: var(--card);
   --muted: light-dark(#f3f5fa, #1c2744);
   --secondary: light-dark(#f3f5fa, #1c2744);
   --border: light-dark(#d5dae6, #26314f);

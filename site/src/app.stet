@@ -4,6 +4,7 @@ import ./panels/deck_table { DeckTable }
 import ./panels/dials { Dials }
 import ./panels/directory { Directory }
 import ./panels/floor_table { FloorTable }
+import ./panels/kept_list { KeptList }
 import ./panels/part_picker { PartPicker }
 import ./panels/report { Report }
 import ./panels/sharing { Sharing }
@@ -24,6 +25,7 @@ view Page() {
       <section class="parts" aria-label="The parts"><PartPicker/></section>
       <section class="report" aria-label="The report">
         <Report station={state.grown}/>
+        <KeptList station={state.grown}/>
         <Directory station={state.grown}/>
         <footer><Starters/><Sharing/></footer>
       </section>

@@ -48,6 +48,8 @@ pub fn release(site: Site) {
   adopt(Design { ..@wanted, kept: @wanted.kept.filter((other, _) => other != site) })
 }
 
+pub fn release_all() { adopt(@wanted.with_all_released()) }
+
 // A field or a tick is easy to put back, so it adds nothing to the browser's history.
 fn adjust(design: Design) { router.replace(link.address_of(design)) }
 

@@ -5,6 +5,7 @@ import ../rules/station { Station }
 import ../words { people }
 import ./beds { BedShape }
 import ./geometry { Curve, reach }
+import ./marks { Marks }
 import ./paint { amber }
 import ./residents { Figures }
 import ./ring { Ring }
@@ -42,6 +43,7 @@ pub view Cutaway(
       />
     }
     children()
+    <Marks station={station}/>
     if visited is some(place) {
       deck = station.decks[place.deck]
       <path

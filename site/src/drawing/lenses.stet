@@ -9,7 +9,7 @@ import ./geometry { Curve, ceiling, written }
 import ./paint { night }
 
 pub table Lens | label: Str | hour: Hour | caption: Str {
-  day          | "Day"      | :day       | "Every bed and resident is drawn. Choose a room to visit it."
+  day          | "Day"      | :day       | "Every bed and resident is drawn. Choose a room to visit or keep it."
   night        | "Night"    | :night     | "Everyone is in bed, but for the watch on the vital rooms."
   gravity      | "Gravity"  | :day       | "Gravity in g, where Earth has 1.00. Down is away from the axle."
   weight       | "Weight"   | :day       | "Each room’s weight in tonnes. The heavy ones are spread round."

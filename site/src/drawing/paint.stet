@@ -49,6 +49,7 @@ pub const teal: Literal = "#259c96"
 pub const blue: Literal = "#3e68c4"
 pub const violet: Literal = "#8d5bc7"
 pub const pink: Literal = "#f591b8"
+pub const magenta: Literal = "#ff3dc0"
 
 // These two let the wall show through.
 pub const highlight: Literal = "#ffffff50"

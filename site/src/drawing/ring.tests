@@ -4,6 +4,7 @@ import ../helpers { set_dials }
 import ../link { address_of }
 import ../rules/design { Design }
 import ../rules/parts { Part }
+import ../rules/samples { keeping }
 import ../rules/station { grow }
 import ../words { hundredths }
 import ./paint { wall_color }
@@ -22,9 +23,17 @@ const dizzy = Design { population: 125, radius: 75, spin: 60 }
 // This is too few rooms to balance.
 const lonely = Design { population: 1, radius: 100, spin: 29, parts: [:bedrooms, :docks, :pool] }
 
+// Two of these wait: the third pool is one too many, and the dock is on the rim.
+fn personal() -> Design {
+  pools = keeping(Design { population: 35 }.with_count(:pool, 2), :pool, :rim2, [1, 2, 28])
+  keeping(keeping(keeping(pools, :bedrooms, :rim1, [1, 2, 3]), :docks, :rim1, [9]), :farms, :hub, [
+    8,
+  ])
+}
+
 test "the drawing keeps the rules" {
   set_time_limit(5m)
-  design = each(Design {}, largest, crowded, dizzy, lonely)
+  design = each(Design {}, largest, crowded, dizzy, lonely, personal())
   expect_true_drawing(open_tab("/{address_of(design)}"), design)
 }
 
@@ -71,6 +80,7 @@ fn expect_true_drawing(tab: BrowserTab, design: Design) {
   expect_a_bed_each(tab, cutaway, design)
   expect_residents_indoors(cutaway, segments)
   expect_own_furniture(cutaway, segments)
+  expect_kept_marked_or_waiting(tab, cutaway, design)
 }
 
 // The walls have to be painted first, or they'd hide what's in the room.
@@ -195,4 +205,29 @@ fn expect_own_furniture(cutaway: Element, segments: [Element]) {
       expect walls_of(segment).spill_of(reaches[id].after(interior.transform)) <= 2.0 + slack
     }
   }
+}
+
+// A mark's frame goes round its own room, and its arrow points at that room from clear space.
+fn expect_kept_marked_or_waiting(tab: BrowserTab, cutaway: Element, design: Design) {
+  (names, misfits) = (
+    tab.texts(css(".callout text")).chunks(2).map(pair => "{pair[0]}"),
+    tab.texts(css(".misfits strong")),
+  )
+  var marked = 0
+  for site, part in design.kept {
+    if misfits.any(misfit => misfit.ends_with(" at {site.deck.label}, segment {site.segment}.")) {
+      continue
+    }
+
+    deck = names.find("{site.deck.label}") else panic("it would be waiting for its deck")
+    segment = cutaway.all_with("data-deck", "{deck}")[0].children[site.segment - 1]
+    mark = cutaway.all_with("data-kept", "{deck}-{site.segment - 1}")[0]
+    (walls, frame, arrow) = (walls_of(segment), mark.children[0].wedge(), mark.children[2].wedge())
+    expect part_of(segment) == part and frame.holds(walls) and walls.spill_of(frame) <= 3.0 + slack
+    expect turn_between(arrow.middle, walls.middle).abs() < 0.01
+    expect cutaway.all_with("class", "segment").all(other => not walls_of(other).overlaps(arrow))
+    marked += 1
+  }
+
+  expect cutaway.all_with("class", "kept-mark").size == marked
 }

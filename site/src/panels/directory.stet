@@ -25,5 +25,5 @@ fn go_and_see(part: Part) {
   camera.visit_next(part)
 
   // On a narrow screen the picture is far above these buttons.
-  Window.scroll_into_view("stage")
+  Window.scroll_to("stage")
 }

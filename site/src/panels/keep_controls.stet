@@ -36,7 +36,7 @@ pub view KeepControls(station: Station, place: Place) {
       } else if kept is some(room) {
         if room.wait is some(wait) {
           <span class="short">
-            "{one_room(room.part)} kept here is waiting. {why_waiting(room, wait, station.design)}"
+            "Waiting to come back here: {one_room(room.part)}. {why_waiting(room, wait, station.design)}"
           </span>
         } else {
           "Kept here."

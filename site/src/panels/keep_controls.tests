@@ -42,13 +42,14 @@ test "a pool that's kept in a vacant segment is one of the five, and stays there
   }
 
   tab.click("Town")
-  expect not tab.address().contains("kept")
+  expect not tab.address().contains("kept") and tab.count(css(".kept-mark")) == 0
   tab.click("Undo")
   expect_pool_kept(tab)
 }
 
 fn expect_pool_kept(tab: BrowserTab) {
-  expect part_at(tab, 0, 23) == "pool" and tab.address().ends_with("&kept=pool.rim1.23")
+  expect part_at(tab, 0, 23) == "pool" and tab.count(css(".kept-mark")) == 1
+  expect tab.count(css("[data-kept='0-22']")) == 1
 }
 
 test "the hub has the choice of the parts that suit it, and a second dock is refused" {
@@ -111,7 +112,8 @@ test "a waiting room's card says so, and can release it or keep something in its
   set_time_limit(2m)
   tab = open_tab("/?people=20&kept=docks.rim1.1")
   visit(tab, 0, 1)
-  expect note(tab) == "Dock kept here is waiting. Rim 1 has 0.97 g, and docks need 0.00–0.30 g."
+  expect note(tab)
+    == "Waiting to come back here: Dock. Rim 1 has 0.97 g, and docks need 0.00–0.30 g."
   tab.click("Release")
   expect not tab.address().contains("kept")
   tab.back()

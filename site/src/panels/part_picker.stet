@@ -13,7 +13,7 @@ pub view PartPicker() {
   <Group legend="Vital parts" parts={Part.all.filter(part => part.is_vital)}/>
   <Group legend="Comforts" parts={Part.all.filter(part => not part.is_vital)}/>
   <small class="muted">
-    "A bar is the gravity that a part allows, and each tick is one of your decks. Vital parts get their floor first."
+    "A bar is the gravity that a part allows, and each tick is one of your decks. Kept rooms get their floor first, and then vital parts."
   </small>
 }
 

@@ -115,7 +115,7 @@ view Misfits(station: Station) {
       wait = room.wait else continue
       <li>
         <Swatch part={room.part}/>
-        <strong>"{kept_at(room)} is waiting. "</strong>
+        <strong>"Waiting: {kept_at(room)}. "</strong>
         <small>{why_waiting(room, wait, station.design)}</small>
       </li>
     }

@@ -231,7 +231,7 @@ test "a kept room waits while its place doesn't suit it, and comes back by itsel
   tab = open_tab("/?kept=gym.rim1.30")
   (gyms, gym_there) =
     (css(".segment[data-part=gym]"), css("[data-deck='0'] [data-slot='29'][data-part=gym]"))
-  waiting = "Gym at Rim 1, segment 30 is waiting."
+  waiting = "Waiting: Gym at Rim 1, segment 30."
 
   enter(tab, "Spin", "3.1")
   expect tab.texts(css(".misfits li")) == [
@@ -257,8 +257,8 @@ test "a kept room waits while its place doesn't suit it, and comes back by itsel
 test "a link can't put a room where it doesn't belong" {
   tab = open_tab("/?kept=docks.rim1.1-farms.inner2.3")
   expect tab.texts(css(".misfits li")) == [
-    "Dock at Rim 1, segment 1 is waiting. Rim 1 has 0.97 g, and docks need 0.00–0.30 g.",
-    "Farm at Inner 2, segment 3 is waiting. This ring has no Inner 2.",
+    "Waiting: Dock at Rim 1, segment 1. Rim 1 has 0.97 g, and docks need 0.00–0.30 g.",
+    "Waiting: Farm at Inner 2, segment 3. This ring has no Inner 2.",
   ]
   expect tab.count(css("[data-part=docks]")) == 1
   expect tab.count(css("[data-deck='4'] [data-part=docks]")) == 1
@@ -269,7 +269,7 @@ test "the pool that's furthest from the rim waits until there are people for it"
   on_rim1 = css("[data-deck='0'] :is([data-slot='3'], [data-slot='8'])[data-part=pool]")
   expect tab.count(css("[data-part=pool]")) == 2 and tab.count(on_rim1) == 2
   expect tab.texts(css(".misfits li")) == [
-    "Pool at Rim 2, segment 5 is waiting. The station has only 2 pools, and they’re all kept elsewhere.",
+    "Waiting: Pool at Rim 2, segment 5. The station has only 2 pools, and they’re all kept elsewhere.",
   ]
   enter(tab, "Population", "201")
   expect tab.count(on_rim1) == 2 and tab.count(css(".misfits li")) == 0

@@ -58,7 +58,8 @@ pub spec fn bumped(decks: [Deck], part: Part, chain: [Place], moves: Int) -> Par
   if 0 < moves <= chain.size { part_at(decks, chain[moves - 1]) else part } else { part }
 }
 
-// Each place of a chain has a room that isn't kept, suits the room that moves in, and comes only once.
+// Each place of a chain has a room that isn't kept, suits the room that moves in, and comes only
+// once.
 pub spec fn is_chain(decks: [Deck], part: Part, chain: [Place]) -> Bool {
   every at, place in chain {
     part_at(decks, place) is not none

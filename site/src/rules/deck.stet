@@ -64,12 +64,17 @@ pub fn Deck.rooms_of(self, part: Part) -> Int { @segments.count(segment => segme
 
 pub fn Deck.rooms_kept(self, part: Part) -> Int { @kept.count(kept => kept == part) }
 
-pub fn keep_nothing(decks: [Deck]) -> Bool { decks.all(deck => deck.kept.all(part => part is none)) }
+pub fn keep_nothing(decks: [Deck]) -> Bool {
+  decks.all(deck => deck.kept.all(part => part is none))
+}
 
 pub fn Deck.has_space_for(self, part: Part) -> Bool { part.allows(@gravity) and @vacancies() > 0 }
 
 pub spec fn Deck.is_built_like(self, other: Deck) -> Bool {
-  @radius == other.radius and @gravity == other.gravity and @segments.size == other.segments.size and @kept == other.kept
+  @radius == other.radius
+    and @gravity == other.gravity
+    and @segments.size == other.segments.size
+    and @kept == other.kept
 }
 
 pub spec fn are_built_alike(decks: [Deck], others: [Deck]) -> Bool {

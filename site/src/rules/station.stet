@@ -91,7 +91,10 @@ fn plan_round_kept(rooms: [Room], kept_decks: List<Deck>, model: [Deck], seed: I
   var plan = Assignment { decks: kept_decks }
   for next in rooms { plan.add_as_in(model, next) }
 
-  if counterweight(plan.decks) > wobble_tonnes { trade_for_balance(edit plan, tolerable_tonnes, seed) }
+  if counterweight(plan.decks) > wobble_tonnes {
+    trade_for_balance(edit plan, tolerable_tonnes, seed)
+  }
+
   plan
 }
 
@@ -127,6 +130,12 @@ pub fn Station.has(self, place: Place) -> Bool {
 }
 
 pub fn Station.site_of(self, place: Place) -> Site { @levels[place.deck].site(place.slot) }
+
+pub fn Station.place_of(self, site: Site) -> Place? {
+  deck = try @levels.find_where(level => level.name == site.deck)
+  place = Place { deck, slot: site.segment - 1 }
+  if @has(place) { place } else { none }
+}
 
 // Lists where the rooms of these parts are, from the rim inward.
 pub fn Station.places_of(self, parts: [Part]) -> List<Place> {

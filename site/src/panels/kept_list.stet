@@ -1,0 +1,56 @@
+// Every room that's kept, whether it's in its place or waiting.
+import icons { Icon }
+import ../camera
+import ../rules/hull { Site }
+import ../rules/station { Station }
+import ../rules/waiting { kept_rooms }
+import ../state
+import ../words { kept_at }
+import ./swatch { Swatch }
+
+pub view KeptList(station: Station) {
+  live rooms = kept_rooms(station)
+
+  // This takes the focus from a button that goes.
+  <div class="kept-rooms" tabindex="-1">
+    if not @rooms.is_empty() {
+      <header>
+        <h2>"Kept rooms"</h2>
+        <button class="small" on.click={state.release_all()}>"Release all"</button>
+      </header>
+      <ul>
+        for room in @rooms {
+          <li>
+            <button
+              class="small ghost visit"
+              aria-label="Visit {kept_at(room)}{if room.wait is none { "" } else { " (waiting)" }}"
+              disabled={station.place_of(room.site) is none}
+              on.click={go_and_see(room.site)}
+            >
+              <Swatch part={room.part}/>
+              <span>
+                {kept_at(room)}
+                if room.wait is not none { <span class="short">" (waiting)"</span> }
+              </span>
+            </button>
+            <button
+              class="small ghost icon"
+              aria-label="Release {kept_at(room)}"
+              title="Release"
+              on.click={state.release(room.site)}
+            >
+              <Icon name={icons.pin_off}/>
+            </button>
+          </li>
+        }
+      </ul>
+    }
+  </div>
+}
+
+fn go_and_see(site: Site) {
+  camera.visit(state.grown.place_of(site) else return)
+
+  // On a narrow screen the picture is far above these buttons.
+  Window.scroll_to("stage")
+}

@@ -1,0 +1,42 @@
+#!/usr/bin/env node
+// A kept room's mark is drawn over it, and reaches the walls of those beside it. This checks in
+// screenshots that it hides no bed.
+import { withTab } from "./helpers/chromium.mjs";
+import { expectABedEach, magnified, open, press, report } from "./helpers/scenes.mjs";
+
+await withTab(async tab => {
+  const kept = await bedroomsOf(tab, "/");
+  for (const [population, marks] of [[420, 27], [400, 25]]) {
+    await open(tab, `/?people=${population}&seed=2&kept=${kept}`);
+    for (const view of ["Day", "Night"]) {
+      await press(tab, view);
+      await expectMarks(tab, marks);
+      await expectABedEach(tab, `${population} people in kept bedrooms, by ${view}`, population);
+    }
+  }
+
+  // A mark is largest beside its beds on the widest ring, and is bent the most in the hub.
+  for (const [address, population, marks, screen] of [
+    ["/?people=2000&radius=250&spin=19", 2000, 125, magnified],
+    ["/?people=125&radius=75&spin=60", 125, 3],
+  ]) {
+    await open(tab, `${address}&kept=${await bedroomsOf(tab, address)}`, screen);
+    await expectMarks(tab, marks);
+    await expectABedEach(tab, `kept bedrooms at ${address}`, population);
+  }
+});
+
+// Where a design's bedrooms are, as a link would keep them.
+async function bedroomsOf(tab, address) {
+  await open(tab, address);
+  return tab.run(() => [...document.querySelectorAll("[data-part=bedrooms]")].map(room => {
+    const deck = document.querySelectorAll(".callout text:first-child")[room.parentNode.dataset.deck].textContent;
+    return `bedrooms.${deck.toLowerCase().replace(" ", "")}.${Number(room.dataset.slot) + 1}`;
+  }).join("-"));
+}
+
+async function expectMarks(tab, expected) {
+  const marks = await tab.run(() => [...document.querySelectorAll(".kept-mark")]
+    .filter(mark => mark.checkVisibility({ opacityProperty: true, visibilityProperty: true })).length);
+  report(marks === expected, `${marks} of ${expected} marks are showing`);
+}
