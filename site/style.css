@@ -39,7 +39,8 @@ h2 { font: 600 1.05rem / 1.3 var(--font-heading) }
 .dials, .parts, .report {
   display: flex;
   flex-direction: column;
-  gap: 0.55rem;
+  --column-gap: 0.55rem;
+  gap: var(--column-gap);
   padding: 0.3rem 1.1rem 1rem;
   overflow-y: auto;
   scrollbar-width: thin;
@@ -47,7 +48,12 @@ h2 { font: 600 1.05rem / 1.3 var(--font-heading) }
 
 .dials { grid-area: dials; gap: 0.3rem; padding-bottom: 0.5rem; overflow: visible }
 .parts { grid-area: parts }
-.report { grid-area: report; gap: 0.35rem; padding-top: 1.2rem }
+.report { grid-area: report; --column-gap: 0.35rem; padding-top: 1.2rem }
+
+/* Here the columns scroll, and the hint that says so takes the place of their padding. */
+@media screen and (width > 70rem) {
+  .parts, .report { --hint-height: 1.3rem; padding-bottom: 0; scroll-padding-bottom: 2rem }
+}
 
 .facts { display: grid; grid-template-columns: auto auto; gap: 0.2rem 1rem; margin: 0 }
 .facts dt { font-size: inherit; color: var(--muted-foreground); font-weight: 400 }
@@ -56,7 +62,7 @@ h2 { font: 600 1.05rem / 1.3 var(--font-heading) }
 .swatch { flex: none; display: inline-block; width: 0.7rem; height: 0.7rem; margin-inline-end: 0.45rem; border-radius: 3px }
 
 .report h2:not(:first-child) { margin-top: 0.6rem }
-.report > footer { display: grid; gap: 0.5rem; margin-top: auto; padding-top: 0.5rem }
+.report > footer { display: grid; gap: 0.5rem; margin-top: auto; padding-top: 0.2rem }
 .button-row { display: flex; gap: 0.3rem }
 .button-row > * { flex: auto }
 

@@ -7,6 +7,7 @@ import ./panels/floor_table { FloorTable }
 import ./panels/kept_list { KeptList }
 import ./panels/part_picker { PartPicker }
 import ./panels/report { Report }
+import ./panels/scroll_hint { ScrollHint }
 import ./panels/sharing { Sharing }
 import ./panels/starters { Starters }
 import ./rules/deck { room_area }
@@ -22,12 +23,13 @@ view Page() {
       </header>
       <Stage/>
       <section class="dials" aria-label="The dials"><Dials/></section>
-      <section class="parts" aria-label="The parts"><PartPicker/></section>
+      <section class="parts" aria-label="The parts"><PartPicker/><ScrollHint/></section>
       <section class="report" aria-label="The report">
         <Report station={state.grown}/>
         <KeptList station={state.grown}/>
         <Directory station={state.grown}/>
         <footer><Starters/><Sharing/></footer>
+        <ScrollHint/>
       </section>
     </div>
     <Ledger/>

@@ -2,7 +2,7 @@
 import icons { Icon }
 import ./camera
 import ./drawing/cutaway { Cutaway }
-import ./drawing/lenses { Lens, Tints }
+import ./drawing/lenses { Lens, Tints, WeightKey }
 import ./panels/room_card { RoomCard }
 import ./state
 
@@ -22,7 +22,10 @@ pub view Stage() {
         <Tints decks={state.grown.decks} lens={@lens} turn={camera.turn}/>
       </Cutaway>
     </camera.Viewfinder>
-    <small class="caption muted">{@lens.caption}</small>
+    <small class="caption muted">
+      {@lens.caption}
+      if @lens == :weight { <WeightKey/> }
+    </small>
     if camera.visited is some(place) { <RoomCard station={state.grown} place={place}/> }
   </section>
 }

@@ -73,3 +73,35 @@ test "the weight of a pool is written on that pool" {
   expect pools.size == 5 and figures.size == 5
   for at, pool in pools { expect pool.overlaps(figures[at]) }
 }
+
+test "the weight view has a key, with each weight in the color that its rooms have" {
+  set_time_limit(2m)
+  tab = open_tab("/?people=1&radius=250&spin=19")
+  expect tab.count(css(".weight-key")) == 0
+  tab.click("Weight")
+  expect tab.texts(css(".weight-key > *")).join(" ")
+    == "20 40 50 60 70 110 120 160 200 320 500 600 800"
+
+  for (tonnes, color) in [
+    (20, "hsl(49 75% 93%)"), (320, "hsl(30 75% 78%)"), (800, "hsl(0 75% 54%)"),
+  ] {
+    expect tab.texts(css("[data-tints] [fill='{color}'] + text")) == ["{tonnes}"]
+  }
+
+  styles = ["20", "320", "800"].map(
+    tonnes => tab.attribute(css(".weight-key > *", text: tonnes), "style") else ""
+  )
+
+  // These are the same three colors, as the browser writes them.
+  expect styles
+    == ["251, 246, 224", "241, 199, 157", "226, 50, 50"].map(rgb => "background-color: rgb({rgb});")
+}
+
+test "the key fits a phone and a narrow stage, and a room's card doesn't cover it" {
+  tab = open_tab("/?people=1")
+  tab.resize(each(320, 1130), 768)
+  tab.click("Weight")
+  tab.click("Step inside")
+  expect not tab.overflows_horizontally(css("html"))
+  expect not tab.bounding_box(css(".room-card")).overlaps(tab.bounding_box(css(".caption")))
+}

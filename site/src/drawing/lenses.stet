@@ -12,7 +12,7 @@ pub table Lens | label: Str | hour: Hour | caption: Str {
   day          | "Day"      | :day       | "Every bed and resident is drawn. Choose a room to visit or keep it."
   night        | "Night"    | :night     | "Everyone is in bed, but for the watch on the vital rooms."
   gravity      | "Gravity"  | :day       | "Gravity in g, where Earth has 1.00. Down is away from the axle."
-  weight       | "Weight"   | :day       | "Each room’s weight in tonnes. The heavy ones are spread round."
+  weight       | "Weight"   | :day       | "Each room’s weight in tonnes:"
 }
 
 data Tint { hue: Int, lightness: Int, opacity: F64 = 0.88, figure: Text? = none }
@@ -28,11 +28,26 @@ fn Lens.tint(self, part: Part?, gravity: Gravity) -> Tint? {
       lightness: 70,
       figure: hundredths(gravity),
     }
-    :weight => {
-      tonnes = (try part).tonnes
-      Tint { hue: 50 - tonnes / 16, lightness: 94 - tonnes / 20, figure: "{tonnes}" }
-    }
+    :weight => weight_tint((try part).tonnes)
   }
+}
+
+fn weight_tint(tonnes: Int) -> Tint {
+  Tint { hue: 50 - tonnes / 16, lightness: 94 - tonnes / 20, figure: "{tonnes}" }
+}
+
+const weights = Set.of(Part.all.map(part => part.tonnes)).keys().sorted()
+
+// On a large ring the figures on the rooms are too small to read.
+pub view WeightKey() {
+  <span class="weight-key" role="list" aria-label="Key from color to tonnes">
+    for tonnes in weights {
+      tint = weight_tint(tonnes)
+      <span role="listitem" style.background-color="hsl({tint.hue} 75% {tint.lightness}%)">
+        "{tonnes}"
+      </span>
+    }
+  </span>
 }
 
 // The figures are turned back by the wheel's `turn`, which keeps them level.

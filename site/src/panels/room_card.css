@@ -1,6 +1,7 @@
 .room-card {
   position: absolute;
-  inset: auto 8.5rem 2.4rem 0.6rem;
+  grid-row: 2 / 3;
+  inset: auto 8.5rem 0.6rem 0.6rem;
   display: grid;
   grid-template-columns: minmax(0, 1fr) auto;
   gap: 0.4rem 0.8rem;
@@ -19,5 +20,5 @@
 .pad :not(.up) { grid-row: 2 }
 
 @media (max-width: 70rem) {
-  .room-card { position: static; max-width: none; margin: 0.6rem }
+  .room-card { position: static; grid-row: auto; max-width: none; margin: 0.6rem }
 }
