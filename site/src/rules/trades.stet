@@ -10,13 +10,16 @@ const most_trades = 600
 const most_retries = 30
 const trades_in_a_shake = 6
 
+// A wheel that's stuck by more than any one room weighs is past help, and is the slowest to retry.
+const hopeless_tonnes = 1000.0
+
 // The search can get stuck short of its `goal`, in tonnes, so this shakes the wheel and tries
 // again.
 pub fn trade_for_balance(edit plan: Assignment, goal: F64, seed: Int) {
   var rng = random.new(seed)
   trade_while_it_helps(edit plan)
   for _ in 0..most_retries {
-    if counterweight(plan.decks) <= goal { break }
+    if not goal < counterweight(plan.decks) < hopeless_tonnes { break }
     var rival = copy plan
     shake(edit rival, edit rng)
     trade_while_it_helps(edit rival)
@@ -46,8 +49,8 @@ fn best_trade(plan: Assignment) -> (Place, Place)? {
 
   (before, loads) = (moment(plan.decks), movable_loads(plan))
 
-  // The margin keeps a rounding error from passing for an improvement.
-  var best: (Place, Place)? = none, least = before.length() - 0.001
+  // There are too few rooms for gains of under a thousandth ever to add up to a balance.
+  var best: (Place, Place)? = none, least = before.length() * 0.999
   for one in loads {
     if one.tonnes == 0.0 { continue }
     for other in loads {
