@@ -26,6 +26,14 @@ pub spec fn Assignment.wastes_no_space(self) -> Bool {
   }
 }
 
+pub spec fn Assignment.has_same_rooms_as(self, earlier: Assignment) -> Bool {
+  are_built_alike(@decks, earlier.decks)
+    and @left_out == earlier.left_out
+    and @beds() == earlier.beds()
+    and (every part: Part { @rooms_of(part) == earlier.rooms_of(part) })
+    and (@wastes_no_space() or not earlier.wastes_no_space())
+}
+
 // Finds a deck for one more room, or leaves it out. Rooms that came earlier may be moved for it,
 // but they keep a place on board.
 pub fn Assignment.add(edit self, room: Room, layout: Layout = :even) {
@@ -56,7 +64,11 @@ pub fn Assignment.add(edit self, room: Room, layout: Layout = :even) {
       @rooms_of(part) + homeless.counts_as(part) == old @rooms_of(part) + room.counts_as(part)
     }
 
+    spec before = @decks
     homeless = @decks[place.deck].exchange(place.slot, homeless)
+    prove every other: Place {
+      other == place or part_at(@decks, other) == part_at(before, other)
+    }
   }
 
   if best_deck(@decks, homeless.part, layout) is some(index) {
@@ -120,10 +132,7 @@ fn Assignment.can_refill(self, place: Place, segment: Room?) -> Bool {
 
 pub fn Assignment.trade(edit self, one: Place, other: Place) {
   proved require @can_trade(one, other)
-  claim are_built_alike(@decks, old @decks) and @left_out == old @left_out
-  claim @beds() == old @beds()
-  claim every part: Part { @rooms_of(part) == old @rooms_of(part) }
-  claim if old @wastes_no_space() { @wastes_no_space() }
+  claim @has_same_rooms_as(old self)
 
   (first, second) = (@decks[one.deck].segments[one.slot], @decks[other.deck].segments[other.slot])
   @decks[one.deck].refill(one.slot, second)

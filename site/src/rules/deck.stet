@@ -87,6 +87,8 @@ pub fn Deck.exchange(edit self, slot: Int, room: Room) -> Room {
   proved require 0 <= slot < @segments.size and @segments[slot] is not none
   proved require @kept[slot] is none
   claim @is_built_like(old self) and @vacancies() == old @vacancies()
+  claim result == (old @segments)[slot]
+  claim every other, segment in @segments { other == slot or segment == (old @segments)[other] }
   claim @beds() + result.beds == old @beds() + room.beds
   claim every part: Part {
     @rooms_of(part) + result.counts_as(part) == old @rooms_of(part) + room.counts_as(part)

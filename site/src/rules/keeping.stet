@@ -1,7 +1,9 @@
 // Gives the kept rooms their floor, before any other room has a turn.
-import ./deck { Deck }
+import ./deck { Deck, segment_count }
 import ./design { Design, Room }
+import ./gravity { gravity_at }
 import ./hull { Level, Site }
+import ./parts { Part }
 
 // The decks have only the kept rooms on them, and `rest` is what's left of the wish list.
 pub data Groundwork { levels: List<Level>, decks: List<Deck>, rest: List<Room> }
@@ -9,18 +11,131 @@ pub data Groundwork { levels: List<Level>, decks: List<Deck>, rest: List<Room> }
 // Each kept room is the first of its part that's still on the wish list. So if a part runs out of
 // rooms, those that stay are the ones that are reached first, from the rim inward.
 pub fn lay_groundwork(design: Design) -> Groundwork {
+  claim result.levels == hull.levels(design.radius) and result.decks.size == result.levels.size
+  claim every at, deck in result.decks { is_at(deck, result.levels[at], design) }
+  claim are_kept_as_asked(design, result.levels, result.decks)
+
+  // No bed or room is gained or lost, and the decks have only kept rooms.
+  claim result.decks.sum(deck => deck.beds()) + result.rest.sum(room => room.beds)
+    == if design.parts.has(:bedrooms) { design.population } else { 0 }
+  claim every part: Part {
+    result.decks.sum(deck => deck.rooms_of(part)) + result.rest.count(room => room.part == part)
+      == design.rooms_needed(part)
+  }
+
+  claim never panics
+
   levels = hull.levels(design.radius)
-  var decks = levels.map(level => Deck(level.radius, design.spin)), rest = design.wish_list()
-  for at, level in levels {
-    for slot in 0..decks[at].segments.size {
-      part = design.kept.get(level.site(slot)) else continue
-      if not part.allows(decks[at].gravity) { continue }
-      first = rest.find_where(room => room.part == part) else continue
-      decks[at].keep(slot, rest.remove(first))
+  var decks = List<Deck>(), rest = design.wish_list()
+  for done, level in levels {
+    invariant decks.size == done
+    invariant every at, deck in decks { is_at(deck, levels[at], design) }
+    invariant are_kept_as_asked(design, levels, decks)
+    invariant decks.sum(deck => deck.beds()) + rest.sum(room => room.beds)
+      == if design.parts.has(:bedrooms) { design.population } else { 0 }
+    invariant every part: Part {
+      decks.sum(deck => deck.rooms_of(part)) + rest.count(room => room.part == part)
+        == design.rooms_needed(part)
     }
+
+    invariant every part: Part {
+      decks.sum(deck => deck.rooms_kept(part)) + rest.count(room => room.part == part)
+        == design.rooms_needed(part)
+    }
+
+    decks.push(deck_with_kept_rooms(design, level, edit rest))
   }
 
   Groundwork { levels, decks, rest }
+}
+
+fn deck_with_kept_rooms(design: Design, level: Level, edit rest: List<Room>) -> Deck {
+  claim is_at(result, level, design)
+  claim result.beds() + rest.sum(room => room.beds) == (old rest).sum(room => room.beds)
+  claim every part: Part {
+    result.rooms_of(part) == result.rooms_kept(part)
+      and result.rooms_kept(part) + rest.count(room => room.part == part)
+        == (old rest).count(room => room.part == part)
+  }
+
+  claim every slot, kept in result.kept { kept is none or kept == asked_for(design, level, slot) }
+  claim every slot, kept in result.kept {
+    if kept is none
+        and asked_for(design, level, slot) is some(part)
+        and part.allows(result.gravity) {
+      result.kept[..slot].count(earlier => earlier == part)
+        == (old rest).count(room => room.part == part)
+    }
+  }
+
+  claim never panics
+
+  var deck = Deck(level.radius, design.spin)
+  for next in 0..deck.segments.size {
+    invariant is_at(deck, level, design) and deck.segments.size == segment_count(level.radius)
+    invariant every slot in next..deck.segments.size { deck.segments[slot] is none }
+    invariant deck.beds() + rest.sum(room => room.beds) == (old rest).sum(room => room.beds)
+    invariant every part: Part {
+      deck.rooms_of(part) == deck.rooms_kept(part)
+        and deck.rooms_kept(part) + rest.count(room => room.part == part)
+          == (old rest).count(room => room.part == part)
+    }
+
+    invariant every part: Part {
+      deck.kept[..next].count(earlier => earlier == part) == deck.rooms_kept(part)
+    }
+
+    invariant every slot, kept in deck.kept {
+      kept is none or kept == asked_for(design, level, slot)
+    }
+
+    invariant every slot in 0..next {
+      if deck.kept[slot] is none
+          and asked_for(design, level, slot) is some(part)
+          and part.allows(deck.gravity) {
+        deck.kept[..slot].count(earlier => earlier == part)
+          == (old rest).count(room => room.part == part)
+      }
+    }
+
+    part = design.kept.get(level.site(next)) else continue
+    if not part.allows(deck.gravity) { continue }
+    first = rest.find_where(room => room.part == part) else continue
+    deck.keep(next, rest.remove(first))
+  }
+
+  deck
+}
+
+spec fn is_at(deck: Deck, level: Level, design: Design) -> Bool {
+  deck.radius == level.radius and deck.gravity == gravity_at(level.radius, design.spin)
+}
+
+spec fn asked_for(design: Design, level: Level, slot: Size) -> Part? {
+  design.kept.get(level.site(slot))
+}
+
+// How many of a part's rooms are kept nearer the rim than a place, or before it on its deck.
+pub spec fn kept_ahead_of(decks: [Deck], at: Int, slot: Int, part: Part) -> Int {
+  decks[..at].sum(deck => deck.rooms_kept(part))
+    + decks[at].kept[..slot].count(earlier => earlier == part)
+}
+
+// Only what was asked for is kept. If a room that suits its segment isn't kept there, all the rooms
+// of its part are kept ahead of it.
+pub spec fn are_kept_as_asked(design: Design, levels: [Level], decks: [Deck]) -> Bool {
+  decks.size <= levels.size and every at, deck in decks {
+    every slot, kept in deck.kept {
+      asked = asked_for(design, levels[at], slot)
+      if kept is not none {
+        kept == asked
+      } else if asked is some(part) and part.allows(deck.gravity) {
+        kept_ahead_of(decks, at, slot, part) == design.rooms_needed(part)
+      } else {
+        true
+      }
+    }
+  }
 }
 
 // Where the kept rooms that don't wait are.

@@ -5,7 +5,7 @@ import ./deck { Deck, Place, are_built_alike, keep_nothing }
 import ./design { Design, Room }
 import ./gravity { gravity_at }
 import ./hull { Level, Site }
-import ./keeping { Groundwork, lay_groundwork }
+import ./keeping { Groundwork, are_kept_as_asked, lay_groundwork }
 import ./parts { Part }
 import ./trades { trade_for_balance }
 
@@ -26,6 +26,11 @@ pub type Station {
   claim every inner, deck in @decks {
     every outer in 0..inner { deck.radius + 8 <= @decks[outer].radius }
   }
+  // No two decks have the same name, and the rooms that are kept on them are the ones asked for.
+  claim every inner, level in @levels {
+    every outer in 0..inner { Int(@levels[outer].name) < Int(level.name) }
+  }
+  claim are_kept_as_asked(@design, @levels, @decks)
   // Everybody has a bed or is reported as unhoused.
   claim @decks.sum(deck => deck.beds()) + @unhoused == @design.population
   claim if @design.parts.has(:bedrooms) { @unhoused == @left_out.sum(room => room.beds) }
@@ -74,6 +79,10 @@ pub fn grow(design: Design) -> Station {
 }
 
 fn plan_freely(rooms: [Room], empty_decks: List<Deck>, seed: Int) -> Assignment {
+  proved require not empty_decks.is_empty() and keep_nothing(empty_decks)
+  claim adds_up(result, empty_decks, rooms)
+  claim never panics
+
   var plan = lay_out(rooms, empty_decks, :even, seed)
 
   // One heavy room far from the axle can outweigh all the others, however they're arranged.
@@ -88,8 +97,16 @@ fn plan_freely(rooms: [Room], empty_decks: List<Deck>, seed: Int) -> Assignment 
 // The rooms stay as near as they can to `model`, which is where they'd be with nothing kept. So
 // keeping one room doesn't shuffle all the others.
 fn plan_round_kept(rooms: [Room], kept_decks: List<Deck>, model: [Deck], seed: Int) -> Assignment {
+  proved require not kept_decks.is_empty()
+  claim adds_up(result, kept_decks, rooms)
+  claim never panics
+
   var plan = Assignment { decks: kept_decks }
-  for next in rooms { plan.add_as_in(model, next) }
+  for at, next in rooms {
+    invariant adds_up(plan, kept_decks, rooms[..at])
+
+    plan.add_as_in(model, next)
+  }
 
   if counterweight(plan.decks) > wobble_tonnes {
     trade_for_balance(edit plan, tolerable_tonnes, seed)
@@ -100,29 +117,29 @@ fn plan_round_kept(rooms: [Room], kept_decks: List<Deck>, model: [Deck], seed: I
 
 fn lay_out(rooms: [Room], empty_decks: List<Deck>, layout: Layout, seed: Int) -> Assignment {
   proved require not empty_decks.is_empty() and keep_nothing(empty_decks)
-  proved require every deck in empty_decks {
-    deck.beds() == 0 and every part: Part { deck.rooms_of(part) == 0 }
-  }
-
-  claim are_built_alike(result.decks, empty_decks) and result.wastes_no_space()
-  claim result.beds() == rooms.sum(room => room.beds)
-  claim every part: Part {
-    result.rooms_of(part) == rooms.count(room => room.part == part)
-  }
+  claim adds_up(result, empty_decks, rooms)
 
   var plan = Assignment { decks: empty_decks }
   for at, next in rooms {
-    // Every bed and room so far is on a deck or has been left out.
-    invariant plan.beds() == rooms[..at].sum(room => room.beds)
-    invariant every part: Part {
-      plan.rooms_of(part) == rooms[..at].count(room => room.part == part)
-    }
+    invariant adds_up(plan, empty_decks, rooms[..at])
 
     plan.add(next, layout: layout)
   }
 
   plan.balance(seed)
   plan
+}
+
+// Every bed and room that was on `decks` or among `rooms` is on a deck of the plan, or has been
+// left out for want of space.
+spec fn adds_up(plan: Assignment, decks: [Deck], rooms: [Room]) -> Bool {
+  are_built_alike(plan.decks, decks)
+    and plan.wastes_no_space()
+    and plan.beds() == decks.sum(deck => deck.beds()) + rooms.sum(room => room.beds)
+    and every part: Part {
+      plan.rooms_of(part)
+        == decks.sum(deck => deck.rooms_of(part)) + rooms.count(room => room.part == part)
+    }
 }
 
 pub fn Station.has(self, place: Place) -> Bool {

@@ -3,7 +3,7 @@
 import random
 import ./assignment { Assignment }
 import ./balance { arms_of, close_enough, counterweight, moment, tonnes }
-import ./deck { Place, are_built_alike }
+import ./deck { Place }
 import ./vector { Vector }
 
 const most_trades = 600
@@ -16,9 +16,15 @@ const hopeless_tonnes = 1000.0
 // The search can get stuck short of its `goal`, in tonnes, so this shakes the wheel and tries
 // again.
 pub fn trade_for_balance(edit plan: Assignment, goal: F64, seed: Int) {
+  proved require not plan.decks.is_empty()
+  claim plan.has_same_rooms_as(old plan)
+  claim never panics
+
   var rng = random.new(seed)
   trade_while_it_helps(edit plan)
   for _ in 0..most_retries {
+    invariant plan.has_same_rooms_as(old plan)
+
     if not goal < counterweight(plan.decks) < hopeless_tonnes { break }
     var rival = copy plan
     shake(edit rival, edit rng)
@@ -28,7 +34,13 @@ pub fn trade_for_balance(edit plan: Assignment, goal: F64, seed: Int) {
 }
 
 fn shake(edit plan: Assignment, edit rng: random.Rng) {
+  proved require not plan.decks.is_empty()
+  claim plan.has_same_rooms_as(old plan)
+  claim never panics
+
   for _ in 0..trades_in_a_shake {
+    invariant plan.has_same_rooms_as(old plan)
+
     loads = movable_loads(plan)
     one = rng.choice(loads.filter(load => load.tonnes > 0.0)) else return
     other = rng.choice(loads.filter(load => plan.can_trade(one.place, load.place))) else continue
@@ -37,7 +49,13 @@ fn shake(edit plan: Assignment, edit rng: random.Rng) {
 }
 
 fn trade_while_it_helps(edit plan: Assignment) {
+  proved require not plan.decks.is_empty()
+  claim plan.has_same_rooms_as(old plan)
+  claim never panics
+
   for _ in 0..most_trades {
+    invariant plan.has_same_rooms_as(old plan)
+
     if counterweight(plan.decks) <= close_enough { break }
     (one, other) = best_trade(plan) else break
     plan.trade(one, other)

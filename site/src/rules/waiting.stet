@@ -1,6 +1,7 @@
 // Says of each kept room whether it's in its place, and if not, why it waits.
 import ./gravity { Gravity }
 import ./hull { Site }
+import ./keeping { kept_ahead_of }
 import ./parts { Part }
 import ./station { Station }
 
@@ -10,6 +11,14 @@ pub data KeptRoom { key site: Site, part: Part, wait: Wait? }
 
 // Lists them from the rim inward.
 pub fn kept_rooms(station: Station) -> List<KeptRoom> {
+  // None is lost, none is made up, and what's said of each is true.
+  claim result.size == station.design.kept.size
+  claim every site, part in station.design.kept {
+    any room in result { room.site == site and room.part == part }
+  }
+
+  claim every room in result { is_true(station, room.site, room.part, room.wait) }
+
   station.design.kept_in_order()
     .map(((site, part)) => KeptRoom { site, part, wait: wait_of(station, site, part) })
 }
@@ -19,10 +28,34 @@ pub fn waiting_rooms(station: Station) -> List<KeptRoom> {
 }
 
 fn wait_of(station: Station, site: Site, part: Part) -> Wait? {
+  proved require station.design.kept.get(site) == part
+  claim is_true(station, site, part, result)
+
   at = station.levels.find_where(level => level.name == site.deck) else return :no_deck
   deck = station.decks[at]
   if site.segment > deck.segments.size { return :no_segment(deck.segments.size) }
   if not part.allows(deck.gravity) { return :unsuited(deck.gravity) }
   if not station.design.parts.has(part) { return :unticked }
   if deck.kept[site.segment - 1] is none { :too_few_rooms } else { none }
+}
+
+spec fn is_true(station: Station, site: Site, part: Part, wait: Wait?) -> Bool {
+  if wait == :no_deck {
+    return every level in station.levels { level.name != site.deck }
+  }
+
+  slot = site.segment - 1
+  any at, deck in station.decks {
+    station.levels[at].name == site.deck and match wait {
+      none =>
+        slot < deck.segments.size and deck.segments[slot]?.part == part and deck.kept[slot] == part
+      some(:no_deck) => false
+      some(:no_segment(segments)) => segments == deck.segments.size and site.segment > segments
+      some(:unsuited(gravity)) =>
+        gravity == deck.gravity and not part.lightest <= gravity <= part.heaviest
+      some(:unticked) => not station.design.parts.has(part)
+      some(:too_few_rooms) => slot < deck.segments.size
+        and kept_ahead_of(station.decks, at, slot, part) == station.design.rooms_needed(part)
+    }
+  }
 }
