@@ -1,4 +1,5 @@
 // Says of each kept room whether it's in its place, and if not, why it waits.
+import ./deck { Deck }
 import ./gravity { Gravity }
 import ./hull { Site }
 import ./keeping { kept_ahead_of }
@@ -18,21 +19,34 @@ pub fn kept_rooms(station: Station) -> List<KeptRoom> {
   }
 
   claim every room in result { is_true(station, room.site, room.part, room.wait) }
+  claim every room in result {
+    (room.wait is none) == stands_at(station, room.site, room.part)
+  }
 
   station.design.kept_in_order()
     .map(((site, part)) => KeptRoom { site, part, wait: wait_of(station, site, part) })
 }
 
 pub fn waiting_rooms(station: Station) -> List<KeptRoom> {
+  // The harm is that a room vanishes without a word, or is called missing while it's there.
+  claim every site, part in station.design.kept {
+    stands_at(station, site, part) or any room in result { room.site == site and room.part == part }
+  }
+
+  claim every room in result { not stands_at(station, room.site, room.part) }
+  claim never panics
+
   kept_rooms(station).filter(room => room.wait is not none)
 }
 
 fn wait_of(station: Station, site: Site, part: Part) -> Wait? {
   proved require station.design.kept.get(site) == part
   claim is_true(station, site, part, result)
+  claim (result is none) == stands_at(station, site, part)
 
   at = station.levels.find_where(level => level.name == site.deck) else return :no_deck
   deck = station.decks[at]
+  proof counts_every_room(station.decks, at, site.segment - 1, part)
   if site.segment > deck.segments.size { return :no_segment(deck.segments.size) }
   if not part.allows(deck.gravity) { return :unsuited(deck.gravity) }
   if not station.design.parts.has(part) { return :unticked }
@@ -57,5 +71,21 @@ spec fn is_true(station: Station, site: Site, part: Part, wait: Wait?) -> Bool {
       some(:too_few_rooms) => slot < deck.segments.size
         and kept_ahead_of(station.decks, at, slot, part) == station.design.rooms_needed(part)
     }
+  }
+}
+
+spec fn stands_at(station: Station, site: Site, part: Part) -> Bool {
+  any at, deck in station.decks {
+    station.levels[at].name == site.deck
+      and site.segment <= deck.segments.size
+      and deck.segments[site.segment - 1]?.part == part
+  }
+}
+
+// If a room of a part stands at a place, the part has more rooms than are kept ahead of it.
+proof fn counts_every_room(decks: [Deck], at: Int, slot: Int, part: Part) {
+  require 0 <= at < decks.size
+  claim if 0 <= slot < decks[at].segments.size and decks[at].segments[slot]?.part == part {
+    kept_ahead_of(decks, at, slot, part) < decks.sum(deck => deck.rooms_of(part))
   }
 }
