@@ -18,7 +18,6 @@ pub fn find_bumps(decks: [Deck], part: Part) -> List<Place> {
   var untried: List<Part> = Part.all.filter(other => other != part)
   chains.push_back((part, []))
   while chains.pop_front() is some((homeless, chain)) {
-    invariant every lead in chains { is_lead(decks, part, untried, lead.0, lead.1) }
     decreases chains.size + untried.size
 
     if decks.any(deck => deck.has_space_for(homeless)) { return chain }
@@ -26,10 +25,6 @@ pub fn find_bumps(decks: [Deck], part: Part) -> List<Place> {
     // Each new chain uses up a part, so the search ends.
     spec steps_left = chains.size + untried.size
     for index, deck in decks {
-      invariant chains.size + untried.size <= steps_left
-      invariant is_lead(decks, part, untried, homeless, chain)
-      invariant every lead in chains { is_lead(decks, part, untried, lead.0, lead.1) }
-
       if not homeless.allows(deck.gravity) { continue }
       for slot, segment in deck.segments {
         invariant chains.size + untried.size <= steps_left

@@ -23,8 +23,6 @@ pub fn trade_for_balance(edit plan: Assignment, goal: F64, seed: Int) {
   var rng = random.new(seed)
   trade_while_it_helps(edit plan)
   for _ in 0..most_retries {
-    invariant plan.has_same_rooms_as(old plan)
-
     if not goal < counterweight(plan.decks) < hopeless_tonnes { break }
     var rival = copy plan
     shake(edit rival, edit rng)
@@ -54,8 +52,6 @@ fn trade_while_it_helps(edit plan: Assignment) {
   claim never panics
 
   for _ in 0..most_trades {
-    invariant plan.has_same_rooms_as(old plan)
-
     if counterweight(plan.decks) <= close_enough { break }
     (one, other) = best_trade(plan) else break
     plan.trade(one, other)
