@@ -69,6 +69,21 @@ test "the beds and the unhoused still add up after random use" {
   }
 }
 
+test "they add up with counts and kept rooms too, and each of those is marked or waiting" {
+  set_time_limit(5m)
+  tab = open_tab(
+    "/?people=90&radius=55&spin=38&counts=pool.2&kept=bedrooms.rim1.1.2.20-pool.rim2.3.4.5"
+  )
+  tab.click("Step inside")
+  for _ in 0..5 {
+    tab.run_random_steps(8)
+    figures = tab.texts(css(".sum b")).filter_map(text => text.replace(",", "").to_int())
+    expect "{tab.count(css(".bed")) + figures[1]}" == tab.value("Population slider")
+    waiting = tab.texts(css(".misfits strong")).count(misfit => misfit.starts_with("Waiting"))
+    expect tab.count(css(".kept-mark")) + waiting == tab.count(css(".kept-rooms li"))
+  }
+}
+
 test "on a phone, a change leaves the page where it is, and the directory scrolls to the picture" {
   tab = open_tab("/?people=100")
   tab.resize(360, 740)

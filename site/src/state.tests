@@ -24,6 +24,7 @@ type Step =
   | slide_spin
   | tick
   | enter_count
+  | keep
   | regrow
   | start_again
   | start_again_and_undo
@@ -38,6 +39,11 @@ fn carry_out(tab: BrowserTab, step: Step, edit rng: random.Rng) {
     :slide_spin => tab.type("Spin slider", "{rng.between(0, 60)}")
     :tick => tab.click(role(:checkbox, Part.all[rng.below(Part.all.size)].label))
     :enter_count => enter(tab, "Count of theaters", "{rng.between(2, 4)}")
+    :keep => {
+      tab.click("Step inside")
+      tab.click(css(".keeping button:first-child"))
+      tab.click("Step outside")
+    }
     :regrow => tab.click("Regrow")
     :start_again => tab.click("Outpost")
     :start_again_and_undo => {
@@ -53,7 +59,8 @@ fn carry_out(tab: BrowserTab, step: Step, edit rng: random.Rng) {
   }
 }
 
-// The dials, a count, the parts that are ticked, and how the rooms are arranged on the outer decks.
+// The dials, a count, the parts that are ticked, the rooms kept, and how the rooms are arranged on
+// the outer decks.
 fn design_shown(tab: BrowserTab) -> List<Text> {
   dials: List<Text> =
     ["Population", "Ring radius", "Spin", "Count of theaters"].map(dial => tab.value(dial))
@@ -61,7 +68,7 @@ fn design_shown(tab: BrowserTab) -> List<Text> {
     tab.attribute(css("[data-deck='{at / 8}'] [data-slot='{at % 8}']"), "data-part") else "vacant"
   })
 
-  dials + tab.texts(css(".choice:has(:checked) label")) + rooms
+  dials + tab.texts(css(".choice:has(:checked) label, .kept-rooms li")) + rooms
 }
 
 test "whatever was just done, the address opens the design that's shown" {

@@ -1,7 +1,6 @@
 // Sets how many rooms a comfort has. Until then the field is blank, and hints at enough for
 // everyone.
 import browser
-import ../rules/design { largest_count }
 import ../rules/parts { Comfort }
 import ../state
 import ../words { name_of }
@@ -18,11 +17,11 @@ pub view CountField(part: Comfort) {
   }
 
   <div class="count">
+    // A number field would pass off "2e" as blank, and so lose the count.
     <input
-      type="number"
+      inputmode="numeric"
+      autocomplete="off"
       aria-label="Count of {name_of(part)}"
-      min="1"
-      max={largest_count}
       placeholder="{part.rooms_for(state.wanted.population)}"
       value={edit @entry}
       on.input={state.set_count(part, @entry.count)}

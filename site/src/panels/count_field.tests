@@ -36,7 +36,7 @@ test "any other count is refused, keeps the design, and says what the field take
   set_time_limit(2m)
   tab = open_tab(each("/?people=20", "/?people=20&counts=pool.3"))
   (before, shown) = (pools(tab), tab.value("Count of pools"))
-  for text in ["0", "100", "1.5", "-1"] {
+  for text in ["0", "100", "1.5", "-1", "2e", "lots"] {
     enter(tab, "Count of pools", text)
     expect tab.texts(css("#notices"))
       == ["Count of pools: It takes a whole number from 1 to 99. Dismiss"]
@@ -44,6 +44,14 @@ test "any other count is refused, keeps the design, and says what the field take
     expect pools(tab) == before and tab.value("Count of pools") == shown
     tab.click("Dismiss")
   }
+}
+
+test "a refusal goes once the count has been put right" {
+  tab = open_tab("/?people=20")
+  enter(tab, "Count of pools", "100")
+  expect tab.count(css("input:invalid")) == 1
+  tab.press("backspace")
+  expect pools(tab) == 10 and tab.count(css("input:invalid")) == 0
 }
 
 test "a count that's rubbed out is enough for everyone again" {
