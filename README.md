@@ -11,11 +11,13 @@ A web page that grows a cutaway drawing of a spinning space habitat. It works ou
 ## Using it
 
 - Set the **population**, **ring radius** and **spin**, and tick the parts that you want. A number counts as you type it. Or start from one of four presets.
+- Type a **count** under a comfort to have just that many. **Enough for everyone**, or an empty field, goes back to as many as the people need.
 - **Does it add up?** counts the beds, and says how many people the station supports and whether the wheel is balanced.
-- **What wouldn't fit** warns of each vital part that's unticked, lists the rooms that were left out, says why, and offers changes that would make everything fit.
+- **What wouldn't fit** warns of each vital part that's unticked, lists the rooms that were left out and the kept rooms that wait, says why, and offers changes that would make everything fit.
 - **Click a room** to bring it upright and close. The arrow buttons walk round the ring and between decks. From the keyboard, use **Step inside** or **Go and see**, and Escape to leave.
-- **Night**, **Gravity** and **Weight** are other views of the same station. **Watch it turn** spins it at its real speed, and **Regrow** arranges the same rooms in another way.
-- The design is kept in the address, so it outlasts a reload, and **Copy link** shares it. The browser's **Back** button undoes a preset, an offered change, a Regrow or an Undo.
+- On a segment's card, **Keep this room** or **Choose a part to keep** there, and **Release** it again. A kept room has a pink frame and a pin, and an arrow points at it from outside the hull. **Kept rooms** lists them all, to visit or release.
+- **Night**, **Gravity** and **Weight** are other views of the same station. **Watch it turn** spins it at its real speed, and **Regrow** arranges the rooms that aren't kept in another way.
+- The design is kept in the address, so it outlasts a reload, and **Copy link** shares it. The browser's **Back** button undoes a preset, an offered change, a keep, a release, Enough for everyone, a Regrow or an Undo.
 - **Save drawing** downloads the wheel as an SVG file.
 
 ## The rules
@@ -59,32 +61,35 @@ A web page that grows a cutaway drawing of a spinning space habitat. It works ou
 
 ### Proved
 
-These are proved of the plan that the page draws from, for every design. The claims are in site/src/rules. No proof reaches the drawing itself, or any text on the page.
+These are proved of the plan that the page draws from, for every design, whatever is counted or kept. The claims are in site/src/rules. No proof reaches the drawing itself, or any text on the page.
 
 1. **A room is only on a deck within its range of gravity,** even when it's moved aside to make space for another. A deck's gravity is ω²r at its floor, to the nearest 0.01 g. The proof takes the ranges and the formula's constant as given, and those are tested.
 2. **A segment has at most one use.** Its type holds one room or none, so this needs no claim. A deck's segments fit round it, no two decks are less than 8 m apart, and the rim has the radius that was asked for.
 3. **The beds plus the unhoused equal the population.**
-4. Each chosen part asks for just enough rooms to serve everyone, and each of those rooms is either built or counted as left out. No other room is built.
-5. No room is left out while a segment that suits it is empty. Vital rooms are ahead of comforts in the list of rooms to build, and adding a room never pushes an earlier one off the station.
+4. Each chosen part asks for its count, or else for just enough rooms to serve everyone, and each of those rooms is either built or counted as left out. No other room is built.
+5. No room is left out while a segment that suits it is empty. Vital rooms are ahead of comforts in the list of rooms to build, from which the kept rooms are taken out first. Adding a room never pushes an earlier one off the station.
 6. No bedroom is on a deck below 0.70 g or above 1.10 g. That's the gravity at its floor, and the upper bunks have less. If bedrooms are chosen, nobody is unhoused while a deck in that range has an empty segment.
 7. No room is built where it would be useless or dangerous, such as a theater below 0.30 g or a dock above it. These limits are in `is_hazard`, and don't come from the table of parts. Many are wider than the table's, so they only catch a large slip in it.
 8. By day and by night, the people in the rooms plus the unhoused equal the population. Nobody is in a vacant segment, no bedroom has more people than beds, and no other room has more than it has spots to draw them in.
 9. Planning a station, sharing its people among the rooms and finding the changes to offer always come to an end, and never panic. The last of those assumes that some library code works as its authors say.
 10. **The number of people supported is never more than any one vital part serves, and never fewer than all seven serve,** up to the population. It's 0 if one of the seven is unticked or has no room. It's everyone just when all seven are ticked and none of their rooms is left out, and never while somebody is unhoused.
-11. If it isn't everyone, the parts that are picked to be named are just the vital ones that serve exactly that few. The parts that are picked for a warning are just the vital ones that are unticked. A station counts as complete, which earns the green "Nothing!", only if it supports everyone, and just when all seven are ticked and no room is left out.
+11. If it isn't everyone, the parts that are picked to be named are just the vital ones that serve exactly that few. The parts that are picked for a warning are just the vital ones that are unticked. A station counts as complete, which earns the green "Nothing!", only if it supports everyone, and just when all seven are ticked, no room is left out and no kept room waits.
+12. **Every kept room is either in the segment where it was kept, or among those that wait, and never both.** The reason for waiting is true: the deck or the segment isn't there, the gravity is outside the part's range, the part is unticked, or all of the part's rooms are kept nearer the rim or at lower numbers. No segment counts as kept unless that was asked for. Reading the kept rooms from the address is only tested.
 
 ### Only tested
 
-- **The three rules in the drawing.** The tests read the SVG back and measure it. No two segments overlap, and each room is where the plan has it, at a radius whose gravity suits it. Each bed is inside a bedroom and clear of the others, and those beds plus the reported unhoused equal the population. Residents and furniture stay in their own rooms. That's done for eight designs, including the largest ring, a crowded one and one with beds in the hub. The shapes of the rooms and bunks are also measured on a deck of every radius. For one design, the browser's layout of each bed is compared with the markup.
-- **That the beds can be seen.** test/visible_beds.mjs takes screenshots of the built site, and counts a bed if more than half of its mattress and blanket looks as the unstyled markup does. Those beds plus the reported unhoused equal the population. That's done by day for nine designs from 50 to 250 m, and for a crowded one on screens as narrow as 320 px. The Outpost is also checked on five kinds of screen, by night, under the pointer and as it turns, and one of its bedrooms from inside. An animation that outlasts 3 s fails, other than the turning. The script plants twelve styles that hide beds, and each has to lower the count. It would miss a style that holds only in some other state or screen.
+- **The three rules in the drawing.** The tests read the SVG back and measure it. No two segments overlap, and each room is where the plan has it, at a radius whose gravity suits it. Each bed is inside a bedroom and clear of the others, and those beds plus the reported unhoused equal the population. Residents and furniture stay in their own rooms. Each kept room is marked in its segment or listed as waiting. That's done for nine designs, including the largest ring, a crowded one, one with beds in the hub and one with kept rooms. The shapes of the rooms and bunks are also measured on a deck of every radius. For one design, the browser's layout of each bed is compared with the markup.
+- **That the beds can be seen.** test/visible_beds.mjs takes screenshots of the built site, and counts a bed if more than half of its mattress and blanket looks as the unstyled markup does. Those beds plus the reported unhoused equal the population. That's done by day for nine designs from 50 to 250 m, and for a crowded one on screens as narrow as 320 px. The Outpost is also checked on five kinds of screen, by night, under the pointer and as it turns, and one of its bedrooms from inside. An animation that outlasts 3 s fails, other than the turning. The script plants twelve styles that hide beds, and each has to lower the count. It would miss a style that holds only in some other state or screen. test/kept_beds.mjs counts the same way with every bedroom kept: in the opening design by day and night, at 250 m, and in the hub.
 - The order of the parts that are named, and that the people supported never outnumber the beds. The figure on the page is compared with the rooms as they're drawn.
 - The verdict on the balance, on both sides of 10.0 t.
 - What the fields take and refuse, and their messages.
 - The gravity agrees with the formula in ordinary units, at every radius and spin.
 - Every figure of every part is the one in the table below.
-- No rearrangement would make space for a room that's left out, and no comfort keeps a vital room out. Generated designs are compared with a model that tries every set of decks.
-- The balance. It comes from a search, which may miss the best arrangement, and the claims would allow any. The presets come within a tonne. Generated stations that have every vital part, and space for every room, come within 10 t, and have their reactors, tanks and pools each spread round the wheel. A barer station has no such limit. The page always shows what's left, and that figure is compared with the rooms as they're drawn.
-- Each change that's offered makes everything fit, and a change of one dial is the smallest that would.
+- No rearrangement of the rooms that aren't kept would make space for one that's left out, and only a kept comfort can keep a vital room out. Kept rooms are their part's first, and the rest have their usual turns. Generated designs are compared with a model that tries every set of decks.
+- The balance. It comes from a search, which may miss the best arrangement, and the claims would allow any. The presets come within a tonne. Generated stations that have every vital part, space for every room and nothing kept have their reactors, tanks and pools each spread round the wheel, and without counts they come within 10 t. A barer station has no such limit, and nor does one with counts or kept rooms, which can make a balance impossible. A few with kept rooms are checked to be balanced, up to a city with all its pools and tanks on one side. The page always shows what's left, and that figure is compared with the rooms as they're drawn.
+- Each change that's offered makes everything fit and makes no further kept room wait, and a change of one dial is the smallest that would.
+- A waiting room makes no difference to the plan. A choice on a card is either put in place, or refused because the part's rooms are all kept. The figure for releasing them all is what the station then supports.
+- A hundred old links have the rooms, places and offers that were recorded before there were counts or kept rooms. What a link's counts and kept rooms are read as.
 - That the design isn't lost. After each kind of change the address opens the same design, and Back undoes whatever a button did to it.
 - The figures, lists and tables on the screen, which page tests read back.
 
@@ -123,11 +128,15 @@ A test compares this table with the one in site/src/rules/parts.stet, so a figur
 - "Off balance" is the weight at the rim that would bring the rooms' center of mass onto the axle.
 - Rooms fill the decks that suit them evenly. If that leaves the wheel more than 5 t off balance, it's laid out again with the heavy rooms near the axle, and the better of the two is kept. So Regrow can change a room's deck.
 - The heavy rooms are the reactors, tanks and pools. The search accepts up to 5 t more off balance to keep those of one part from bunching together.
+- With rooms kept, the others go where they would with nothing kept, as far as they can. If the wheel would then wobble, they trade places, across decks too, until it's as true as the search can get it. So keeping a room where it grew moves nothing else on a balanced wheel.
+- A waiting room isn't one of its part's kept rooms, so it doesn't stop another from being kept. Nothing is offered for a room that only waits, or if no setting of the dials would do. A waiting room whose segment isn't there can't be visited.
+- Kept bedrooms are the first, so they have 16 beds each. Keep the one that's part empty, and it fills up while another takes its turn.
+- A link has counts as `counts=pool.1-gym.2`, and kept rooms as `kept=pool.rim1.4.9-docks.hub.1`. A deck that no ring has, such as Rim 5, is unreadable, and a segment that's too high waits. Of two counts for one part, the first stands.
 - The Gravity and Weight views lay a strong tint and a figure over each room, so the beds are for counting by Day or Night.
 - While a slider is moving, only the walls and beds are drawn, which keeps it quick. A saved drawing is always the finished one.
 
 ## The code
 
-In site/src, rules/ plans the station and has no vars or views. interiors/ has a flat sketch of each room, drawing/ bends those round the wheel, and panels/ has the controls and reports. state.stet keeps the design in the address, and camera.stet holds where you're looking. test/ has the script that looks at pixels, which is in JavaScript because Stet's page tests can't read an SVG's.
+In site/src, rules/ plans the station and has no vars or views. interiors/ has a flat sketch of each room, drawing/ bends those round the wheel, and panels/ has the controls and reports. state.stet keeps the design in the address, and camera.stet holds where you're looking. test/ has the scripts that look at pixels, which are in JavaScript because Stet's page tests can't read an SVG's.
 
-The page uses Stet's look, icons, toasts, extra/zoomable and extra/data_table. It leaves out widgets/tabs, since the four views tint one picture and have no panels of their own; widgets/tooltips, since a room's card says the same and works by touch; and extra/panes, since the picture is square and the columns have to reflow on a phone.
+The page uses Stet's look, icons, toasts, menus, extra/zoomable and extra/data_table. It leaves out widgets/tabs, since the four views tint one picture and have no panels of their own; widgets/tooltips, since a room's card says the same and works by touch; widgets/combobox, since a card has too few choices to need typing; and extra/panes, since the picture is square and the columns have to reflow on a phone.

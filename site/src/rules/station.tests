@@ -54,6 +54,25 @@ test "nor would any that leaves the kept rooms where they are" (seed: u16) {
   expect_no_space(grow(sample_design(seed)))
 }
 
+// Each room that isn't kept has its turn, and is built if it could fit with those before it.
+test "the rest share what's left in their usual turns, however they're arranged" (seed: u16) {
+  set_time_limit(5m)
+  station = grow(sample_design(seed))
+  var seen = [0; 16], built = [0; 16], left_out = List<Room>()
+  for room in station.design.wish_list() {
+    at = Int(room.part)
+    seen[at] += 1
+    if seen[at] <= station.rooms_kept(room.part) { continue }
+    built[at] += 1
+    if not could_all_fit(station.decks, part => built[Int(part)]) {
+      built[at] -= 1
+      left_out.push(room)
+    }
+  }
+
+  expect station.left_out == left_out
+}
+
 fn expect_no_space(station: Station) {
   for missing in Part.all.filter(part => station.rooms_missing(part) > 0) {
     // A vital room mustn't have lost its place to a comfort, so for those the comforts don't count.
