@@ -128,7 +128,7 @@ A test compares this table with the one in site/src/rules/parts.stet, so a figur
 - "Off balance" is the weight at the rim that would bring the rooms' center of mass onto the axle.
 - Rooms fill the decks that suit them evenly. If that leaves the wheel more than 5 t off balance, it's laid out again with the heavy rooms near the axle, and the better of the two is kept. So Regrow can change a room's deck.
 - The heavy rooms are the reactors, tanks and pools. The search accepts up to 5 t more off balance to keep those of one part from bunching together.
-- With rooms kept, the others go where they would with nothing kept, as far as they can. If the wheel would then wobble, they trade places, across decks too, until it's as true as the search can get it. So keeping a room where it grew moves nothing else on a balanced wheel.
+- With rooms kept, the others go where they would with nothing kept, as far as they can. If the wheel would then wobble, they trade places, across decks too, until it's as true as the search can get it. So on a balanced wheel, nothing moves as long as rooms are only kept where they grew.
 - A waiting room isn't one of its part's kept rooms, so it doesn't stop another from being kept. Nothing is offered for a room that only waits, or if no setting of the dials would do. A waiting room whose segment isn't there can't be visited.
 - Kept bedrooms are the first, so they have 16 beds each. Keep the one that's part empty, and it fills up while another takes its turn.
 - A link has counts as `counts=pool.1-gym.2`, and kept rooms as `kept=pool.rim1.4.9-docks.hub.1`. A deck that no ring has, such as Rim 5, is unreadable, and a segment that's too high waits. Of two counts for one part, the first stands.

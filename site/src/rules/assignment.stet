@@ -1,7 +1,7 @@
 // Decides which deck each room goes on.
 import ./balance { arrange }
 import ./bumps { bumped, find_bumps, part_at }
-import ./deck { Deck, Place, are_built_alike, keep_nothing }
+import ./deck { Deck, Place, are_built_alike, has_same_segments, keep_nothing }
 import ./design { Room }
 import ./parts { Part }
 
@@ -80,6 +80,7 @@ pub fn Assignment.add(edit self, room: Room, layout: Layout = :even) {
 
 // Puts a room where `model` has one of its part, or wherever it will go if those are all taken.
 pub fn Assignment.add_as_in(edit self, model: [Deck], room: Room) {
+  proved require has_same_segments(model, @decks)
   claim are_built_alike(@decks, old @decks)
   claim @beds() == old @beds() + room.beds
   claim every part: Part {
@@ -97,6 +98,7 @@ pub fn Assignment.add_as_in(edit self, model: [Deck], room: Room) {
 }
 
 fn vacancy_as_in(model: [Deck], decks: [Deck], part: Part) -> Place? {
+  proved require has_same_segments(model, decks)
   claim if result is some(place) {
     place.is_in(decks)
       and decks[place.deck].segments[place.slot] is none
@@ -106,8 +108,9 @@ fn vacancy_as_in(model: [Deck], decks: [Deck], part: Part) -> Place? {
   for index, deck in decks {
     if not part.allows(deck.gravity) { continue }
     for slot, segment in deck.segments {
-      place = Place { deck: index, slot }
-      if segment is none and part_at(model, place) == part { return place }
+      if segment is none and model[index].segments[slot]?.part == part {
+        return Place { deck: index, slot }
+      }
     }
   }
 

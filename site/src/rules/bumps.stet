@@ -43,7 +43,7 @@ pub fn find_bumps(decks: [Deck], part: Part) -> List<Place> {
 }
 
 // This is none for a vacant segment, and for a place that isn't there.
-pub fn part_at(decks: [Deck], place: Place) -> Part? {
+pub spec fn part_at(decks: [Deck], place: Place) -> Part? {
   segment = try (try decks.get(place.deck)).segments.get(place.slot)
   segment?.part
 }

@@ -81,6 +81,11 @@ pub spec fn are_built_alike(decks: [Deck], others: [Deck]) -> Bool {
   decks.size == others.size and every at, deck in decks { deck.is_built_like(others[at]) }
 }
 
+pub spec fn has_same_segments(decks: [Deck], others: [Deck]) -> Bool {
+  decks.size == others.size
+    and every at, deck in decks { deck.segments.size == others[at].segments.size }
+}
+
 // Puts a room in the place of another, and returns that one.
 pub fn Deck.exchange(edit self, slot: Int, room: Room) -> Room {
   proved require room.part.allows(@gravity)

@@ -48,6 +48,14 @@ pub fn Design.kept_in_order(self) -> List<(Site, Part)> {
 }
 
 pub fn Design.rooms_needed(self, part: Part) -> Size {
+  claim every comfort, count in @counts {
+    if comfort == part and @parts.has(part) { result == count }
+  }
+
+  claim if @parts.has(part) and not @counts.any((comfort, _) => comfort == part) {
+    (result - 1) * part.serves < @population <= result * part.serves
+  }
+
   if @parts.has(part) { @count_of(part) else part.rooms_for(@population) } else { 0 }
 }
 

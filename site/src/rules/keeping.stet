@@ -72,7 +72,7 @@ fn deck_with_kept_rooms(design: Design, level: Level, edit rest: List<Room>) -> 
 
   var deck = Deck(level.radius, design.spin)
   for next in 0..deck.segments.size {
-    invariant is_at(deck, level, design) and deck.segments.size == segment_count(level.radius)
+    invariant is_at(deck, level, design)
     invariant every slot in next..deck.segments.size { deck.segments[slot] is none }
     invariant deck.beds() + rest.sum(room => room.beds) == (old rest).sum(room => room.beds)
     invariant every part: Part {
@@ -108,7 +108,9 @@ fn deck_with_kept_rooms(design: Design, level: Level, edit rest: List<Room>) -> 
 }
 
 spec fn is_at(deck: Deck, level: Level, design: Design) -> Bool {
-  deck.radius == level.radius and deck.gravity == gravity_at(level.radius, design.spin)
+  deck.radius == level.radius
+    and deck.segments.size == segment_count(level.radius)
+    and deck.gravity == gravity_at(level.radius, design.spin)
 }
 
 spec fn asked_for(design: Design, level: Level, slot: Size) -> Part? {

@@ -1,7 +1,7 @@
 // A finished plan. All that the page draws and reports is read from one of these.
 import ./assignment { Assignment, Layout }
 import ./balance { counterweight }
-import ./deck { Deck, Place, are_built_alike, keep_nothing }
+import ./deck { Deck, Place, are_built_alike, has_same_segments, keep_nothing }
 import ./design { Design, Room }
 import ./gravity { gravity_at }
 import ./hull { Level, Site }
@@ -97,7 +97,7 @@ fn plan_freely(rooms: [Room], empty_decks: List<Deck>, seed: Int) -> Assignment 
 // The rooms stay as near as they can to `model`, which is where they'd be with nothing kept. So
 // keeping one room doesn't shuffle all the others.
 fn plan_round_kept(rooms: [Room], kept_decks: List<Deck>, model: [Deck], seed: Int) -> Assignment {
-  proved require not kept_decks.is_empty()
+  proved require not kept_decks.is_empty() and has_same_segments(model, kept_decks)
   claim adds_up(result, kept_decks, rooms)
   claim never panics
 

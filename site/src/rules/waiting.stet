@@ -46,7 +46,14 @@ fn wait_of(station: Station, site: Site, part: Part) -> Wait? {
 
   at = station.levels.find_where(level => level.name == site.deck) else return :no_deck
   deck = station.decks[at]
+
+  // No other deck has that name, so the room could only be here.
+  prove every other, level in station.levels { other == at or level.name != site.deck }
+  prove stands_at(station, site, part)
+    == (site.segment <= deck.segments.size and deck.segments[site.segment - 1]?.part == part)
   proof counts_every_room(station.decks, at, site.segment - 1, part)
+  prove station.decks.sum(other => other.rooms_of(part)) <= station.design.rooms_needed(part)
+
   if site.segment > deck.segments.size { return :no_segment(deck.segments.size) }
   if not part.allows(deck.gravity) { return :unsuited(deck.gravity) }
   if not station.design.parts.has(part) { return :unticked }
