@@ -60,7 +60,7 @@ pub view RoomCard(station: Station, place: Place) {
 }
 
 table story_of(part: Part?) -> Str {
-  none               => "Bare bracing, kept for when the town grows."
+  none               => "Bare bracing, ready for when the town grows."
   some(:bedrooms)    => "Bones stay strong only near their Earth weight."
   some(:air_works)   => "Columns of algae turn stale breath into fresh air."
   some(:water_tanks) => "Every drop here has been tea at least once."
