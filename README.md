@@ -31,7 +31,7 @@ A web page that grows a cutaway drawing of a spinning space habitat. It works ou
 - A vital part serves its rooms that were built, times the people that one room serves, so an unticked one serves nobody. The station **supports** the least that any of the seven serves, and never more than the population.
 - The report always says how many people the station supports. If that isn't everyone, it warns, and names each vital part that serves exactly that few, in the order of the parts list.
 - Each vital part that's unticked gets a warning, and a comfort gets none. The green "Nothing!" appears only when all seven are ticked, no room is left out and no kept room waits.
-- There's no ballast. The wheel is called balanced if the figure shown for it is 10.0 t or less, and above that the report warns that it would wobble.
+- There's no ballast. The wheel is called balanced if the figure shown for it is 10.0 t or less, and above that the report warns that it would wobble. A station is only expected to come within 10 t if it has no counts or kept rooms.
 - Good news and warnings differ in their words, and not only in color. At 1366x768 the bed sum, the people supported and the balance are in sight without scrolling.
 - In the three fields, zeros at the end of the decimals make no difference. A number that's between steps or out of range is refused and keeps the design, and the message says what the field takes.
 - The beds that can be seen by Day or Night, plus the unhoused, equal the population.
@@ -40,6 +40,7 @@ A web page that grows a cutaway drawing of a spinning space habitat. It works ou
 
 - A comfort is either "enough for everyone" or a count from 1 to 99. Anything else is refused, as in the other fields. Vital parts have no count.
 - A count outlasts changes of population and unticking. Its rooms take their turn for space like any others, and the floor needed follows it.
+- It's plain at a glance which of the two applies.
 
 **Kept rooms**
 
@@ -50,6 +51,16 @@ A web page that grows a cutaway drawing of a spinning space habitat. It works ou
 - A kept room **waits** while its deck or segment doesn't exist, the gravity there doesn't suit it, or its part is unticked. If a part has fewer rooms than could stay kept, those nearest the rim stay, then the lowest segment numbers, and the rest wait.
 - The station is planned as if a waiting room had never been kept. It's listed under What wouldn't fit with its place and reason, takes away the green "Nothing!", and returns by itself when the reason goes.
 - Every kept room is either drawn exactly where it was kept, or listed as waiting for a true reason. It's never both, and never lost.
+
+**Names**
+
+- Any kept room can be named on its card. The name takes effect when it's confirmed, and an empty one removes it.
+- Spaces at the ends are dropped, and a run of them becomes one. What's left may be up to 20 printable characters, counted as Unicode code points. Any other name is refused with the reason, and the old one stays. Two rooms may share a name.
+- The name is on the card, in the list of kept rooms and in the room's line while it waits, beside the part and the place.
+- It's also on a sign at the room, by Day and Night, from outside and inside, and in a saved drawing. During a visit at 1366x768 the whole name is easy to read. A waiting room has no sign.
+- A name stays with its kept room, character for character, and is only ever shown as text. Releasing the room, or keeping a different part in its place, drops it.
+- Names are part of the address. Back undoes a naming. A preset clears them, and Undo restores them. In a link, a name that's unreadable or would be refused is dropped, and the room stays kept.
+- Naming never moves a room, or changes a figure in the report. With no names, every design and old link has the station and report that it had before there were any.
 
 **With the rest of the page**
 
