@@ -1,6 +1,7 @@
 // Sets how many rooms a comfort has. Until then the field is blank, and hints at enough for
 // everyone.
 import browser
+import icons { Icon }
 import ../rules/parts { Comfort }
 import ../state
 import ../words { name_of }
@@ -19,6 +20,7 @@ pub view CountField(part: Comfort) {
   <div class="count">
     // A number field would pass off "2e" as blank, and so lose the count.
     <input
+      class.applies={@count is not none}
       inputmode="numeric"
       autocomplete="off"
       aria-label="Count of {name_of(part)}"
@@ -33,6 +35,7 @@ pub view CountField(part: Comfort) {
       aria-pressed={@count is none}
       on.click={state.clear_count(part)}
     >
+      if @count is none { <Icon name={icons.check}/> }
       "Enough for everyone"
     </button>
   </div>

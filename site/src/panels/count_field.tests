@@ -82,3 +82,20 @@ test "every comfort has a count, and no vital part does" {
   expect tab.count(css(".parts fieldset:nth-of-type(1) .count")) == 0
   expect tab.count(css(".parts fieldset:nth-of-type(2) .count")) == 9
 }
+
+// Says which are lit, of a comfort's count and its "Enough for everyone".
+fn lit(tab: BrowserTab, part: Str) -> List<Bool> {
+  ["input.applies", "button[aria-pressed=true]:has(svg)"].map(
+    control => tab.count(css("[data-choice={part}] .count {control}")) == 1
+  )
+}
+
+test "just the one that applies is lit, of the count and Enough for everyone" {
+  tab = open_tab("/?people=20")
+  enter(tab, "Count of pools", "1")
+  expect lit(tab, "pool") == [true, false] and lit(tab, "orchards") == [false, true]
+  enter(tab, "Count of orchards", "lots")
+  expect lit(tab, "orchards") == [false, true]
+  tab.click("Pools: enough for everyone")
+  expect lit(tab, "pool") == [false, true]
+}
