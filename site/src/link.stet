@@ -1,7 +1,8 @@
 // A design as an address, which is how it's kept and shared.
-import ./rules/design { Count, Design, Population, Radius }
+import ./rules/design { Count, Design, Kept, Population, Radius }
 import ./rules/gravity { Spin }
 import ./rules/hull { DeckName, Site }
+import ./rules/names { read_name }
 import ./rules/parts { Comfort, Part }
 
 pub fn address_of(design: Design) -> Href {
@@ -12,21 +13,39 @@ pub fn address_of(design: Design) -> Href {
     "?people={people}&radius={radius}&spin={spin}&without={without}&seed={design.seed}"
   if counts != "" { address = "{address}&counts={counts}" }
   if not design.kept.is_empty() { address = "{address}&kept={kept_text(design)}" }
-  address
+
+  // Many names would make an address too long for a server, which isn't sent what follows the #.
+  names = names_text(design)
+  if names == "" { return address }
+  safe_href("{address}#{names}") else panic("the names are encoded")
 }
 
 // A part's rooms on one deck share an entry, so that a server will take the link to a full station.
 fn kept_text(design: Design) -> Text {
   var segments = Map<Text, Text>()
-  for (site, part) in design.kept_in_order() {
-    segments.get_or_insert("{part.name}.{site.deck.name}", "").add(".{site.segment}")
+  for (site, room) in design.kept_in_order() {
+    segments.get_or_insert("{room.part.name}.{site.deck.name}", "").add(".{site.segment}")
   }
 
   segments.map((rooms, numbers) => "{rooms}{numbers}").join("-")
 }
 
+// Even a dot is encoded, since one at the end of a link is often taken for the end of a sentence.
+const unencoded = ascii_set_where(byte => byte is 'a'..='z' | 'A'..='Z' | '0'..='9')
+
+fn names_text(design: Design) -> Text {
+  design.kept_in_order()
+    .filter_map(
+      ((
+        site,
+        room,
+      )) => "{site.deck.name}.{site.segment}={(try room.name).percent_encode(unencoded)}"
+    )
+    .join("&")
+}
+
 // A link may have been cut short or edited, so whatever can't be read takes its usual value.
-pub fn design_from(query: fn(Str) -> Text?) -> Design {
+pub fn design_from(query: fn(Str) -> Text?, fragment: Str) -> Design {
   usual = Design {}
   without = query("without") else ""
   unwanted = without.split('-').list()
@@ -37,7 +56,7 @@ pub fn design_from(query: fn(Str) -> Text?) -> Design {
     parts: Part.all.filter(part => not unwanted.has(part.name)),
     seed: u16.of(query("seed")?.to_int() else -1) else usual.seed,
     counts: counts_from(query("counts") else ""),
-    kept: kept_from(query("kept") else ""),
+    kept: with_names(kept_from(query("kept") else ""), fragment),
   }
 }
 
@@ -56,8 +75,8 @@ fn counts_from(text: Str) -> Map<Comfort, Count> {
 }
 
 // Reads text such as "pool.rim1.4.9-docks.hub.1".
-fn kept_from(text: Str) -> Map<Site, Part> {
-  var kept = Map<Site, Part>()
+fn kept_from(text: Str) -> Map<Site, Kept> {
+  var kept = Map<Site, Kept>()
   for entry in text.split('-') {
     pieces = entry.split('.').list()
     [part_name, deck_name, ..] = pieces else continue
@@ -66,7 +85,25 @@ fn kept_from(text: Str) -> Map<Site, Part> {
     for segment in pieces[2..].filter_map(number => number.to_int()) {
       if segment < 1 { continue }
       site = Site { deck, segment }
-      if not kept.has(site) { kept[site] = part }
+      if not kept.has(site) { kept[site] = Kept { part } }
+    }
+  }
+
+  kept
+}
+
+// Reads text such as "rim1.6=Blue%20Lagoon&hub.7=Lookout".
+fn with_names(take kept: Map<Site, Kept>, text: Str) -> Map<Site, Kept> {
+  for entry in text.split('&') {
+    (place, some(encoded)) = entry.cut('=') else continue
+    (deck_name, some(number)) = place.cut('.') else continue
+    deck = DeckName.from_name(deck_name) else continue
+    segment = number.to_int() else continue
+    if segment < 1 { continue }
+    typed = encoded.percent_decode() else continue
+    name = read_name(typed) catch _ { continue }
+    if edit kept.get(Site { deck, segment }) is some(room) and room.name is none {
+      room.name = name
     }
   }
 
@@ -75,10 +112,12 @@ fn kept_from(text: Str) -> Map<Site, Part> {
 
 test "a design comes back from its address" (design: Design) {
   address = "{address_of(design)}"
-  pairs = address[1..].split('&').list().map(pair => pair.cut('='))
-  found = design_from(name => "{try (try pairs.first_where(pair => pair.0 == name)).1}")
+  (sent, fragment) = address.cut('#')
+  pairs = sent[1..].split('&').list().map(pair => pair.cut('='))
+  found =
+    design_from(name => "{try (try pairs.first_where(pair => pair.0 == name)).1}", fragment else "")
   expect found == Design { ..design, parts: Part.all.filter(part => design.parts.has(part)) }
 }
 
-expect design_from(_ => none) == Design {}
-expect design_from(_ => "99999") == Design {}
+expect design_from(_ => none, "") == Design {}
+expect design_from(_ => "99999", "99999") == Design {}

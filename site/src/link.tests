@@ -1,11 +1,14 @@
 import random
 import ./rules/advice { remedies }
 import ./rules/gravity { gravity_at }
+import ./rules/names { Name }
+import ./rules/samples { sample_design }
 import ./rules/station { grow }
 
 fn design_at(address: Str) -> Design {
-  pairs = address[1..].split('&').list().map(pair => pair.cut('='))
-  design_from(name => "{try (try pairs.first_where(pair => pair.0 == name)).1}")
+  (sent, fragment) = address.cut('#')
+  pairs = sent[1..].split('&').list().map(pair => pair.cut('='))
+  design_from(name => "{try (try pairs.first_where(pair => pair.0 == name)).1}", fragment else "")
 }
 
 // A link as the page wrote them before it had counts or kept rooms. Most have a spin to live at.
@@ -54,7 +57,7 @@ test "an unreadable kept room is dropped, and of two in one place the first stan
   design = design_at("?people=77&kept=docks.hub.1-pool.rim1.9.x.4-{bad}-gym.rim1.9.500")
   expect design.population == 77
   expect design.kept_in_order()
-      .map(((site, part)) => "{part.name} {site.deck.label} {site.segment}")
+      .map(((site, room)) => "{room.part.name} {site.deck.label} {site.segment}")
     == ["pool Rim 1 4", "pool Rim 1 9", "gym Rim 1 500", "docks Hub 1"]
 }
 
@@ -62,8 +65,46 @@ test "an unreadable kept room is dropped, and of two in one place the first stan
 test "the link is short enough to open, even with a room kept in every segment" {
   var design = Design {}
   for deck in DeckName.all {
-    for segment in 1..=98 { design.kept[Site { deck, segment }] = Part.all[segment % 16] }
+    for segment in 1..=98 {
+      design.kept[Site { deck, segment }] = Kept { part: Part.all[segment % 16] }
+    }
   }
 
   expect "{address_of(design)}".size < 4096 and design_at("{address_of(design)}") == design
+}
+
+test "a server is sent no more than that, even if each of those rooms has the longest name" {
+  var design = Design {}
+  for deck in DeckName.all {
+    for segment in 1..=98 {
+      design.kept[Site { deck, segment }] = Kept {
+        part: Part.all[segment % 16],
+        name: Name.of("🚀".repeat(20)),
+      }
+    }
+  }
+
+  address = "{address_of(design)}"
+  expect address.cut('#').0.size < 4096 and design_at(address) == design
+}
+
+test "names come back from the address character for character" (seed: u16) {
+  expect design_at("{address_of(sample_design(seed))}") == sample_design(seed)
+}
+
+fn names_at(fragment: Str) -> List<Text> {
+  design = design_at("?people=77&kept=pool.rim1.6-docks.hub.1#{fragment}")
+  expect design.population == 77
+  design.kept_in_order().map(((_, room)) => "{room.part.name}: {room.name else "no name"}")
+}
+
+test "a name that's unreadable or would be refused is dropped, and its room stays kept" {
+  bad = each("a".repeat(21), "", "%20", "a%0Ab", "a%00", "%E2%80%AEa", "50%", "a%2", "Zo%C3", "%FF")
+  expect names_at("rim1.6={bad}&hub.1=Gate") == ["pool: no name", "docks: Gate"]
+}
+
+test "a link's names are tidied, need a kept room, and of two for one room the first stands" {
+  bad = "rim1.7=Stray&rim9.6=A&rim1.0=B&rim1.x=C&rim1=D&rim1.6&&=E"
+  expect names_at("{bad}&rim1.6=%20Blue%20%20Lagoon&rim1.6=Other")
+    == ["pool: Blue Lagoon", "docks: no name"]
 }

@@ -10,7 +10,8 @@ import ./rules/parts { Comfort, Part }
 import ./rules/station { grow }
 
 // The design is kept only in the address, so a reload or a link can't differ from what's shown.
-pub live wanted = link.design_from(name => router.query(name))
+// router.fragment() would pass off a damaged name as a readable one, and can't tell a name's & apart.
+pub live wanted = link.design_from(name => router.query(name), router.url.cut('#').1 else "")
 pub live grown = grow(@wanted)
 
 pub fn set_population(population: Population) { adjust(Design { ..@wanted, population }) }

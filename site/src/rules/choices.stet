@@ -14,7 +14,5 @@ pub fn with_room_kept(station: Station, place: Place, part: Part) -> Design? {
   is_there = station.decks[place.deck].kept[place.slot] == part
   if not is_there and station.rooms_kept(part) == station.design.rooms_needed(part) { return none }
 
-  var design = copy station.design
-  design.kept[station.site_of(place)] = part
-  design
+  station.design.with_kept(station.site_of(place), part)
 }

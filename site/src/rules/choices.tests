@@ -15,6 +15,9 @@ test "a choice is either put in its place with no other kept room waiting for it
   if with_room_kept(before, place, part) is some(design) {
     after = grow(design)
     expect after.decks[deck].segments[place.slot]?.part == part
+    was_kept = before.design.kept.get(before.site_of(place))
+    expect design.kept[before.site_of(place)].name
+      == if was_kept?.part == part { was_kept?.name } else { none }
     expect waiting_rooms(after)
       .all(room => waiting_rooms(before).any(old_room => old_room.site == room.site))
     expect before.design.kept.all(
@@ -23,7 +26,7 @@ test "a choice is either put in its place with no other kept room waiting for it
   } else {
     expect before.rooms_missing(part) == 0
     for other in before.places_of([part]) {
-      expect other != place and before.design.kept.get(before.site_of(other)) == part
+      expect other != place and before.design.kept.get(before.site_of(other))?.part == part
     }
   }
 }

@@ -1,6 +1,7 @@
 // What the person asks for, and the rooms that it calls for.
 import ./gravity { Spin }
 import ./hull { Site }
+import ./names { Name }
 import ./parts { Comfort, Part }
 
 pub const most_people = 2000
@@ -23,8 +24,11 @@ pub data Design {
   parts: List<Part> = Part.all,
   seed: u16 = 1,
   counts: Map<Comfort, Count> = Map(),
-  kept: Map<Site, Part> = Map(),
+  kept: Map<Site, Kept> = Map(),
 }
+
+// A name is part of its kept room, so it can't outlast the room or pass to another.
+pub data Kept { part: Part, name: Name? = none }
 
 // A room fills one segment of a deck.
 pub data Room { part: Part, beds: Beds = 0 } where (part == :bedrooms) == (beds > 0)
@@ -40,11 +44,22 @@ pub fn Design.with_count(take self, part: Comfort, count: Count?) -> Design {
   self
 }
 
+// A room of the same part that's already kept there stays as it is, with its name.
+pub fn Design.with_kept(take self, site: Site, part: Part) -> Design {
+  if @kept.get(site)?.part != part { @kept[site] = Kept { part } }
+  self
+}
+
+pub fn Design.with_name(take self, site: Site, name: Name?) -> Design {
+  if edit @kept.get(site) is some(room) { room.name = name }
+  self
+}
+
 pub fn Design.with_all_released(self) -> Design { Design { ..self, kept: Map() } }
 
 // Lists the rooms that are kept, waiting or not, from the rim inward.
-pub fn Design.kept_in_order(self) -> List<(Site, Part)> {
-  @kept.map((site, part) => (site, part)).sorted_by(((site, _)) => site.rank())
+pub fn Design.kept_in_order(self) -> List<(Site, Kept)> {
+  @kept.map((site, room) => (site, room)).sorted_by(((site, _)) => site.rank())
 }
 
 pub fn Design.rooms_needed(self, part: Part) -> Size {

@@ -98,7 +98,7 @@ fn deck_with_kept_rooms(design: Design, level: Level, edit rest: List<Room>) -> 
       }
     }
 
-    part = design.kept.get(level.site(next)) else continue
+    part = design.kept.get(level.site(next))?.part else continue
     if not part.allows(deck.gravity) { continue }
     first = rest.find_where(room => room.part == part) else continue
     deck.keep(next, rest.remove(first))
@@ -114,7 +114,7 @@ spec fn is_at(deck: Deck, level: Level, design: Design) -> Bool {
 }
 
 spec fn asked_for(design: Design, level: Level, slot: Size) -> Part? {
-  design.kept.get(level.site(slot))
+  design.kept.get(level.site(slot))?.part
 }
 
 // How many of a part's rooms are kept nearer the rim than a place, or before it on its deck.

@@ -1,25 +1,28 @@
 import ./deck { segment_count }
+import ./advice { remedies }
+import ./design { Kept }
 import ./gravity { gravity_at }
 import ./parts { Part }
 import ./samples { keeping, sample_design }
 import ./station { Station, grow }
 
 // The rooms that don't wait, by the ticket's words.
-fn staying(design: Design) -> Map<Site, Part> {
-  could_stay = design.kept.filter((site, part) => hull.levels(design.radius).any(level => {
+fn staying(design: Design) -> Map<Site, Kept> {
+  could_stay = design.kept.filter((site, room) => hull.levels(design.radius).any(level => {
+    part = room.part
     level.name == site.deck
       and site.segment <= segment_count(level.radius)
       and part.lightest <= gravity_at(level.radius, design.spin) <= part.heaviest
       and design.parts.has(part)
   }))
 
-  could_stay.filter((site, part) => {
-    ahead = could_stay.count((other, its_part) => {
+  could_stay.filter((site, room) => {
+    ahead = could_stay.count((other, other_room) => {
       is_lower = other.deck == site.deck and other.segment < site.segment
-      its_part == part and (Int(other.deck) < Int(site.deck) or is_lower)
+      other_room.part == room.part and (Int(other.deck) < Int(site.deck) or is_lower)
     })
 
-    ahead < design.rooms_needed(part)
+    ahead < design.rooms_needed(room.part)
   })
 }
 
@@ -39,7 +42,8 @@ fn kept_on(station: Station) -> Map<Site, Part> {
 test "just the rooms that can stay are in place, and the others make no difference" (seed: u16) {
   design = sample_design(seed)
   station = grow(design)
-  expect kept_on(station) == staying(design)
+  expect kept_on(station)
+    == Map.of(staying(design).map((site, room) => (site, room.part)), pair => pair)
 
   unburdened = grow(Design { ..design, kept: staying(design) })
   expect station.decks == unburdened.decks and station.left_out == unburdened.left_out
@@ -69,7 +73,23 @@ test "keeping rooms where they grew moves nothing" {
   before = grow(design)
   for place in before.places_of([:bedrooms, :pool, :reactor]) {
     room = before.decks[place.deck].segments[place.slot] else panic("that's a room's place")
-    design.kept[before.levels[place.deck].site(place.slot)] = room.part
+    design.kept[before.levels[place.deck].site(place.slot)] = Kept { part: room.part }
     expect parts_on(grow(design)) == parts_on(before)
   }
+}
+
+fn unnamed(design: Design) -> Design {
+  var bare = copy design
+  for site, room in design.kept { bare.kept[site] = Kept { part: room.part } }
+
+  bare
+}
+
+test "names make no difference to the plan, or to the changes that are offered" (seed: u16) {
+  design = sample_design(seed)
+  (named, bare) = (grow(design), grow(unnamed(design)))
+  expect named.decks == bare.decks
+    and named.left_out == bare.left_out
+    and named.unhoused == bare.unhoused
+  expect remedies(design).map(unnamed) == remedies(unnamed(design))
 }

@@ -1,18 +1,30 @@
 // Designs with kept rooms, for tests. A generated Design seldom keeps a room that can stay.
 import random
 import ./deck { segment_count }
-import ./design { Design }
+import ./design { Design, Kept }
 import ./gravity { gravity_at }
 import ./hull { DeckName, Site, levels }
+import ./names { Name }
 import ./parts { Comfort, Part }
 
 pub fn keeping(take design: Design, part: Part, deck: DeckName, segments: [Int]) -> Design {
-  for segment in segments { design.kept[Site { deck, segment }] = part }
+  for segment in segments { design.kept[Site { deck, segment }] = Kept { part } }
 
   design
 }
 
-// It may be roomy or crowded, and most of its kept rooms are in segments that suit them.
+const sample_names: List<Name> = [
+  "Blue Lagoon",
+  "Zoë's R&D-lab no.1",
+  "<b>50% + #1</b>",
+  "a&hub.1=b",
+  "%20 %26?",
+  `\"{.}`,
+  "湖 👩\u{200d}🚀",
+]
+
+// It may be roomy or crowded, and most of its kept rooms are in segments that suit them. About half
+// of them have names.
 pub fn sample_design(seed: u16) -> Design {
   var rng = random.new(seed)
   radius = rng.between(50, 130)
@@ -35,7 +47,13 @@ pub fn sample_design(seed: u16) -> Design {
     suited = Part.all.filter(part => part.allows(gravity_at(level.radius, design.spin)))
     part = rng.choice(if rng.chance(0.9) { suited[..] } else { Part.all[..] }) else continue
     deck = if rng.chance(0.9) { level.name } else { DeckName.all[rng.below(DeckName.all.size)] }
-    design.kept[Site { deck, segment: rng.between(1, segment_count(level.radius) + 1) }] = part
+    design.kept[Site { deck, segment: rng.between(1, segment_count(level.radius) + 1) }] = Kept {
+      part,
+    }
+  }
+
+  for site in design.kept.keys() {
+    if rng.chance(0.5) { design = design.with_name(site, rng.choice(sample_names)) }
   }
 
   design

@@ -3,19 +3,22 @@ import ./deck { Deck }
 import ./gravity { Gravity }
 import ./hull { Site }
 import ./keeping { kept_ahead_of }
+import ./names { Name }
 import ./parts { Part }
 import ./station { Station }
 
 pub type Wait = no_deck | no_segment(segments: Int) | unsuited(Gravity) | unticked | too_few_rooms
 
-pub data KeptRoom { key site: Site, part: Part, wait: Wait? }
+pub data KeptRoom { key site: Site, part: Part, name: Name?, wait: Wait? }
 
 // Lists them from the rim inward.
 pub fn kept_rooms(station: Station) -> List<KeptRoom> {
   // None is lost, none is made up, and what's said of each is true.
   claim result.size == station.design.kept.size
-  claim every site, part in station.design.kept {
-    any room in result { room.site == site and room.part == part }
+  claim every site, kept in station.design.kept {
+    any room in result {
+      room.site == site and room.part == kept.part and room.name == kept.name
+    }
   }
 
   claim every room in result { is_true(station, room.site, room.part, room.wait) }
@@ -23,14 +26,20 @@ pub fn kept_rooms(station: Station) -> List<KeptRoom> {
     (room.wait is none) == stands_at(station, room.site, room.part)
   }
 
-  station.design.kept_in_order()
-    .map(((site, part)) => KeptRoom { site, part, wait: wait_of(station, site, part) })
+  station.design.kept_in_order().map(((site, kept)) => KeptRoom {
+    site,
+    part: kept.part,
+    name: kept.name,
+    wait: wait_of(station, site, kept.part),
+  })
 }
 
 pub fn waiting_rooms(station: Station) -> List<KeptRoom> {
   // The harm is that a room vanishes without a word, or is called missing while it's there.
-  claim every site, part in station.design.kept {
-    stands_at(station, site, part) or any room in result { room.site == site and room.part == part }
+  claim every site, kept in station.design.kept {
+    stands_at(station, site, kept.part) or any room in result {
+      room.site == site and room.part == kept.part and room.name == kept.name
+    }
   }
 
   claim every room in result { not stands_at(station, room.site, room.part) }
@@ -40,7 +49,7 @@ pub fn waiting_rooms(station: Station) -> List<KeptRoom> {
 }
 
 fn wait_of(station: Station, site: Site, part: Part) -> Wait? {
-  proved require station.design.kept.get(site) == part
+  proved require station.design.kept.get(site)?.part == part
   claim is_true(station, site, part, result)
   claim (result is none) == stands_at(station, site, part)
 

@@ -28,7 +28,8 @@ test "a room that waits for another reason doesn't use up its part's rooms" {
 test "every kept room is either in its place or waiting, and never both" (seed: u16) {
   station = grow(sample_design(seed))
   waiting = waiting_rooms(station)
-  for site, part in station.design.kept {
+  for site, kept in station.design.kept {
+    part = kept.part
     is_there = station.places_of([part]).any(place => station.site_of(place) == site)
     expect waiting.count(room => room.site == site and room.part == part)
       == if is_there { 0 } else { 1 }
