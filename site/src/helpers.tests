@@ -1,4 +1,4 @@
-import test_tabs { BrowserTab, css, role }
+import test_tabs { BrowserTab, css, role, wait }
 import ./rules/parts { Part }
 
 // Types in a field, and confirms it.
@@ -27,3 +27,17 @@ pub fn segment_at(deck: Int, segment: Int) -> Text {
 pub fn part_at(tab: BrowserTab, deck: Int, segment: Int) -> Text {
   tab.attribute(segment_at(deck, segment), "data-part") else "vacant"
 }
+
+pub fn visit(tab: BrowserTab, deck: Int, segment: Int) {
+  if tab.is_visible("Step outside") { tab.click("Step outside") }
+  wait(1s)
+  tab.click(segment_at(deck, segment))
+  wait(1s)
+}
+
+pub fn choose(tab: BrowserTab, label: Str) {
+  tab.click("Choose a part to keep")
+  tab.click(role(:menuitem, label))
+}
+
+pub fn name_it(tab: BrowserTab, name: Str) { enter(tab, "Name of the kept room", name) }

@@ -6,11 +6,13 @@ import ./rules/deck { Place }
 import ./rules/design { Count, Design, Population, Radius }
 import ./rules/gravity { Spin }
 import ./rules/hull { Site }
+import ./rules/names { Name }
 import ./rules/parts { Comfort, Part }
 import ./rules/station { grow }
 
 // The design is kept only in the address, so a reload or a link can't differ from what's shown.
-// router.fragment() would pass off a damaged name as a readable one, and can't tell a name's & apart.
+// router.fragment() would pass off a damaged name as a readable one, and can't tell a name's &
+// apart.
 pub live wanted = link.design_from(name => router.query(name), router.url.cut('#').1 else "")
 pub live grown = grow(@wanted)
 
@@ -44,6 +46,8 @@ pub fn keep(place: Place, part: Part) -> Bool {
   adopt(with_room_kept(@grown, place, part) else return false)
   true
 }
+
+pub fn set_name(site: Site, name: Name?) { adopt(@wanted.with_name(site, name)) }
 
 pub fn release(site: Site) {
   adopt(Design { ..@wanted, kept: @wanted.kept.filter((other, _) => other != site) })

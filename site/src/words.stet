@@ -1,6 +1,7 @@
 // How the page writes its figures.
 import ./rules/design { Design }
 import ./rules/gravity { Gravity, Spin }
+import ./rules/names { Fault, longest_name }
 import ./rules/parts { Part }
 import ./rules/waiting { KeptRoom, Wait }
 
@@ -35,6 +36,20 @@ pub table one_room(part: Part) -> Str {
 
 pub fn kept_at(room: KeptRoom) -> Text {
   "{one_room(room.part)} at {room.site.deck.label}, segment {room.site.segment}"
+}
+
+pub fn name_and_place(room: KeptRoom) -> Text {
+  if room.name is some(name) { "{name} · {kept_at(room)}" } else { kept_at(room) }
+}
+
+pub fn why_refused(fault: Fault) -> Text {
+  match fault {
+    :too_long(characters) =>
+      "A name can have up to {longest_name} characters, and that has {characters.with_commas()}."
+    :unprintable(char) =>
+      "That has a character that can’t be printed (U+{Int(char).hex(4).upper_ascii()})."
+    :invisible => "Nothing in that would show on a sign."
+  }
 }
 
 pub fn why_waiting(room: KeptRoom, wait: Wait, design: Design) -> Text {

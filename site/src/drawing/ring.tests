@@ -223,7 +223,9 @@ fn expect_kept_marked_or_waiting(tab: BrowserTab, cutaway: Element, design: Desi
     segment = cutaway.all_with("data-deck", "{deck}")[0].children[site.segment - 1]
     mark = cutaway.all_with("data-kept", "{deck}-{site.segment - 1}")[0]
     (walls, frame, arrow) = (walls_of(segment), mark.children[0].wedge(), mark.children[2].wedge())
-    expect part_of(segment) == room.part and frame.holds(walls) and walls.spill_of(frame) <= 3.0 + slack
+    expect part_of(segment) == room.part
+      and frame.holds(walls)
+      and walls.spill_of(frame) <= 3.0 + slack
     expect turn_between(arrow.middle, walls.middle).abs() < 0.01
     expect cutaway.all_with("class", "segment").all(other => not walls_of(other).overlaps(arrow))
     marked += 1

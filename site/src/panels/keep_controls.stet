@@ -8,6 +8,8 @@ import ../rules/station { Station }
 import ../rules/waiting { kept_rooms }
 import ../state
 import ../words { all_kept, one_room, why_waiting }
+import ./name_field { NameField }
+import ./name_tag { NameTag }
 import ./swatch { Swatch }
 
 pub view KeepControls(station: Station, place: Place) {
@@ -36,7 +38,9 @@ pub view KeepControls(station: Station, place: Place) {
       } else if kept is some(room) {
         if room.wait is some(wait) {
           <span class="short">
-            "Waiting to come back here: {one_room(room.part)}. {why_waiting(room, wait, station.design)}"
+            "Waiting to come back here: "
+            <NameTag name={room.name}/>
+            "{one_room(room.part)}. {why_waiting(room, wait, station.design)}"
           </span>
         } else {
           "Kept here."
@@ -65,6 +69,7 @@ pub view KeepControls(station: Station, place: Place) {
       if choices.is_empty() {
         <small class="muted">"No ticked part suits this gravity."</small>
       }
+      if kept is some(room) { <NameField key={(room.site, room.part)} room={room}/> }
     </div>
   </div>
 }

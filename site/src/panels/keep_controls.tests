@@ -1,19 +1,7 @@
-import test_tabs { BrowserTab, css, open_tab, role, wait }
-import ../helpers { enter, part_at, segment_at }
+import test_tabs { BrowserTab, css, open_tab, role }
+import ../helpers { choose, enter, part_at, visit }
 
 with test_tabs
-
-fn visit(tab: BrowserTab, deck: Int, segment: Int) {
-  if tab.is_visible("Step outside") { tab.click("Step outside") }
-  wait(1s)
-  tab.click(segment_at(deck, segment))
-  wait(1s)
-}
-
-fn choose(tab: BrowserTab, label: Str) {
-  tab.click("Choose a part to keep")
-  tab.click(role(:menuitem, label))
-}
 
 fn note(tab: BrowserTab) -> Text { tab.texts(css(".kept-note")).join("") }
 

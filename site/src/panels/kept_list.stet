@@ -5,7 +5,8 @@ import ../rules/hull { Site }
 import ../rules/station { Station }
 import ../rules/waiting { kept_rooms }
 import ../state
-import ../words { kept_at }
+import ../words { kept_at, name_and_place }
+import ./name_tag { NameTag }
 import ./swatch { Swatch }
 
 pub view KeptList(station: Station) {
@@ -23,19 +24,20 @@ pub view KeptList(station: Station) {
           <li>
             <button
               class="small ghost visit"
-              aria-label="Visit {kept_at(room)}{if room.wait is none { "" } else { " (waiting)" }}"
+              aria-label="Visit {name_and_place(room)}{if room.wait is none { "" } else { " (waiting)" }}"
               disabled={station.place_of(room.site) is none}
               on.click={go_and_see(room.site)}
             >
               <Swatch part={room.part}/>
               <span>
+                <NameTag name={room.name}/>
                 {kept_at(room)}
                 if room.wait is not none { <span class="short">" (waiting)"</span> }
               </span>
             </button>
             <button
               class="small ghost icon"
-              aria-label="Release {kept_at(room)}"
+              aria-label="Release {name_and_place(room)}"
               title="Release"
               on.click={state.release(room.site)}
             >

@@ -8,6 +8,7 @@ import ../rules/support {
 }
 import ../rules/waiting { waiting_rooms }
 import ../words { in_g, kept_at, listed, name_of, people, range_of, why_waiting }
+import ./name_tag { NameTag }
 import ./remedies { Remedies }
 import ./swatch { Swatch }
 
@@ -115,7 +116,7 @@ view Misfits(station: Station) {
       wait = room.wait else continue
       <li>
         <Swatch part={room.part}/>
-        <strong>"Waiting: {kept_at(room)}. "</strong>
+        <strong>"Waiting: "<NameTag name={room.name}/>"{kept_at(room)}. "</strong>
         <small>{why_waiting(room, wait, station.design)}</small>
       </li>
     }

@@ -4,8 +4,10 @@ import ../camera
 import ../rules/deck { Place }
 import ../rules/parts { Part }
 import ../rules/station { Station }
+import ../rules/waiting { name_at }
 import ../words { in_g, one_room, people, range_of }
 import ./keep_controls { KeepControls }
+import ./name_tag { NameTag }
 import ./swatch { Swatch }
 
 pub view RoomCard(station: Station, place: Place) {
@@ -15,7 +17,7 @@ pub view RoomCard(station: Station, place: Place) {
 
   <aside class="room-card" aria-label="This room">
     <div role="status">
-      <h2><Swatch part={segment?.part}/>{title}</h2>
+      <h2><Swatch part={segment?.part}/><NameTag name={name_at(station, place)}/>{title}</h2>
       <p class="address">
         "{station.levels[place.deck].name.label}, segment {place.slot + 1} of {deck.segments.size} · {in_g(deck.gravity)} · 70 kg feels like {(70 * deck.gravity + 50) / 100} kg"
       </p>

@@ -1,5 +1,5 @@
 // Says of each kept room whether it's in its place, and if not, why it waits.
-import ./deck { Deck }
+import ./deck { Deck, Place }
 import ./gravity { Gravity }
 import ./hull { Site }
 import ./keeping { kept_ahead_of }
@@ -46,6 +46,12 @@ pub fn waiting_rooms(station: Station) -> List<KeptRoom> {
   claim never panics
 
   kept_rooms(station).filter(room => room.wait is not none)
+}
+
+// The name of the room that's in a segment, and never that of one that waits to come back there.
+pub fn name_at(station: Station, place: Place) -> Name? {
+  if station.decks[place.deck].kept[place.slot] is none { return none }
+  station.design.kept.get(station.site_of(place))?.name
 }
 
 fn wait_of(station: Station, site: Site, part: Part) -> Wait? {

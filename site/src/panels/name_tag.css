@@ -1,0 +1,1 @@
+.room-name { font-weight: 600; overflow-wrap: anywhere }
