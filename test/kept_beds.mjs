@@ -2,7 +2,7 @@
 // A kept room's mark is drawn over it, and reaches the walls of those beside it. This checks in
 // screenshots that it hides no bed.
 import { withTab } from "./helpers/chromium.mjs";
-import { expectABedEach, magnified, open, press, report } from "./helpers/scenes.mjs";
+import { bedroomsOf, expectABedEach, magnified, open, press, report } from "./helpers/scenes.mjs";
 
 await withTab(async tab => {
   const kept = await bedroomsOf(tab, "/");
@@ -25,15 +25,6 @@ await withTab(async tab => {
     await expectABedEach(tab, `kept bedrooms at ${address}`, population);
   }
 });
-
-// Where a design's bedrooms are, as a link would keep them.
-async function bedroomsOf(tab, address) {
-  await open(tab, address);
-  return tab.run(() => [...document.querySelectorAll("[data-part=bedrooms]")].map(room => {
-    const deck = document.querySelectorAll(".callout text:first-child")[room.parentNode.dataset.deck].textContent;
-    return `bedrooms.${deck.toLowerCase().replace(" ", "")}.${Number(room.dataset.slot) + 1}`;
-  }).join("-"));
-}
 
 async function expectMarks(tab, expected) {
   const marks = await tab.run(() => [...document.querySelectorAll(".kept-mark")]

@@ -2,7 +2,7 @@
 // The beds that can be seen, plus the unhoused, equal the population. A page test can't read an
 // SVG's pixels, so this counts the beds in screenshots of the built site.
 import { withTab } from "./helpers/chromium.mjs";
-import { expectABedEach, magnified, nextDraw, open, press, report, screens, seenBeds } from "./helpers/scenes.mjs";
+import { expectABedEach, magnified, nextDraw, open, press, report, screens, seenBeds, useStyle } from "./helpers/scenes.mjs";
 
 const outpost = "/?people=160&radius=57&spin=36&without=gym";
 
@@ -99,10 +99,4 @@ async function checkWaysToHide(tab) {
 async function pointAt(tab, x, y) {
   await tab.send("Input.dispatchMouseEvent", { type: "mouseMoved", x, y });
   await nextDraw(tab);
-}
-
-function useStyle(tab, style) {
-  return tab.run(async style => {
-    document.adoptedStyleSheets = [await new CSSStyleSheet().replace(style)];
-  }, style);
 }

@@ -17,6 +17,7 @@ pub view Stage() {
         hour={@lens.hour}
         is_draft={state.is_sliding}
         visited={camera.visited}
+        turn={camera.turn}
         on.visit={camera.visit(value)}
       >
         <Tints decks={state.grown.decks} lens={@lens} turn={camera.turn}/>

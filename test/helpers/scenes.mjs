@@ -63,3 +63,18 @@ export async function press(tab, label) {
 export function nextDraw(tab) {
   return tab.run(() => new Promise(resolve => requestAnimationFrame(() => requestAnimationFrame(resolve))));
 }
+
+// Where a design's bedrooms are, as a link would keep them.
+export async function bedroomsOf(tab, address) {
+  await open(tab, address);
+  return tab.run(() => [...document.querySelectorAll("[data-part=bedrooms]")].map(room => {
+    const deck = document.querySelectorAll(".callout text:first-child")[room.parentNode.dataset.deck].textContent;
+    return `bedrooms.${deck.toLowerCase().replace(" ", "")}.${Number(room.dataset.slot) + 1}`;
+  }).join("-"));
+}
+
+export function useStyle(tab, style) {
+  return tab.run(async style => {
+    document.adoptedStyleSheets = [await new CSSStyleSheet().replace(style)];
+  }, style);
+}

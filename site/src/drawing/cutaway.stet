@@ -9,6 +9,7 @@ import ./marks { Marks }
 import ./paint { amber }
 import ./residents { Figures }
 import ./ring { Ring }
+import ./signs { Signs }
 import ./structure { Structure }
 
 // The children are drawn over the rooms.
@@ -17,6 +18,7 @@ pub view Cutaway(
   hour: Hour,
   is_draft: Bool,
   visited: Place?,
+  turn: F64,
   children: view(),
   on.visit: Place,
 ) {
@@ -55,5 +57,6 @@ pub view Cutaway(
         stroke-width="3"
       />
     }
+    <Signs station={station} visited={visited} turn={turn}/>
   </svg>
 }

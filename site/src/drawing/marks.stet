@@ -1,7 +1,10 @@
 // Marks the kept rooms. A mark mustn't hide a bed, so its frame lies on the bulkheads and slabs
-// round the room, and its pin hangs in the aisle between a bedroom's bunks.
+// round the room, and its pin hangs in the aisle between a bedroom's bunks. A named room's pin is
+// on its sign instead.
+import ../rules/deck { Place }
 import ../rules/hull { Level }
 import ../rules/station { Station }
+import ../rules/waiting { name_at }
 import ./geometry { Curve, ceiling, reach, sector, span, units_a_meter }
 import ./paint { magenta, night, white }
 
@@ -27,13 +30,17 @@ pub view Marks(station: Station) {
       >
         <path d={frame} fill="none" stroke={magenta} stroke-width="7"/>
         <g transform={curve.fit((span / 2, ceiling - 5))}>
-          <circle r="10" stroke={night}/>
-          <path d={pin} fill={white}/>
+          if name_at(station, Place { deck: index, slot }) is none { <Pin/> }
         </g>
         <path d="M0 {tip}L{arrow / 2} {tip + arrow}L{-arrow / 2} {tip + arrow}Z"/>
       </g>
     }
   }
+}
+
+pub view Pin() {
+  <circle r="10" fill={magenta} stroke={night}/>
+  <path d={pin} fill={white}/>
 }
 
 // How far from the axle it's clear of the wheel that a level is in.

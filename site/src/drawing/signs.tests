@@ -1,0 +1,121 @@
+import test_tabs { BrowserTab, css, open_tab }
+import ../helpers { enter, name_it }
+import ../link { address_of }
+import ../rules/design { Design }
+import ../rules/names { Name }
+import ../rules/station { grow }
+import ./survey {
+  Element, Position, Wedge, corners_of, first_overlap, read_cutaway, slack, turn_between,
+}
+
+with test_tabs
+
+fn signs(tab: BrowserTab) -> List<Text> { tab.texts(css(".sign")) }
+
+fn lettering(sign: Element) -> Text { sign.all_with("startoffset", "50%")[0].text }
+
+fn saved_signs(tab: BrowserTab) -> List<Text> {
+  read_cutaway(tab).all_with("class", "sign").map(lettering)
+}
+
+// All that's drawn of the rooms, their beds and their people.
+fn rooms_drawn(tab: BrowserTab) -> List<Element> { read_cutaway(tab).all_with("class", "segment") }
+
+test "a sign is there by day and night, inside and out, and in a saved drawing, and moves nothing" {
+  set_time_limit(5m)
+  tab = open_tab("/?kept=pool.rim1.6")
+  before = rooms_drawn(tab)
+  expect signs(tab).is_empty()
+  tab.click("Visit Pool at Rim 1, segment 6")
+  name_it(tab, "Blue Lagoon")
+  expect rooms_drawn(tab) == before
+  for step in ["Night", "Step outside", "Day"] {
+    tab.click(step)
+    expect signs(tab) == ["Blue Lagoon"] and saved_signs(tab) == ["Blue Lagoon"]
+  }
+}
+
+test "a sign has the name exactly, as text" {
+  set_time_limit(2m)
+  names: List<Text> = ["Zoë's R&D-lab no.1", "<b>50% + #1</b>", "Copernicus Lookout 2"]
+  tab = open_tab("/?kept=workshops.hub.2.5-observatory.hub.7")
+  for at, name in names {
+    tab.click(css(".kept-rooms li:nth-child({at + 1}) .visit"))
+    name_it(tab, name)
+  }
+
+  expect signs(tab) == names and saved_signs(tab) == names
+}
+
+test "a waiting room has no sign, even on the room that has its segment" {
+  set_time_limit(2m)
+  tab = open_tab("/?kept=gym.rim1.30#rim1.30=Heavy%20Hall")
+  for (dial, away, back) in [("Ring radius", "76", "80"), ("Spin", "3.1", "3.3")] {
+    enter(tab, dial, away)
+    expect signs(tab).is_empty()
+    enter(tab, dial, back)
+    expect tab.texts(css("[data-sign='0-29']")) == ["Heavy Hall"] and signs(tab).size == 1
+  }
+}
+
+// Keeps every room where it grew, and gives each a long name of its own.
+fn all_named(take design: Design) -> Design {
+  station = grow(design)
+  for place in station.places_of(Part.all) {
+    room = station.decks[place.deck].segments[place.slot] else panic("that's a room's place")
+    name = "{place.deck}-{place.slot} ".pad_end(20, fill: 'W')
+    design = design.with_kept(station.site_of(place), room.part)
+      .with_name(station.site_of(place), Name.of(name))
+  }
+
+  design
+}
+
+// What a board covers, with its thickness and its round ends.
+fn board_of(sign: Element) -> Wedge {
+  line = sign.all_with("class", "board")[0]
+  (wedge, half) =
+    (line.wedge(), (line.attribute("stroke-width").to_float() else panic("no width")) / 2.0)
+  Wedge {
+    ..wedge,
+    inner: wedge.inner - half,
+    outer: wedge.outer + half,
+    spread: wedge.spread + (half / wedge.outer).to_degrees(),
+  }
+}
+
+// A sleeper's head is the highest thing on a bed, and its mattress is the lowest.
+const bedding = [
+  Position { x: -12.0, y: -2.0 },
+  Position { x: 12.0, y: -2.0 },
+  Position { x: -12.0, y: -11.0 },
+  Position { x: 12.0, y: -11.0 },
+]
+
+test "each sign is at its own room, the right way up, and clear of the beds and the other signs" {
+  set_time_limit(5m)
+  design = all_named(
+    each(
+      Design {},
+      Design { population: 545, radius: 50, spin: 40 },
+      Design { population: 125, radius: 75, spin: 60 },
+      Design { population: 60, radius: 250, spin: 19 },
+    )
+  )
+  cutaway = read_cutaway(open_tab("/{address_of(design)}"))
+  hung = cutaway.all_with("class", "sign")
+  beds = cutaway.all_with("href", "#bed").map(bed => Wedge.around(bedding, bed.transform))
+  expect hung.size == design.kept.size and first_overlap(hung.map(board_of)) is none
+  for sign in hung {
+    (deck, some(slot)) = lettering(sign).cut(' ').0.cut('-') else panic("a name says where it is")
+    room = cutaway.all_with("data-deck", deck)[0].all_with("data-slot", slot)[0]
+    (walls, board) = (room.children[0].wedge(), board_of(sign))
+    expect walls.overlaps(board) and walls.spill_of(board) <= 15.0 + slack
+    expect turn_between(walls.middle, board.middle).abs() < 0.05
+    expect not beds.any(bed => bed.overlaps(board))
+
+    baseline = sign.all_with("id", "sign-{deck}-{slot}")[0]
+    ends = corners_of(baseline.attribute("d")).map(end => end.after(baseline.transform))
+    expect ends[0].x < ends[1].x or (ends[0].x - ends[1].x).abs() < 10.0
+  }
+}
