@@ -46,13 +46,28 @@ pub fn Design.with_count(take self, part: Comfort, count: Count?) -> Design {
 
 // A room of the same part that's already kept there stays as it is, with its name.
 pub fn Design.with_kept(take self, site: Site, part: Part) -> Design {
+  spec before = (old @kept).get(site)
+  claim result.kept.get(site)?.part == part
+  claim result.kept.get(site)?.name == if before?.part == part { before?.name } else { none }
+  claim result.differs_only_at(site, old self)
+
   if @kept.get(site)?.part != part { @kept[site] = Kept { part } }
   self
 }
 
 pub fn Design.with_name(take self, site: Site, name: Name?) -> Design {
+  claim result.kept.get(site)?.part == (old @kept).get(site)?.part
+  claim if (old @kept).has(site) { result.kept.get(site)?.name == name }
+  claim result.differs_only_at(site, old self)
+
   if edit @kept.get(site) is some(room) { room.name = name }
   self
+}
+
+spec fn Design.differs_only_at(self, site: Site, other: Design) -> Bool {
+  identical(self, Design { ..other, kept: @kept }) and every elsewhere: Site {
+    elsewhere == site or @kept.get(elsewhere) == other.kept.get(elsewhere)
+  }
 }
 
 pub fn Design.with_all_released(self) -> Design { Design { ..self, kept: Map() } }

@@ -24,16 +24,26 @@ fn tidied(text: Str) -> Text {
 }
 
 fn fault_of(text: Str) -> Fault? {
-  var has_ink = false
-  for char in text.chars {
-    if not unicode.is_printable(char) and not is_joiner(char) { return :unprintable(char) }
-    if char != ' ' and not unicode.is_default_ignorable(char) { has_ink = true }
+  chars = text.chars.list()
+  if chars.first_where(char => not unicode.is_printable(char) and not is_joiner(char))
+      is some(char) {
+    return :unprintable(char)
   }
 
-  if text.char_count() > longest_name { return :too_long(text.char_count()) }
-  if has_ink { none } else { :invisible }
+  if chars.size > longest_name { return :too_long(chars.size) }
+  if chars.all(char => char == ' ' or unicode.is_default_ignorable(char)) {
+    :invisible
+  } else {
+    none
+  }
 }
 
 // These print nothing by themselves, but Persian spelling and emoji such as the astronaut need
 // them.
 fn is_joiner(char: Char) -> Bool { char is '\u{200c}' | '\u{200d}' }
+
+// The harm is a name that's too long for its sign, or has a character that a file can't hold.
+pub proof fn every_name_can_be_shown(name: Name) {
+  claim 1 <= name.chars.list().size <= 20
+  claim name.chars.list().all(char => unicode.is_printable(char) or char is '\u{200c}' | '\u{200d}')
+}

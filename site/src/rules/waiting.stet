@@ -50,6 +50,23 @@ pub fn waiting_rooms(station: Station) -> List<KeptRoom> {
 
 // The name of the room that's in a segment, and never that of one that waits to come back there.
 pub fn name_at(station: Station, place: Place) -> Name? {
+  require station.has(place)
+  spec site = station.site_of(place)
+  spec kept = station.design.kept.get(site)
+  claim result
+    == if kept is some(room) and stands_at(station, site, room.part) { room.name } else { none }
+
+  // The harm is a sign on the wrong room.
+  claim if result is not none {
+    station.decks[place.deck].segments[place.slot]?.part == kept?.part
+  }
+
+  // No other deck has that name. A room that stands where it was asked for is kept there.
+  prove every other, level in station.levels { other == place.deck or level.name != site.deck }
+  prove if kept is some(room) {
+    is_true(station, site, room.part, wait_of(station, site, room.part))
+  }
+
   if station.decks[place.deck].kept[place.slot] is none { return none }
   station.design.kept.get(station.site_of(place))?.name
 }
