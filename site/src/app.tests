@@ -72,7 +72,7 @@ test "the beds and the unhoused still add up after random use" {
 test "they add up with counts and kept rooms too, and each of those is marked or waiting" {
   set_time_limit(5m)
   tab = open_tab(
-    "/?people=90&radius=55&spin=38&counts=pool.2&kept=bedrooms.rim1.1.2.20-pool.rim2.3.4.5"
+    "/?people=90&radius=55&spin=38&counts=pool.2&kept=bedrooms.rim1.1.2.20-pool.rim2.3.4.5#rim1.1=Home&rim2.3=Lido&rim2.5=Spare"
   )
   tab.click("Step inside")
   for _ in 0..5 {
@@ -81,6 +81,8 @@ test "they add up with counts and kept rooms too, and each of those is marked or
     expect "{tab.count(css(".bed")) + figures[1]}" == tab.value("Population slider")
     waiting = tab.texts(css(".misfits strong")).count(misfit => misfit.starts_with("Waiting"))
     expect tab.count(css(".kept-mark")) + waiting == tab.count(css(".kept-rooms li"))
+    expect tab.texts(css(".sign, .misfits .room-name")).sorted()
+      == tab.texts(css(".kept-rooms .room-name")).sorted()
   }
 }
 

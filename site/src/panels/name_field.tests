@@ -190,3 +190,20 @@ test "a room is named by touch, and the widest name fits a phone" {
     expect not tab.overflows_horizontally(css(part))
   }
 }
+
+// The names follow a #, which a browser usually takes for a place to scroll to.
+test "on a phone, neither a naming nor Back moves the page" {
+  set_time_limit(2m)
+  tab = open_tab("/?people=20&kept=pool.rim1.6")
+  tab.resize(360, 500)
+  tab.click("Visit Pool at Rim 1, segment 6")
+  wait(1s)
+  tab.type(field, "Lido")
+  before = tab.bounding_box(css(".window")).y
+  tab.press("enter")
+  wait(1s)
+  expect title(tab) == "Lido · Pool" and tab.bounding_box(css(".window")).y == before
+  tab.back()
+  wait(1s)
+  expect title(tab) == "Pool" and tab.bounding_box(css(".window")).y == before and before < 0.0
+}
