@@ -4,20 +4,21 @@ A web page that grows a cutaway drawing of a spinning space habitat. It works ou
 
     stet run --watch     # serves the page, and prints its address
     stet test            # runs the tests
-    stet test --scripts  # also counts the beds in screenshots, with node and Chromium
+    stet test --scripts  # also counts the beds and reads the signs in screenshots, with node and Chromium
     stet prove           # proves the claims
     stet release         # writes the site to site/dist
 
 ## Using it
 
 - Set the **population**, **ring radius** and **spin**, and tick the parts that you want. A number counts as you type it. Or start from one of four presets.
-- Type a **count** under a comfort to have just that many. **Enough for everyone**, or an empty field, goes back to as many as the people need.
+- Type a **count** under a comfort to have just that many. **Enough for everyone**, or an empty field, goes back to as many as the people need. The one that applies is lit in amber, and the other is a dashed outline.
 - **Does it add up?** counts the beds, and says how many people the station supports and whether the wheel is balanced.
 - **What wouldn't fit** warns of each vital part that's unticked, lists the rooms that were left out and the kept rooms that wait, says why, and offers changes that would make everything fit.
 - **Click a room** to bring it upright and close. The arrow buttons walk round the ring and between decks. From the keyboard, use **Step inside** or **Go and see**, and Escape to leave.
 - On a segment's card, **Keep this room** or **Choose a part to keep** there, and **Release** it again. A kept room has a pink frame and a pin, and an arrow points at it from outside the hull. **Kept rooms** lists them all, to visit or release.
+- Type a name on a kept room's card, and press Enter or **Set name**. The room gets a sign.
 - **Night**, **Gravity** and **Weight** are other views of the same station. **Watch it turn** spins it at its real speed, and **Regrow** arranges the rooms that aren't kept in another way.
-- The design is kept in the address, so it outlasts a reload, and **Copy link** shares it. The browser's **Back** button undoes a preset, an offered change, a keep, a release, Enough for everyone, a Regrow or an Undo.
+- The design is kept in the address, so it outlasts a reload, and **Copy link** shares it. The browser's **Back** button undoes a preset, an offered change, a keep, a release, a naming, Enough for everyone, a Regrow or an Undo.
 - **Save drawing** downloads the wheel as an SVG file.
 
 ## The rules
@@ -86,11 +87,15 @@ These are proved of the plan that the page draws from, for every design, whateve
 10. **The number of people supported is never more than any one vital part serves, and never fewer than all seven serve,** up to the population. It's 0 if one of the seven is unticked or has no room. It's everyone just when all seven are ticked and none of their rooms is left out, and never while somebody is unhoused.
 11. If it isn't everyone, the parts that are picked to be named are just the vital ones that serve exactly that few. The parts that are picked for a warning are just the vital ones that are unticked. A station counts as complete, which earns the green "Nothing!", only if it supports everyone, and just when all seven are ticked, no room is left out and no kept room waits.
 12. **Every kept room is either in the segment where it was kept, or among those that wait, and never both.** The reason for waiting is true: the deck or the segment isn't there, the gravity is outside the part's range, the part is unticked, or all of the part's rooms are kept nearer the rim or at lower numbers. No segment counts as kept unless that was asked for. Reading the kept rooms from the address is only tested.
+13. **A name stays with its kept room.** Naming a room changes nothing else in the design. Keeping the same part there again leaves the name, keeping another drops it, and neither touches any other room's. Each kept room is listed with its own name, waiting or not. The name that's picked for a segment's sign and card is that of the kept room that stands there, and never a waiting room's. Carrying names in the address is only tested.
+14. A name has 1 to 20 code points, each of which is a joiner or is printable by Stet's Unicode tables. That's checked on every call that makes one. Tidying the spaces, and that a good name is taken, are only tested.
 
 ### Only tested
 
 - **The three rules in the drawing.** The tests read the SVG back and measure it. No two segments overlap, and each room is where the plan has it, at a radius whose gravity suits it. Each bed is inside a bedroom and clear of the others, and those beds plus the reported unhoused equal the population. Residents and furniture stay in their own rooms. Each kept room is marked in its segment or listed as waiting. That's done for nine designs, including the largest ring, a crowded one, one with beds in the hub and one with kept rooms. The shapes of the rooms and bunks are also measured on a deck of every radius. For one design, the browser's layout of each bed is compared with the markup.
 - **That the beds can be seen.** test/visible_beds.mjs takes screenshots of the built site, and counts a bed if more than half of its mattress and blanket looks as the unstyled markup does. Those beds plus the reported unhoused equal the population. That's done by day for nine designs from 50 to 250 m, and for a crowded one on screens as narrow as 320 px. The Outpost is also checked on five kinds of screen, by night, under the pointer and as it turns, and one of its bedrooms from inside. An animation that outlasts 3 s fails, other than the turning. The script plants twelve styles that hide beds, and each has to lower the count. It would miss a style that holds only in some other state or screen. test/kept_beds.mjs counts the same way with every bedroom kept: in the opening design by day and night, at 250 m, and in the hub.
+- **The signs.** With every room of four designs named, each sign is at its own room, upright, and clear of the beds and the other signs. test/signs.mjs takes screenshots of six visits at 1366x768, and finds each letter showing, in type of at least 15 px. It also counts the beds with every bedroom named, and opens the saved drawing as strict XML.
+- **Names make no difference to the plan or the offers,** in generated designs. What a name is read as, from the card or a link, and that it's shown as text.
 - The order of the parts that are named, and that the people supported never outnumber the beds. The figure on the page is compared with the rooms as they're drawn.
 - The verdict on the balance, on both sides of 10.0 t.
 - What the fields take and refuse, and their messages.
@@ -106,7 +111,7 @@ These are proved of the plan that the page draws from, for every design, whateve
 
 ### Checked at run time, or by eye
 
-The views aren't proved, so their indexes are checked as they run, as is that a room is given no more people than it holds. What the furniture looks like has only been checked by eye.
+The views aren't proved, so their indexes are checked as they run, as is that a room is given no more people than it holds. What the furniture looks like, and the colors of the count that applies, have only been checked by eye.
 
 ## The parts
 
@@ -143,8 +148,12 @@ A test compares this table with the one in site/src/rules/parts.stet, so a figur
 - A waiting room isn't one of its part's kept rooms, so it doesn't stop another from being kept. Nothing is offered for a room that only waits, or if no setting of the dials would do. A waiting room whose segment isn't there can't be visited.
 - Kept bedrooms are the first, so they have 16 beds each. Keep the one that's part empty, and it fills up while another takes its turn.
 - A link has counts as `counts=pool.1-gym.2`, and kept rooms as `kept=pool.rim1.4.9-docks.hub.1`. A deck that no ring has, such as Rim 5, is unreadable, and a segment that's too high waits. Of two counts for one part, the first stands.
+- A link has names after a `#`, as in `#rim1.6=Blue%20Lagoon&hub.7=Lookout`. A server isn't sent that part, so any number of names still opens. A name with a broken `%` escape is unreadable, and of two for one room, the first good one stands.
+- Any of Unicode's spaces, such as a no-break one, counts as a space. Printable means a letter, mark, number, punctuation or symbol, so a tab is refused. The two zero-width joiners are allowed, since Persian and emoji such as 👩‍🚀 need them, but a name with nothing visible is refused.
+- A refused name stays in the field to be put right. One that isn't confirmed is forgotten on leaving the room. A waiting room is named on its segment's card, so one whose segment isn't there keeps its name and can't be renamed until it is.
+- A sign hangs from the ceiling, above the top bunks, and has the room's pin. In the hub it's under the floor, where there's more length. It's drawn to scale, so from outside it takes a zoom to read. A long name is narrowed to fit its room, and if that would make it hard to read, its sign reaches over its neighbors during a visit.
 - The Gravity and Weight views lay a strong tint and a figure over each room, so the beds are for counting by Day or Night.
-- While a slider is moving, only the walls and beds are drawn, which keeps it quick. A saved drawing is always the finished one.
+- While a slider is moving, the furniture and residents aren't drawn, which keeps it quick. A saved drawing is always the finished one.
 
 ## The code
 
