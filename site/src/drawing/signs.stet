@@ -23,22 +23,11 @@ const end_margin = 6.0
 
 // `turn` is how far the wheel has been turned, in degrees.
 pub view Signs(station: Station, visited: Place?, turn: F64) {
-  <g
-    fill="none"
-    stroke-linecap="round"
-    pointer-events="none"
-    font-family="Menlo, Consolas, monospace"
-    font-size={font_size}
-    font-weight="700"
-    text-anchor="middle"
-    text-rendering="geometricPrecision"
-  >
-    // The visited room's sign may reach over those beside it, so it's drawn last.
-    for place in station.places_of(Part.all).sorted_by(place => place == visited) key place {
-      name = name_at(station, place) else continue
-      <Sign station={station} place={place} name={name} is_visited={place == visited} turn={turn}/>
-    }
-  </g>
+  // The visited room's sign may reach over those beside it, so it's drawn last.
+  for place in station.places_of(Part.all).sorted_by(place => place == visited) key place {
+    name = name_at(station, place) else continue
+    <Sign station={station} place={place} name={name} is_visited={place == visited} turn={turn}/>
+  }
 }
 
 view Sign(station: Station, place: Place, name: Str, is_visited: Bool, turn: F64) {
@@ -64,7 +53,19 @@ view Sign(station: Station, place: Place, name: Str, is_visited: Bool, turn: F64
     angle_of(middle + way * lettering, radius),
   )
 
-  <g class="sign" data-sign="{place.deck}-{place.slot}" transform="rotate({angle})">
+  <g
+    class="sign"
+    data-sign="{place.deck}-{place.slot}"
+    transform="rotate({angle})"
+    fill="none"
+    stroke-linecap="round"
+    pointer-events="none"
+    font-family="Menlo, Consolas, monospace"
+    font-size={font_size}
+    font-weight="700"
+    text-anchor="middle"
+    text-rendering="geometricPrecision"
+  >
     <path class="board" d={board} stroke={magenta} stroke-width={board_height}/>
     <path d={board} stroke={night} stroke-width={board_height - 2.0}/>
     <g transform="rotate({angle_of(-end, radius)}) translate(0 {radius}) scale({way * 0.75} {way * 0.75})">
