@@ -68,6 +68,7 @@ pub fn grow(design: Design) -> Station {
     plan_round_kept(rest, kept_decks, model.decks, design.seed)
   }
 
+  prove plan.wastes_no_space()
   Assignment { decks, left_out } = take plan
   unhoused = if design.parts.has(:bedrooms) {
     left_out.sum(room => room.beds)
