@@ -73,22 +73,29 @@ A web page that grows a cutaway drawing of a spinning space habitat. It works ou
 
 ### Proved
 
-These are proved of the plan that the page draws from, for every design, whatever is counted or kept. The claims are in site/src/rules. No proof reaches the drawing itself, or any text on the page.
+These are proved of the plan that the page draws from, for every design, whatever is counted or kept. The claims are in site/src/rules. They share three gaps:
 
-1. **A room is only on a deck within its range of gravity,** even when it's moved aside to make space for another. A deck's gravity is ω²r at its floor, to the nearest 0.01 g. The proof takes the ranges and the formula's constant as given, and those are tested.
+- **What you ask for.** The proofs start from a design. That the fields and buttons change it rightly, and that it comes back whole from the address, is only tested.
+- **What you see.** No proof reaches the drawing, or any text on the page.
+- **The figures.** The table of parts and the constant in the formula for gravity are taken as given, and are tested.
+
+The rules that are proved:
+
+1. **A room is only on a deck within its range of gravity.** A deck's gravity is ω²r at its floor, to the nearest 0.01 g.
 2. **A segment has at most one use.** Its type holds one room or none, so this needs no claim. A deck's segments fit round it, no two decks are less than 8 m apart, and the rim has the radius that was asked for.
 3. **The beds plus the unhoused equal the population.**
-4. Each chosen part asks for its count, or else for just enough rooms to serve everyone, and each of those rooms is either built or counted as left out. No other room is built.
-5. No room is left out while a segment that suits it is empty. Vital rooms are ahead of comforts in the list of rooms to build, from which the kept rooms are taken out first. Adding a room never pushes an earlier one off the station.
-6. No bedroom is on a deck below 0.70 g or above 1.10 g. That's the gravity at its floor, and the upper bunks have less. If bedrooms are chosen, nobody is unhoused while a deck in that range has an empty segment.
-7. No room is built where it would be useless or dangerous, such as a theater below 0.30 g or a dock above it. These limits are in `is_hazard`, and don't come from the table of parts. Many are wider than the table's, so they only catch a large slip in it.
+4. Each ticked part asks for its count, or else for just enough rooms to serve everyone. Each of those rooms is either built or counted as left out, and no other room is built.
+5. No room is left out while a segment that suits it is empty. Which rooms lose out when space is short is only tested, and that includes vital rooms getting their floor before comforts.
+6. No bedroom's floor has less than 0.70 g or more than 1.10 g. If bedrooms are ticked, nobody is unhoused while a deck in that range has an empty segment.
+7. No room is built where it would be useless or dangerous, such as a theater below 0.30 g or a dock above it. These limits are a second list, in `is_hazard`. Many are wider than the table of parts, so they only catch a large slip in it.
 8. By day and by night, the people in the rooms plus the unhoused equal the population. Nobody is in a vacant segment, no bedroom has more people than beds, and no other room has more than it has spots to draw them in.
-9. Planning a station, sharing its people among the rooms and finding the changes to offer always come to an end, and never panic. The last of those assumes that some library code works as its authors say.
-10. **The number of people supported is never more than any one vital part serves, and never fewer than all seven serve,** up to the population. It's 0 if one of the seven is unticked or has no room. It's everyone just when all seven are ticked and none of their rooms is left out, and never while somebody is unhoused.
-11. If it isn't everyone, the parts that are picked to be named are just the vital ones that serve exactly that few. The parts that are picked for a warning are just the vital ones that are unticked. A station counts as complete, which earns the green "Nothing!", only if it supports everyone, and just when all seven are ticked, no room is left out and no kept room waits.
-12. **Every kept room is either in the segment where it was kept, or among those that wait, and never both.** The reason for waiting is true: the deck or the segment isn't there, the gravity is outside the part's range, the part is unticked, or all of the part's rooms are kept nearer the rim or at lower numbers. No segment counts as kept unless that was asked for. Reading the kept rooms from the address is only tested.
-13. **A name stays with its kept room.** Naming a room changes nothing else in the design. Keeping the same part there again leaves the name, keeping another drops it, and neither touches any other room's. Each kept room is listed with its own name, waiting or not. The name that's picked for a segment's sign and card is that of the kept room that stands there, and never a waiting room's. Carrying names in the address is only tested.
-14. A name has 1 to 20 code points, each of which is a joiner or is printable by Stet's Unicode tables. That's checked on every call that makes one. Tidying the spaces, and that a good name is taken, are only tested.
+9. Planning a station, sharing its people among the rooms and finding the changes to offer always finish, and never crash. The last of those assumes that some library code works as its authors say.
+10. **The station supports as many people as its scarcest vital part serves,** up to the population. That's 0 if a vital part is unticked or has no room. It's everyone just when all seven are ticked and none of their rooms is left out, and never while somebody is unhoused.
+11. If it doesn't support everyone, the parts given as the limit are just the vital ones that serve that few. The parts to warn of as unticked are just the vital ones that are. The green "Nothing!" is earned just when all seven are ticked, no room is left out and no kept room waits, and then everyone is supported.
+12. **Every kept room is either in the segment where it was kept, or waiting, and never both.** The reason for waiting is true: the deck or the segment isn't there, the gravity doesn't suit, the part is unticked, or all of the part's rooms are kept nearer the rim or at lower numbers. No segment counts as kept unless the design asks for that.
+13. **A name is only given to its own room.** Each kept room is listed with its own name, waiting or not. A segment's sign and title get the name of the kept room that stands there, and never a waiting room's.
+14. Naming a room changes only that name in the design. The step that keeps a room leaves its name if the part is the same, drops it if not, and touches no other name. That a name outlasts what you do on the page is only tested, and so is that naming moves no room.
+15. A name has 1 to 20 code points, and each is printable or one of the two joiners. That's checked on every call that makes a name. Tidying the spaces, and that a good name is taken, are only tested.
 
 ### Only tested
 
@@ -96,6 +103,7 @@ These are proved of the plan that the page draws from, for every design, whateve
 - **That the beds can be seen.** test/visible_beds.mjs takes screenshots of the built site, and counts a bed if more than half of its mattress and blanket looks as the unstyled markup does. Those beds plus the reported unhoused equal the population. That's done by day for nine designs from 50 to 250 m, and for a crowded one on screens as narrow as 320 px. The Outpost is also checked on five kinds of screen, by night, under the pointer and as it turns, and one of its bedrooms from inside. An animation that outlasts 3 s fails, other than the turning. The script plants twelve styles that hide beds, and each has to lower the count. It would miss a style that holds only in some other state or screen. test/kept_beds.mjs counts the same way with every bedroom kept: in the opening design by day and night, at 250 m, and in the hub.
 - **The signs.** With every room of four designs named, each sign is at its own room, upright, and clear of the beds and the other signs. test/signs.mjs takes screenshots of six visits at 1366x768, and finds each letter showing, in type of at least 15 px. It also counts the beds with every bedroom named, and opens the saved drawing as strict XML.
 - **Names make no difference to the plan or the offers,** in generated designs. What a name is read as, from the card or a link, and that it's shown as text.
+- **A name stays with its kept room** through Regrow, the dials, the ticks, an offered change, choosing the same part again, Back, Undo and a reload. Releasing the room drops it.
 - The order of the parts that are named, and that the people supported never outnumber the beds. The figure on the page is compared with the rooms as they're drawn.
 - The verdict on the balance, on both sides of 10.0 t.
 - What the fields take and refuse, and their messages.
