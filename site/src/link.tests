@@ -31,18 +31,39 @@ fn plan_in_words(design: Design) -> Text {
   (rooms + offers).join(",")
 }
 
-// The figures were recorded from the page as it was then.
-test "an old link has the same rooms in the same places, and the same offers" {
-  set_time_limit(2m)
-  (batch, recorded) = each((1, 3397858260), (2, 3795334829), (3, 1342175579), (4, 3284409933))
-  var rng = random.new(batch), fingerprint: u32 = 0
-  for _ in 0..25 {
-    for byte in plan_in_words(design_at(old_link(edit rng))).bytes {
+fn fingerprint_of(links: [Text]) -> Int {
+  var fingerprint: u32 = 0
+  for link in links {
+    for byte in plan_in_words(design_at(link)).bytes {
       fingerprint = fingerprint *% 31 +% u32(byte)
     }
   }
 
-  expect Int(fingerprint) == recorded
+  Int(fingerprint)
+}
+
+// The figures were recorded from the page as it was then.
+test "an old link has the same rooms in the same places, and the same offers" {
+  set_time_limit(2m)
+  (batch, recorded) = each((1, 3397858260), (2, 3795334829), (3, 1342175579), (4, 3284409933))
+  var rng = random.new(batch)
+  expect fingerprint_of(List.filled_by(25, _ => old_link(edit rng))) == recorded
+}
+
+// A link as the page wrote them before it told a room that's kept as it grew from one that's
+// chosen.
+fn old_link_with_kept_rooms(seed: u16) -> Text {
+  design = sample_design(seed)
+  kept = design.kept.map((site, room) => "{room.part.name}.{site.deck.name}.{site.segment}")
+  "{address_of(design.with_all_released())}&kept={kept.join("-")}"
+}
+
+// The figures were recorded from the page as it was then.
+test "so has an old link with kept rooms" {
+  set_time_limit(2m)
+  (batch, recorded) = each((0, 311879632), (1, 218790150), (2, 1689165601), (3, 2401376775))
+  links = List.filled_by(25, at => old_link_with_kept_rooms(u16(25 * batch + at)))
+  expect fingerprint_of(links) == recorded
 }
 
 test "an unreadable count is dropped, and the rest of the link stands" {
