@@ -1,4 +1,4 @@
-import test_tabs { BrowserTab, css, role, wait }
+import test_tabs { BrowserTab, css, open_tab, role, wait }
 import ./rules/parts { Part }
 
 // Types in a field, and confirms it.
@@ -41,3 +41,8 @@ pub fn choose(tab: BrowserTab, label: Str) {
 }
 
 pub fn name_it(tab: BrowserTab, name: Str) { enter(tab, "Name of the kept room", name) }
+
+pub fn open_copied_link(tab: BrowserTab) -> BrowserTab {
+  tab.click("Copy link")
+  open_tab("/?{(tab.copied() else "").cut('?').1 else ""}", browser: "friend")
+}

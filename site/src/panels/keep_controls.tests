@@ -1,5 +1,5 @@
 import test_tabs { BrowserTab, css, open_tab, role }
-import ../helpers { choose, enter, part_at, visit }
+import ../helpers { choose, enter, name_it, open_copied_link, part_at, visit }
 
 with test_tabs
 
@@ -38,6 +38,42 @@ test "a pool that's kept in a vacant segment is one of the five, and stays there
 fn expect_pool_kept(tab: BrowserTab) {
   expect part_at(tab, 0, 23) == "pool" and tab.count(css(".kept-mark")) == 1
   expect tab.count(css("[data-kept='0-22']")) == 1
+}
+
+// The use of each of the opening design's 106 segments, and then the report's figures.
+fn station_shown(tab: BrowserTab) -> List<Text> {
+  var uses = List<Text>()
+  for deck, segments in [30, 28, 24, 16, 8] {
+    for segment in 1..=segments { uses.push(part_at(tab, deck, segment)) }
+  }
+
+  uses + tab.texts(css(".facts dd"))
+}
+
+test "keeping the room that's there moves nothing, and nor does naming or releasing it" {
+  set_time_limit(5m)
+  tab = open_tab("/?kept=pool.rim1.1")
+  before = station_shown(tab)
+  expect before[106..] == ["100 of 106", "16,550 t", "0.4 t"]
+  visit(tab, 0, 2)
+  if each(true, false) { tab.click("Keep this room") } else { choose(tab, "Bedrooms") }
+  name_it(tab, "Home")
+  expect station_shown(tab) == before
+  expect station_shown(open_copied_link(tab)) == before
+  tab.reload()
+  expect station_shown(tab) == before
+  tab.click("Release Home · Bedroom at Rim 1, segment 2")
+  expect station_shown(tab) == before
+}
+
+test "an old link that keeps that room still has the others rearranged round it" {
+  set_time_limit(2m)
+  (before, after) = (
+    station_shown(open_tab("/?kept=pool.rim1.1")),
+    station_shown(open_tab("/?kept=pool.rim1.1-bedrooms.rim1.2")),
+  )
+  expect List.filled_by(106, at => before[at] != after[at]).count(differs => differs) == 11
+  expect after[106..] == ["100 of 106", "16,550 t", "0.2 t"]
 }
 
 test "the hub has the choice of the parts that suit it, and a second dock is refused" {

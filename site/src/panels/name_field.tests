@@ -1,5 +1,5 @@
 import test_tabs { BrowserTab, css, open_tab, role, wait }
-import ../helpers { choose, enter, name_it, visit }
+import ../helpers { choose, enter, name_it, open_copied_link, visit }
 
 with test_tabs
 
@@ -14,11 +14,6 @@ fn refusal(tab: BrowserTab) -> Text { tab.texts(css("#name-refusal")).join("") }
 
 fn expect_pool_named(tab: BrowserTab, name: Str) {
   expect rows(tab) == ["{name} · Pool at Rim 1, segment 6"]
-}
-
-fn open_copied_link(tab: BrowserTab) -> BrowserTab {
-  tab.click("Copy link")
-  open_tab("/?{(tab.copied() else "").cut('?').1 else ""}", browser: "friend")
 }
 
 test "a kept pool is named when that's confirmed, and no figure changes" {
