@@ -1,5 +1,13 @@
 import test_tabs { BrowserTab, css, open_tab, role, wait }
+import ./link { design_from }
+import ./rules/design { Design }
 import ./rules/parts { Part }
+
+pub fn design_at(address: Str) -> Design {
+  (sent, fragment) = address.cut('#')
+  pairs = sent[1..].split('&').list().map(pair => pair.cut('='))
+  design_from(name => "{try (try pairs.first_where(pair => pair.0 == name)).1}", fragment else "")
+}
 
 // Types in a field, and confirms it.
 pub fn enter(tab: BrowserTab, field: Str, text: Str) {

@@ -1,15 +1,10 @@
 import random
+import ./helpers { design_at }
 import ./rules/advice { remedies }
 import ./rules/gravity { gravity_at }
 import ./rules/names { Name }
 import ./rules/samples { sample_design }
 import ./rules/station { grow }
-
-fn design_at(address: Str) -> Design {
-  (sent, fragment) = address.cut('#')
-  pairs = sent[1..].split('&').list().map(pair => pair.cut('='))
-  design_from(name => "{try (try pairs.first_where(pair => pair.0 == name)).1}", fragment else "")
-}
 
 // A link as the page wrote them before it had counts or kept rooms. Most have a spin to live at.
 fn old_link(edit rng: random.Rng) -> Text {

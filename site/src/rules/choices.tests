@@ -1,4 +1,8 @@
 import random
+import ../helpers { design_at }
+import ../link { address_of }
+import ./balance { counterweight, would_wobble }
+import ./hull { Site }
 import ./samples { sample_design }
 import ./station { grow }
 import ./waiting { waiting_rooms }
@@ -29,4 +33,111 @@ test "a choice is either put in its place with no other kept room waiting for it
       expect other != place and before.design.kept.get(before.site_of(other))?.part == part
     }
   }
+}
+
+fn open_link_to(design: Design) -> Station { grow(design_at("{address_of(design)}")) }
+
+fn uses_of(station: Station) -> List<Part?> {
+  station.decks.flat_map(deck => deck.segments.map(segment => segment?.part))
+}
+
+fn expect_unmoved(after: Station, before: Station) {
+  expect uses_of(after) == uses_of(before) and after.left_out == before.left_out
+  expect counterweight(after.decks) == counterweight(before.decks)
+}
+
+fn unkept_rooms(station: Station) -> List<Place> {
+  station.places_of(Part.all).filter(place => station.decks[place.deck].kept[place.slot] is none)
+}
+
+fn released(design: Design, site: Site) -> Design {
+  Design { ..design, kept: design.kept.filter((other, _) => other != site) }
+}
+
+// Keeps the room that's there, and checks that neither this nor releasing it again moves anything.
+fn keep_in_place(before: Station, place: Place) -> Station {
+  room = before.decks[place.deck].segments[place.slot] else panic("that's a room's place")
+  after = open_link_to(with_room_kept(before, place, room.part) else panic("it was refused"))
+  expect after.decks[place.deck].kept[place.slot] == room.part
+  expect_unmoved(after, before)
+  if before.decks[place.deck].kept[place.slot] is none {
+    expect_unmoved(open_link_to(released(after.design, after.site_of(place))), before)
+  } else {
+    expect after.design == before.design
+  }
+
+  after
+}
+
+// One of the things that may move rooms.
+fn some_change(station: Station, edit rng: random.Rng) -> Design {
+  var design = copy station.design
+  match rng.below(7) {
+    0 => design.seed = design.seed +% 1
+    1 => design.population = max(design.population + rng.between(-60, 60), 1)
+    2 => design.radius = max(design.radius + rng.between(-5, 5), 50)
+    3 => design.spin += rng.between(-1, 1)
+    4 => design = design.with_count(:pool, rng.between(1, 4))
+    5 => design = released(design, rng.choice(design.kept.keys()) else return design)
+    else => {
+      place = Place { deck: rng.below(station.decks.size), slot: rng.below(8) }
+      part = rng.choice(choices_at(station, place)) else return design
+      design = with_room_kept(station, place, part) else return design
+    }
+  }
+
+  design
+}
+
+test "whatever was done before, keeping a room where it stands moves nothing" (seed: u16) {
+  set_time_limit(5m)
+  var rng = random.new(seed), station = grow(sample_design(seed))
+  for _ in 0..3 {
+    for place in rng.sample(station.places_of(Part.all), 2) {
+      station = keep_in_place(station, place)
+    }
+
+    station = open_link_to(some_change(station, edit rng))
+  }
+}
+
+test "nor does keeping every room in turn, beside five pools or on a wheel that wobbles" {
+  set_time_limit(5m)
+  (address, rooms, beds, wobbles) = each(
+    ("?kept=pool.rim1.1.2.3.4.5", 95, 420, false),
+    ("?people=1200&kept=pool.rim1.1.2.3.4.5", 101, 784, false),
+    ("?people=69&radius=162&spin=38&seed=5", 11, 0, true),
+  )
+  var station = grow(design_at(address))
+  expect unkept_rooms(station).size == rooms and would_wobble(station.decks) == wobbles
+  for place in unkept_rooms(station) {
+    station = keep_in_place(station, place)
+    expect station.beds() == beds
+  }
+}
+
+test "nor do ten keeps each, after a Regrow, a choice and a change of population" {
+  set_time_limit(2m)
+  var rng = random.new(1), station = grow(design_at("?kept=pool.rim1.1"))
+  for round in 0..4 {
+    station = open_link_to(match round {
+      0 => station.design
+      1 => Design { ..station.design, seed: 2 }
+      2 => with_an_orchard_on_rim_2(station)
+      else => Design { ..station.design, population: 421 }
+    })
+
+    for place in rng.sample(unkept_rooms(station), 10) { station = keep_in_place(station, place) }
+
+    expect waiting_rooms(station).is_empty()
+  }
+
+  expect station.design.kept.size == 42
+}
+
+fn with_an_orchard_on_rim_2(station: Station) -> Design {
+  orchards = station.places_of([:orchards])
+  place = unkept_rooms(station).first_where(place => place.deck == 1 and not orchards.has(place))
+  with_room_kept(station, place else panic("Rim 2 has other rooms"), :orchards)
+    else panic("there's an orchard to spare")
 }
