@@ -46,6 +46,7 @@ A web page that grows a cutaway drawing of a spinning space habitat. It works ou
 **Kept rooms**
 
 - Any ticked part can be kept in a segment whose gravity suits it, in the place of whatever was kept there. A kept room is one of its part's rooms and never an extra, so if they're all kept already, another is refused.
+- Keeping the room that's already there changes no segment's use and not the balance, whatever was kept or chosen before, and even on a wheel that wobbles. The same goes for choosing its own part from the menu, for the link afterwards, and for releasing it straight away. Choosing a different part, Regrow and the dials may move other rooms.
 - Its place is its deck's name and its segment's number. Regrow, the dials and the ticks never move it.
 - Kept rooms get their floor first, even ahead of vital rooms, and count as their part's first rooms. If releasing them all would support more people, the report says how many.
 - The other rooms are arranged to balance them, even if that bunches heavy rooms.
@@ -69,6 +70,7 @@ A web page that grows a cutaway drawing of a spinning space habitat. It works ou
 - Counts and kept rooms, waiting or not, are part of the address. Back undoes a keep or a release. A preset clears both, and Undo restores them.
 - In a link, an unreadable count or kept room is dropped and the rest stands. Of two kept in one place, the first stands.
 - With no counts and nothing kept, every design and old link has the rooms, places and report that it had before there were any.
+- The address always opens the station that's shown. An old link with kept rooms opens the same rooms in the same places as it did, with the same names and report.
 - All of it works by keyboard and on a phone. A side column shows when there's more to scroll to, and the Weight view has a key from color to tonnes.
 
 ### Proved
@@ -113,7 +115,8 @@ The rules that are proved:
 - The balance. It comes from a search, which may miss the best arrangement, and the claims would allow any. The presets come within a tonne. Generated stations that have every vital part, space for every room and nothing kept have their reactors, tanks and pools each spread round the wheel, and without counts they come within 10 t. A barer station has no such limit, and nor does one with counts or kept rooms, which can make a balance impossible. A few with kept rooms are checked to be balanced, up to a city with all its pools and tanks on one side. The page always shows what's left, and that figure is compared with the rooms as they're drawn.
 - Each change that's offered makes everything fit and makes no further kept room wait, and a change of one dial is the smallest that would.
 - A waiting room makes no difference to the plan. A choice on a card is either put in place, or refused because the part's rooms are all kept. The figure for releasing them all is what the station then supports.
-- A hundred old links have the rooms, places and offers that were recorded before there were counts or kept rooms. What a link's counts and kept rooms are read as.
+- **Keeping a room where it stands moves nothing,** and nor does releasing it again. That's tried through the link, in generated designs between Regrows, dials, counts, choices and releases, and for every room of three designs, of which one wobbles.
+- A hundred old links have the rooms, places and offers that were recorded before there were counts or kept rooms, and a hundred with kept rooms have those from before links had `grown`. What a link's counts and kept rooms are read as.
 - That the design isn't lost. After each kind of change the address opens the same design, and Back undoes whatever a button did to it.
 - The figures, lists and tables on the screen, which page tests read back.
 
@@ -152,10 +155,11 @@ A test compares this table with the one in site/src/rules/parts.stet, so a figur
 - "Off balance" is the weight at the rim that would bring the rooms' center of mass onto the axle.
 - Rooms fill the decks that suit them evenly. If that leaves the wheel more than 5 t off balance, it's laid out again with the heavy rooms near the axle, and the better of the two is kept. So Regrow can change a room's deck.
 - The heavy rooms are the reactors, tanks and pools. The search accepts up to 5 t more off balance to keep those of one part from bunching together.
-- With rooms kept, the others go where they would with nothing kept, as far as they can. If the wheel would then wobble, they trade places, across decks too, until it's as true as the search can get it. So on a balanced wheel, nothing moves as long as rooms are only kept where they grew.
+- A kept room was either *chosen* for its segment, or kept *as it grew* there. The plan goes round the chosen ones: the others go where they would with nothing kept, as far as they can. If the wheel would then wobble, they trade places, across decks too, until it's as true as the search can get it.
+- Rooms that were kept as they grew have no say in the plan while it has them all in their places. When it doesn't, as after a Regrow, it goes round them too. If one more is then kept where it stands, the earlier ones count as chosen from then on, and releasing one of those may move other rooms.
 - A waiting room isn't one of its part's kept rooms, so it doesn't stop another from being kept. Nothing is offered for a room that only waits, or if no setting of the dials would do. A waiting room whose segment isn't there can't be visited.
 - Kept bedrooms are the first, so they have 16 beds each. Keep the one that's part empty, and it fills up while another takes its turn.
-- A link has counts as `counts=pool.1-gym.2`, and kept rooms as `kept=pool.rim1.4.9-docks.hub.1`. A deck that no ring has, such as Rim 5, is unreadable, and a segment that's too high waits. Of two counts for one part, the first stands.
+- A link has counts as `counts=pool.1-gym.2`, and kept rooms as `kept=pool.rim1.4.9-docks.hub.1`. Those that were kept as they grew are also in `grown=rim1.9-hub.1`, and the rest count as chosen. A deck that no ring has, such as Rim 5, is unreadable, and a segment that's too high waits. Of two counts for one part, the first stands.
 - A link has names after a `#`, as in `#rim1.6=Blue%20Lagoon&hub.7=Lookout`. A server isn't sent that part, so any number of names still opens. A name with a broken `%` escape is unreadable, and of two for one room, the first good one stands.
 - Any of Unicode's spaces, such as a no-break one, counts as a space. Printable means a letter, mark, number, punctuation or symbol, so a tab is refused. The two zero-width joiners are allowed, since Persian and emoji such as 👩‍🚀 need them, but a name with nothing visible is refused.
 - A refused name stays in the field to be put right. One that isn't confirmed is forgotten on leaving the room. A waiting room is named on its segment's card, so one whose segment isn't there keeps its name and can't be renamed until it is.

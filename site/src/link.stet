@@ -13,6 +13,8 @@ pub fn address_of(design: Design) -> Href {
     "?people={people}&radius={radius}&spin={spin}&without={without}&seed={design.seed}"
   if counts != "" { address = "{address}&counts={counts}" }
   if not design.kept.is_empty() { address = "{address}&kept={kept_text(design)}" }
+  grown = grown_text(design)
+  if grown != "" { address = "{address}&grown={grown}" }
 
   // Many names would make an address too long for a server, which isn't sent what follows the #.
   names = names_text(design)
@@ -28,6 +30,15 @@ fn kept_text(design: Design) -> Text {
   }
 
   segments.map((rooms, numbers) => "{rooms}{numbers}").join("-")
+}
+
+fn grown_text(design: Design) -> Text {
+  var segments = Map<DeckName, Text>()
+  for (site, room) in design.kept_in_order() {
+    if room.is_as_grown { segments.get_or_insert(site.deck, "").add(".{site.segment}") }
+  }
+
+  segments.map((deck, numbers) => "{deck.name}{numbers}").join("-")
 }
 
 // Even a dot is encoded, since one at the end of a link is often taken for the end of a sentence.
@@ -49,6 +60,7 @@ pub fn design_from(query: fn(Str) -> Text?, fragment: Str) -> Design {
   usual = Design {}
   without = query("without") else ""
   unwanted = without.split('-').list()
+  kept = with_grown(kept_from(query("kept") else ""), query("grown") else "")
   Design {
     population: Population.of(query("people")?.to_int() else -1) else usual.population,
     radius: Radius.of(query("radius")?.to_int() else -1) else usual.radius,
@@ -56,7 +68,7 @@ pub fn design_from(query: fn(Str) -> Text?, fragment: Str) -> Design {
     parts: Part.all.filter(part => not unwanted.has(part.name)),
     seed: u16.of(query("seed")?.to_int() else -1) else usual.seed,
     counts: counts_from(query("counts") else ""),
-    kept: with_names(kept_from(query("kept") else ""), fragment),
+    kept: with_names(kept, fragment),
   }
 }
 
@@ -79,17 +91,33 @@ fn kept_from(text: Str) -> Map<Site, Kept> {
   var kept = Map<Site, Kept>()
   for entry in text.split('-') {
     pieces = entry.split('.').list()
-    [part_name, deck_name, ..] = pieces else continue
+    [part_name, ..] = pieces else continue
     part = Part.from_name(part_name) else continue
-    deck = DeckName.from_name(deck_name) else continue
-    for segment in pieces[2..].filter_map(number => number.to_int()) {
-      if segment < 1 { continue }
-      site = Site { deck, segment }
+    for site in sites_from(pieces[1..]) {
       if not kept.has(site) { kept[site] = Kept { part } }
     }
   }
 
   kept
+}
+
+// Reads text such as "rim1.4.9-hub.1".
+fn with_grown(take kept: Map<Site, Kept>, text: Str) -> Map<Site, Kept> {
+  for entry in text.split('-') {
+    for site in sites_from(entry.split('.').list()) {
+      if edit kept.get(site) is some(room) { room.is_as_grown = true }
+    }
+  }
+
+  kept
+}
+
+// Reads a deck's name, and then the numbers of some of its segments.
+fn sites_from(pieces: [Str]) -> List<Site> {
+  [deck_name, ..] = pieces else return []
+  deck = DeckName.from_name(deck_name) else return []
+  segments = pieces[1..].filter_map(number => number.to_int())
+  segments.filter_map(segment => if segment >= 1 { Site { deck, segment } } else { none })
 }
 
 // Reads text such as "rim1.6=Blue%20Lagoon&hub.7=Lookout".

@@ -3,7 +3,7 @@ import ./helpers { design_at }
 import ./rules/advice { remedies }
 import ./rules/gravity { gravity_at }
 import ./rules/names { Name }
-import ./rules/samples { sample_design }
+import ./rules/samples { sample_design, sample_of_chosen_rooms }
 import ./rules/station { grow }
 
 // A link as the page wrote them before it had counts or kept rooms. Most have a spin to live at.
@@ -48,7 +48,7 @@ test "an old link has the same rooms in the same places, and the same offers" {
 // A link as the page wrote them before it told a room that's kept as it grew from one that's
 // chosen.
 fn old_link_with_kept_rooms(seed: u16) -> Text {
-  design = sample_design(seed)
+  design = sample_of_chosen_rooms(seed)
   kept = design.kept.map((site, room) => "{room.part.name}.{site.deck.name}.{site.segment}")
   "{address_of(design.with_all_released())}&kept={kept.join("-")}"
 }
@@ -77,6 +77,11 @@ test "an unreadable kept room is dropped, and of two in one place the first stan
     == ["pool Rim 1 4", "pool Rim 1 9", "gym Rim 1 500", "docks Hub 1"]
 }
 
+test "only a room that's kept can be kept as it grew, and an unreadable one counts as chosen" {
+  design = design_at("?kept=pool.rim1.4.9-docks.hub.1.2&grown=rim1.9.5.x.0-moat.4-rim1--hub.1")
+  expect design.kept_in_order().map(((_, room)) => room.is_as_grown) == [false, true, true, false]
+}
+
 // Many servers refuse an address of over 8 KB.
 test "the link is short enough to open, even with a room kept in every segment" {
   var design = Design {}
@@ -87,6 +92,10 @@ test "the link is short enough to open, even with a room kept in every segment" 
   }
 
   expect "{address_of(design)}".size < 4096 and design_at("{address_of(design)}") == design
+
+  for _, edit room in design.kept { room.is_as_grown = true }
+
+  expect "{address_of(design)}".size < 6144 and design_at("{address_of(design)}") == design
 }
 
 test "a server is sent no more than that, even if each of those rooms has the longest name" {

@@ -2,6 +2,7 @@ import random
 import ../helpers { design_at }
 import ../link { address_of }
 import ./balance { counterweight, would_wobble }
+import ./design { Design }
 import ./hull { Site }
 import ./samples { sample_design }
 import ./station { grow }
@@ -24,9 +25,10 @@ test "a choice is either put in its place with no other kept room waiting for it
       == if was_kept?.part == part { was_kept?.name } else { none }
     expect waiting_rooms(after)
       .all(room => waiting_rooms(before).any(old_room => old_room.site == room.site))
-    expect before.design.kept.all(
-      (site, kept) => site == before.site_of(place) or design.kept.get(site) == kept
-    )
+    for site, kept in before.design.kept {
+      if site == before.site_of(place) { continue }
+      expect design.kept[site].part == kept.part and design.kept[site].name == kept.name
+    }
   } else {
     expect before.rooms_missing(part) == 0
     for other in before.places_of([part]) {
@@ -60,6 +62,10 @@ fn keep_in_place(before: Station, place: Place) -> Station {
   after = open_link_to(with_room_kept(before, place, room.part) else panic("it was refused"))
   expect after.decks[place.deck].kept[place.slot] == room.part
   expect_unmoved(after, before)
+  if room.beds == 0 or room.beds == 16 {
+    expect after.decks.map(deck => deck.segments) == before.decks.map(deck => deck.segments)
+  }
+
   if before.decks[place.deck].kept[place.slot] is none {
     expect_unmoved(open_link_to(released(after.design, after.site_of(place))), before)
   } else {
@@ -67,6 +73,20 @@ fn keep_in_place(before: Station, place: Place) -> Station {
   }
 
   after
+}
+
+test "a bedroom that's part empty fills up when it's kept, and another takes its turn" {
+  var station = grow(Design { population: 35 })
+  for _ in 0..2 {
+    place = unkept_rooms(station).first_where(place => beds_at(station, place) == 3)
+      else panic("one bedroom has the last three beds")
+    station = keep_in_place(station, place)
+    expect beds_at(station, place) == 16 and station.beds() == 35
+  }
+}
+
+fn beds_at(station: Station, place: Place) -> Int {
+  station.decks[place.deck].segments[place.slot]?.beds else 0
 }
 
 // One of the things that may move rooms.

@@ -70,11 +70,12 @@ pub fn keep_nothing(decks: [Deck]) -> Bool {
 
 pub fn Deck.has_space_for(self, part: Part) -> Bool { part.allows(@gravity) and @vacancies() > 0 }
 
+pub spec fn Deck.has_shape_of(self, other: Deck) -> Bool {
+  @radius == other.radius and @gravity == other.gravity and @segments.size == other.segments.size
+}
+
 pub spec fn Deck.is_built_like(self, other: Deck) -> Bool {
-  @radius == other.radius
-    and @gravity == other.gravity
-    and @segments.size == other.segments.size
-    and @kept == other.kept
+  @has_shape_of(other) and @kept == other.kept
 }
 
 pub spec fn are_built_alike(decks: [Deck], others: [Deck]) -> Bool {
@@ -128,6 +129,21 @@ pub fn Deck.keep(edit self, slot: Int, room: Room) {
 
   @segments[slot] = room
   @kept[slot] = room.part
+}
+
+// Keeps the rooms that `other` keeps. Returns false if they aren't all in their places here.
+pub fn Deck.keep_as_on(edit self, other: Deck) -> Bool {
+  proved require @segments.size == other.segments.size
+  claim result == every slot, part in other.kept { part is none or @segments[slot]?.part == part }
+  claim if result { @kept == other.kept }
+  claim @segments == old @segments and @has_shape_of(old self)
+
+  for slot, part in other.kept {
+    if part is not none and @segments[slot]?.part != part { return false }
+  }
+
+  @kept = other.kept
+  true
 }
 
 pub spec fn Deck.holds_same_as(self, other: Deck) -> Bool {

@@ -27,8 +27,9 @@ pub data Design {
   kept: Map<Site, Kept> = Map(),
 }
 
-// A name is part of its kept room, so it can't outlast the room or pass to another.
-pub data Kept { part: Part, name: Name? = none }
+// A name is part of its kept room, so it can't outlast the room or pass to another. A room was
+// either chosen for its segment, or kept as it had grown there.
+pub data Kept { part: Part, name: Name? = none, is_as_grown: Bool = false }
 
 // A room fills one segment of a deck.
 pub data Room { part: Part, beds: Beds = 0 } where (part == :bedrooms) == (beds > 0)
@@ -45,13 +46,13 @@ pub fn Design.with_count(take self, part: Comfort, count: Count?) -> Design {
 }
 
 // A room of the same part that's already kept there stays as it is, with its name.
-pub fn Design.with_kept(take self, site: Site, part: Part) -> Design {
+pub fn Design.with_kept(take self, site: Site, part: Part, is_as_grown: Bool = false) -> Design {
   spec before = (old @kept).get(site)
   claim result.kept.get(site)?.part == part
   claim result.kept.get(site)?.name == if before?.part == part { before?.name } else { none }
   claim result.differs_only_at(site, old self)
 
-  if @kept.get(site)?.part != part { @kept[site] = Kept { part } }
+  if @kept.get(site)?.part != part { @kept[site] = Kept { part, is_as_grown } }
   self
 }
 
@@ -68,6 +69,19 @@ spec fn Design.differs_only_at(self, site: Site, other: Design) -> Bool {
   identical(self, Design { ..other, kept: @kept }) and every elsewhere: Site {
     elsewhere == site or @kept.get(elsewhere) == other.kept.get(elsewhere)
   }
+}
+
+pub fn Design.with_all_as_chosen(self) -> Design {
+  claim identical(result, Design { ..self, kept: result.kept })
+  claim every site: Site {
+    result.kept.get(site)?.part == @kept.get(site)?.part
+      and result.kept.get(site)?.name == @kept.get(site)?.name
+  }
+
+  var design = copy self
+  for _, edit room in design.kept { room.is_as_grown = false }
+
+  design
 }
 
 pub fn Design.with_all_released(self) -> Design { Design { ..self, kept: Map() } }

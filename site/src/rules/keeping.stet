@@ -1,5 +1,5 @@
 // Gives the kept rooms their floor, before any other room has a turn.
-import ./deck { Deck, segment_count }
+import ./deck { Deck, are_built_alike, segment_count }
 import ./design { Design, Room }
 import ./gravity { gravity_at }
 import ./hull { Level, Site }
@@ -107,7 +107,7 @@ fn deck_with_kept_rooms(design: Design, level: Level, edit rest: List<Room>) -> 
   deck
 }
 
-spec fn is_at(deck: Deck, level: Level, design: Design) -> Bool {
+pub spec fn is_at(deck: Deck, level: Level, design: Design) -> Bool {
   deck.radius == level.radius
     and deck.segments.size == segment_count(level.radius)
     and deck.gravity == gravity_at(level.radius, design.spin)
@@ -137,6 +137,22 @@ pub spec fn are_kept_as_asked(design: Design, levels: [Level], decks: [Deck]) ->
         true
       }
     }
+  }
+}
+
+pub proof fn stay_kept_as_asked(design: Design, levels: [Level], before: [Deck], after: [Deck]) {
+  require are_kept_as_asked(design, levels, before) and are_built_alike(after, before)
+  claim are_kept_as_asked(design, levels, after)
+}
+
+// The design with only those kept rooms that were chosen for their segments, and don't wait.
+pub fn Groundwork.chosen_in(self, design: Design) -> Design {
+  claim identical(result, Design { ..design, kept: result.kept })
+
+  staying = Set.of(@sites())
+  Design {
+    ..design,
+    kept: design.kept.filter((site, room) => staying.has(site) and not room.is_as_grown),
   }
 }
 

@@ -80,7 +80,7 @@ test "keeping rooms where they grew moves nothing" {
 
 fn unnamed(design: Design) -> Design {
   var bare = copy design
-  for site, room in design.kept { bare.kept[site] = Kept { part: room.part } }
+  for site, room in design.kept { bare.kept[site] = Kept { ..room, name: none } }
 
   bare
 }

@@ -1,11 +1,13 @@
 // Designs with kept rooms, for tests. A generated Design seldom keeps a room that can stay.
 import random
+import ./choices { with_room_kept }
 import ./deck { segment_count }
 import ./design { Design, Kept }
 import ./gravity { gravity_at }
 import ./hull { DeckName, Site, levels }
 import ./names { Name }
 import ./parts { Comfort, Part }
+import ./station { grow }
 
 pub fn keeping(take design: Design, part: Part, deck: DeckName, segments: [Int]) -> Design {
   for segment in segments { design.kept[Site { deck, segment }] = Kept { part } }
@@ -23,9 +25,25 @@ const sample_names: List<Name> = [
   "湖 👩\u{200d}🚀",
 ]
 
+// Half of these have some rooms kept as they grew as well, and may have been regrown since.
+pub fn sample_design(seed: u16) -> Design {
+  var rng = random.new(seed), design = sample_of_chosen_rooms(seed)
+  if seed % 2 == 0 { return design }
+
+  for _ in 0..rng.between(1, 3) {
+    station = grow(design)
+    place = rng.choice(station.places_of(Part.all)) else break
+    room = station.decks[place.deck].segments[place.slot] else panic("that's a room's place")
+    design = with_room_kept(station, place, room.part) else panic("a room can be kept where it is")
+  }
+
+  if rng.chance(0.3) { design.seed = design.seed +% 1 }
+  design
+}
+
 // It may be roomy or crowded, and most of its kept rooms are in segments that suit them. About half
 // of them have names.
-pub fn sample_design(seed: u16) -> Design {
+pub fn sample_of_chosen_rooms(seed: u16) -> Design {
   var rng = random.new(seed)
   radius = rng.between(50, 130)
   livable = List.filled_by(61, at => at).partition_point(spin => gravity_at(radius, spin) < 90)

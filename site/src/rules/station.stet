@@ -1,11 +1,12 @@
 // A finished plan. All that the page draws and reports is read from one of these.
+import ./as_grown { with_rooms_kept }
 import ./assignment { Assignment, Layout }
 import ./balance { counterweight }
 import ./deck { Deck, Place, are_built_alike, has_same_segments, keep_nothing }
 import ./design { Design, Room }
 import ./gravity { gravity_at }
 import ./hull { Level, Site }
-import ./keeping { Groundwork, are_kept_as_asked, lay_groundwork }
+import ./keeping { Groundwork, are_kept_as_asked, is_at, lay_groundwork, stay_kept_as_asked }
 import ./parts { Part }
 import ./trades { trade_for_balance }
 
@@ -15,6 +16,8 @@ pub type Station {
   pub readonly decks: List<Deck>,
   pub readonly left_out: List<Room>,
   pub readonly unhoused: Size,
+  // Whether the rooms that were kept as they grew had to be planned round, like the chosen ones.
+  pub readonly is_planned_round_all: Bool,
 }
   // Each level has one deck, with the gravity that the spin gives there.
   claim @decks.size == @levels.size
@@ -54,21 +57,22 @@ const tolerable_tonnes = 5.0
 // Rooms are only traded about if the wheel is further off than this, where it would wobble.
 const wobble_tonnes = 10.0
 
+// The plan goes round the chosen rooms alone, if that leaves the other kept rooms in their places.
+// So keeping one more as it grew changes nothing. After a Regrow, say, it has to go round them all.
 pub fn grow(design: Design) -> Station {
   claim result.design == design
   claim never panics
   claim terminates
 
-  Groundwork { levels, decks: kept_decks, rest } = lay_groundwork(design)
-  plan = if keep_nothing(kept_decks) {
-    plan_freely(rest, kept_decks, design.seed)
-  } else {
-    empty_decks = levels.map(level => Deck(level.radius, design.spin))
-    model = plan_freely(design.wish_list(), empty_decks, design.seed)
-    plan_round_kept(rest, kept_decks, model.decks, design.seed)
-  }
+  groundwork = lay_groundwork(design)
+  Groundwork { levels, decks: kept_decks, rest } = groundwork
+  model = plan_freely(design)
+  as_grown = with_rooms_kept(plan_round_chosen(groundwork.chosen_in(design), model), kept_decks)
+  is_planned_round_all = as_grown is none
+  plan = as_grown else plan_round_kept(rest, kept_decks, model.decks, design.seed)
 
-  prove plan.wastes_no_space()
+  prove has_the_rooms_of(plan, design)
+  proof stay_kept_as_asked(design, levels, kept_decks, plan.decks)
   Assignment { decks, left_out } = take plan
   unhoused = if design.parts.has(:bedrooms) {
     left_out.sum(room => room.beds)
@@ -76,13 +80,22 @@ pub fn grow(design: Design) -> Station {
     design.population
   }
 
-  Station { design, levels, decks, left_out, unhoused }
+  Station { design, levels, decks, left_out, unhoused, is_planned_round_all }
 }
 
-fn plan_freely(rooms: [Room], empty_decks: List<Deck>, seed: Int) -> Assignment {
-  proved require not empty_decks.is_empty() and keep_nothing(empty_decks)
-  claim adds_up(result, empty_decks, rooms)
+// Plans as if nothing were kept.
+fn plan_freely(design: Design) -> Assignment {
+  claim has_the_decks_of(result.decks, design) and has_the_rooms_of(result, design)
   claim never panics
+
+  (rooms, seed) = (design.wish_list(), design.seed)
+  empty_decks = hull.levels(design.radius).map(level => Deck(level.radius, design.spin))
+  prove every deck in empty_decks {
+    deck.beds() == 0 and every part: Part { deck.rooms_of(part) == 0 }
+  }
+
+  prove empty_decks.sum(deck => deck.beds()) == 0
+  prove every part: Part { empty_decks.sum(deck => deck.rooms_of(part)) == 0 }
 
   var plan = lay_out(rooms, empty_decks, :even, seed)
 
@@ -93,6 +106,15 @@ fn plan_freely(rooms: [Room], empty_decks: List<Deck>, seed: Int) -> Assignment 
   }
 
   plan
+}
+
+fn plan_round_chosen(design: Design, model: Assignment) -> Assignment {
+  proved require has_the_decks_of(model.decks, design) and has_the_rooms_of(model, design)
+  claim has_the_decks_of(result.decks, design) and has_the_rooms_of(result, design)
+  claim never panics
+
+  Groundwork { decks, rest, .. } = lay_groundwork(design)
+  if keep_nothing(decks) { model } else { plan_round_kept(rest, decks, model.decks, design.seed) }
 }
 
 // The rooms stay as near as they can to `model`, which is where they'd be with nothing kept. So
@@ -141,6 +163,17 @@ spec fn adds_up(plan: Assignment, decks: [Deck], rooms: [Room]) -> Bool {
       plan.rooms_of(part)
         == decks.sum(deck => deck.rooms_of(part)) + rooms.count(room => room.part == part)
     }
+}
+
+spec fn has_the_decks_of(decks: [Deck], design: Design) -> Bool {
+  levels = hull.levels(design.radius)
+  decks.size == levels.size and every at, deck in decks { is_at(deck, levels[at], design) }
+}
+
+spec fn has_the_rooms_of(plan: Assignment, design: Design) -> Bool {
+  plan.wastes_no_space()
+    and plan.beds() == (if design.parts.has(:bedrooms) { design.population } else { 0 })
+    and every part: Part { plan.rooms_of(part) == design.rooms_needed(part) }
 }
 
 pub fn Station.has(self, place: Place) -> Bool {

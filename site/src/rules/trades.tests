@@ -3,7 +3,7 @@ import ./deck { Deck, keep_nothing }
 import ./design { Design, Room }
 import ./hull { DeckName }
 import ./parts { Part }
-import ./samples { keeping, sample_design }
+import ./samples { keeping, sample_of_chosen_rooms }
 import ./station { grow }
 
 test "five pools in a row on the rim are balanced by the other rooms" {
@@ -40,8 +40,8 @@ test "a wheel that can't be balanced keeps its room in place, and would wobble" 
   expect counterweight(station.decks).is_near(447.5, 0.01) and station.rooms_kept(:pool) == 1
 }
 
-test "if a wheel with kept rooms would wobble, no trade would help" (seed: u16) {
-  station = grow(sample_design(seed))
+test "if a wheel with chosen rooms would wobble, no trade would help" (seed: u16) {
+  station = grow(sample_of_chosen_rooms(seed))
   if not would_wobble(station.decks) or keep_nothing(station.decks) { return }
   expect best_trade(Assignment { decks: station.decks, left_out: station.left_out }) is none
 }
