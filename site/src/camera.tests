@@ -1,5 +1,5 @@
 import test_tabs { BrowserTab, css, open_tab, wait }
-import ./helpers { enter, keep_only }
+import ./helpers { enter, keep_only, name_it }
 
 with test_tabs
 
@@ -21,6 +21,39 @@ test "a click on a room brings it upright to the middle of the frame, and descri
   expect room.y < frame.y + frame.height / 2.0 < room.y + room.height
   expect room.width > frame.width / 4.0
   expect tab.bounding_box(css(".visited")).x.is_near(room.x, 5.0)
+}
+
+fn expect_room_in_sight(tab: BrowserTab, height: Int) {
+  wait(1s)
+  (frame, card) = (tab.bounding_box(css(".window")), tab.bounding_box(css(".room-card")))
+  for shown in [".visited", ".sign"].map(part => tab.bounding_box(css(part))) {
+    expect not shown.overlaps(card)
+    expect max(frame.y, 0.0) <= shown.y
+      and shown.y + shown.height <= min(frame.y + frame.height, F64(height))
+  }
+}
+
+test "the card doesn't hide the room that's visited, or its sign, even when a name is refused" {
+  set_time_limit(5m)
+  tab = open_tab(
+    each(
+      "/?kept=observatory.hub.7#hub.7=Copernicus%20Lookout%202",
+      "/?kept=pool.rim1.6#rim1.6=Blue%20Lagoon",
+    )
+  )
+  tab.set_reduced_motion(true)
+  for (width, height) in [
+    (1180, 740), (1121, 600), (1133, 680), (1194, 760), (1280, 590), (1366, 768), (768, 1024),
+    (320, 568),
+  ] {
+    tab.resize(width, height)
+    tab.click(css(".kept-rooms .visit"))
+    expect_room_in_sight(tab, height)
+    name_it(tab, "a".repeat(21))
+    expect tab.has_text(css("#name-refusal"), "that has 21")
+    expect_room_in_sight(tab, height)
+    tab.click("Step outside")
+  }
 }
 
 test "a walk goes right round a deck, and up as far as the hub" {
