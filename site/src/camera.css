@@ -2,6 +2,9 @@
 .window :global(.zoomable-frame) { background: none; border: 0; border-radius: 0 }
 .plate { position: relative; width: 100cqmin; height: 100cqmin }
 
+/* A room is about twice as long as it's high, so it can be as close in a window that's wide and low. */
+.visiting .plate { width: min(100cqw, 200cqh); height: min(100cqw, 200cqh) }
+
 .window :global(.sky), .frame, .wheel, .growth, .plate :global(svg) {
   position: absolute;
   inset: 0;
@@ -24,6 +27,10 @@
 @media (max-width: 70rem) {
   /* A narrow window is taller than it's wide, or its zoom buttons would cover some beds. */
   .window { width: 100%; aspect-ratio: 1; min-height: min(28rem, 120vw, 85dvh); max-height: 85dvh }
+}
+
+@media screen {
+  .window.visiting { aspect-ratio: auto; min-height: 0; max-height: none }
 }
 
 /* The callouts would be too small to read, and the table of decks has the same figures. */

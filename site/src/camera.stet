@@ -35,6 +35,15 @@ pub fn visit(target: Place) {
   @wants_turning = false
   @turn += (180.0 - deck.angle_of(target.slot) - @turn).floor_mod(360.0) - 180.0
   @zoom = Zoom.new(scale: width / close_up, y: 0.5 + depth / width)
+  bring_into_sight()
+}
+
+// The page may have been scrolled, and the card changes where the picture is.
+action bring_into_sight() {
+  restart if running
+
+  await next_draw()
+  Window.scroll_into_view("scene")
 }
 
 // Visits the first room from the rim inward, or a vacant segment if there are no rooms.
@@ -90,7 +99,7 @@ task leave_when_resized {
 pub view Viewfinder(children: view()) {
   ms_a_turn = ((seconds_a_turn(state.wanted.spin) else 0.0) * 1000.0).to_int_clamped()
 
-  <div class="window">
+  <div class="window" class.visiting={@visited is not none}>
     <Sky/>
     <Zoomable label="The station" class="frame" zoom={edit @zoom} most={24.0} fills={true}>
       <div class="plate">

@@ -11,23 +11,25 @@ var lens = Lens.day
 pub view Stage() {
   <section id="stage" class="stage" aria-label="The drawing">
     <Toolbar/>
-    <camera.Viewfinder>
-      <Cutaway
-        station={state.grown}
-        hour={@lens.hour}
-        is_draft={state.is_sliding}
-        visited={camera.visited}
-        turn={camera.turn}
-        on.visit={camera.visit(value)}
-      >
-        <Tints decks={state.grown.decks} lens={@lens} turn={camera.turn}/>
-      </Cutaway>
-    </camera.Viewfinder>
-    <small class="caption muted">
-      {@lens.caption}
-      if @lens == :weight { <WeightKey/> }
-    </small>
-    if camera.visited is some(place) { <RoomCard station={state.grown} place={place}/> }
+    <div id="scene" class="scene" class.visiting={camera.visited is not none}>
+      <camera.Viewfinder>
+        <Cutaway
+          station={state.grown}
+          hour={@lens.hour}
+          is_draft={state.is_sliding}
+          visited={camera.visited}
+          turn={camera.turn}
+          on.visit={camera.visit(value)}
+        >
+          <Tints decks={state.grown.decks} lens={@lens} turn={camera.turn}/>
+        </Cutaway>
+      </camera.Viewfinder>
+      <small class="caption muted">
+        {@lens.caption}
+        if @lens == :weight { <WeightKey/> }
+      </small>
+      if camera.visited is some(place) { <RoomCard station={state.grown} place={place}/> }
+    </div>
   </section>
 }
 

@@ -14,6 +14,14 @@ pub view NameField(room: KeptRoom) {
     (@typed, @refusal) = (room.name else "", none)
   }
 
+  // On a small screen the card scrolls, and this is its last line.
+  task show_refusal {
+    run while @refusal is not none
+
+    await next_draw()
+    Window.scroll_into_view("name-refusal")
+  }
+
   fn confirm() {
     name = read_name(@typed) catch fault {
       @refusal = why_refused(fault)

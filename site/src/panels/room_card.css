@@ -1,12 +1,11 @@
 .room-card {
-  position: absolute;
-  grid-row: 2 / 3;
-  inset: auto 8.5rem 0.6rem 0.6rem;
   display: grid;
   grid-template-columns: minmax(0, 1fr) auto;
   gap: 0.4rem 0.8rem;
   align-items: center;
-  max-width: 36rem;
+  margin: 0 0.6rem 0.6rem;
+  overflow-y: auto;
+  scrollbar-width: thin;
   padding: 0.7rem 0.9rem;
   border: 1px solid var(--border);
   border-radius: 0.7rem;
@@ -19,6 +18,8 @@
 .left { grid-column: 1 }
 .pad :not(.up) { grid-row: 2 }
 
-@media (max-width: 70rem) {
-  .room-card { position: static; grid-row: auto; max-width: none; margin: 0.6rem }
+/* Beside the arrows, the words would take so many lines that the card had to scroll. */
+@media (max-width: 22rem) {
+  .room-card { grid-template-columns: minmax(0, 1fr) }
+  .pad { display: flex }
 }
