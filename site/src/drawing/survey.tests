@@ -140,7 +140,9 @@ pub fn Element.origin(self) -> Position { Position { x: 0.0, y: 0.0 }.after(@tra
 pub fn Element.wedge(self) -> Wedge { Wedge.around(corners_of(@attribute("d")), @transform) }
 
 // The saved file is the page's own markup, so one download gets thousands of elements at once.
-pub fn read_cutaway(tab: BrowserTab) -> Element {
+pub fn read_cutaway(tab: BrowserTab) -> Element { read_file(tab).all_with("id", "cutaway")[0] }
+
+pub fn read_file(tab: BrowserTab) -> Element {
   saved = tab.downloads().size
   tab.click("Save drawing")
   expect becomes_true(5s, () => tab.downloads().size > saved)
@@ -159,7 +161,7 @@ pub fn read_cutaway(tab: BrowserTab) -> Element {
     }
   }
 
-  open[0].all_with("id", "cutaway")[0]
+  open[0]
 }
 
 fn close_last(edit open: List<Element>) {

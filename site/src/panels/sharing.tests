@@ -1,4 +1,5 @@
 import test_tabs { becomes_true, open_tab, role, wait }
+import ../drawing/survey { read_file }
 import ../helpers { enter, set_dials }
 
 with test_tabs
@@ -30,6 +31,24 @@ test "the saved drawing has every bed, and the shapes that it uses" {
   drawing = tab.downloads()[0].text()
   expect drawing.split_text(`href="#bed"`).list().size == 37 + 1
   expect drawing.contains(`id="bed"`) and drawing.contains(`id="room-4-docks-0"`)
+}
+
+test "a saved drawing names the decks, has a scale and says who's waiting, even from a visit" {
+  set_time_limit(3m)
+  (address, beds, waiting) =
+    each(("/?people=1200", 816, "384 people waiting for a bed"), ("/", 420, ""))
+  tab = open_tab(address)
+  for steps in [["Day"][..], ["Step inside", "Walk left"][..]] {
+    for step in steps { tab.click(step) }
+
+    file = read_file(tab)
+    expect file.all_with("class", "bed").size == beds
+    expect file.all_with("class", "waiting").map(note => note.text).join("") == waiting
+    expect file.all_with("class", "callout")
+        .map(note => "{note.children[0].text}: {note.children[1].text}")
+      == ["Rim 1: 0.97 g", "Rim 2: 0.88 g", "Rim 3: 0.78 g", "Inner 1: 0.54 g", "Hub: 0.26 g"]
+    expect file.all_with("class", "scale-bar").size == 1
+  }
 }
 
 test "a drawing that's saved just after a slider has moved has its residents" {
