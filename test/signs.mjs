@@ -1,7 +1,7 @@
 #!/usr/bin/env node
 // Checks in screenshots that a sign can be read during a visit, and that it hides no bed.
 import { withTab } from "./helpers/chromium.mjs";
-import { bedroomsOf, expectABedEach, magnified, nextDraw, open, press, report, useStyle } from "./helpers/scenes.mjs";
+import { bedroomsOf, expectABedEach, magnified, nextDraw, open, press, report, saveDrawing, useStyle } from "./helpers/scenes.mjs";
 
 const plainLaptop = { width: 1366, height: 768, density: 1 };
 const longest = "Copernicus Lookout 2", widest = "🌕".repeat(20);
@@ -83,14 +83,8 @@ async function lettersRead(tab) {
 
 // Opens the saved file as strictly as a viewer would, and lists its signs.
 async function signsSaved(tab) {
-  await tab.send("Page.setDownloadBehavior", { behavior: "deny" });
-  await tab.run(() => {
-    const create = URL.createObjectURL;
-    window.saved = new Promise(resolve => URL.createObjectURL = file => (resolve(file), create(file)));
-  });
-  await press(tab, "Save drawing");
-  return tab.run(async () => {
-    const drawing = new DOMParser().parseFromString(await (await window.saved).text(), "image/svg+xml");
+  return tab.run(file => {
+    const drawing = new DOMParser().parseFromString(file, "image/svg+xml");
     return drawing.querySelector("parsererror") ? [] : [...drawing.querySelectorAll(".sign")].map(sign => sign.textContent);
-  });
+  }, await saveDrawing(tab));
 }

@@ -73,6 +73,17 @@ export async function bedroomsOf(tab, address) {
   }).join("-"));
 }
 
+// Gives the text of the file, and downloads nothing.
+export async function saveDrawing(tab) {
+  await tab.send("Page.setDownloadBehavior", { behavior: "deny" });
+  await tab.run(() => {
+    const create = URL.createObjectURL;
+    window.saved = new Promise(resolve => URL.createObjectURL = file => (resolve(file), create(file)));
+  });
+  await press(tab, "Save drawing");
+  return tab.run(async () => (await window.saved).text());
+}
+
 export function useStyle(tab, style) {
   return tab.run(async style => {
     document.adoptedStyleSheets = [await new CSSStyleSheet().replace(style)];
