@@ -19,7 +19,7 @@ A web page that grows a cutaway drawing of a spinning space habitat. It works ou
 - Type a name on a kept room's card, and press Enter or **Set name**. The room gets a sign.
 - **Night**, **Gravity** and **Weight** are other views of the same station. **Watch it turn** spins it at its real speed, and **Regrow** arranges the rooms that aren't kept in another way.
 - The design is kept in the address, so it outlasts a reload, and **Copy link** shares it. The browser's **Back** button undoes a preset, an offered change, a keep, a release, a naming, Enough for everyone, a Regrow or an Undo.
-- **Save drawing** downloads the wheel as an SVG file.
+- **Save drawing** downloads the picture as an SVG file, with the whole wheel even during a visit.
 
 ## The rules
 
@@ -36,6 +36,7 @@ A web page that grows a cutaway drawing of a spinning space habitat. It works ou
 - Good news and warnings differ in their words, and not only in color. At 1366x768 the bed sum, the people supported and the balance are in sight without scrolling.
 - In the three fields, zeros at the end of the decimals make no difference. A number that's between steps or out of range is refused and keeps the design, and the message says what the field takes.
 - The beds that can be seen by Day or Night, plus the unhoused, equal the population.
+- A saved drawing says how many people are waiting for a bed, and has the decks' names and gravities and the scale. They're upright and true, and hide no bed or sign, even if it's saved during a visit. By Day or Night, its beds that can be seen plus the people that it says are waiting equal the population.
 - In any window at least 320 px wide and 560 px high, a visit brings the room and its sign into view, close and clear of the card, however much the card says.
 
 **Counts**
@@ -105,6 +106,7 @@ The rules that are proved:
 - **The three rules in the drawing.** The tests read the SVG back and measure it. No two segments overlap, and each room is where the plan has it, at a radius whose gravity suits it. Each bed is inside a bedroom and clear of the others, and those beds plus the reported unhoused equal the population. Residents and furniture stay in their own rooms. Each kept room is marked in its segment or listed as waiting. That's done for nine designs, including the largest ring, a crowded one, one with beds in the hub and one with kept rooms. The shapes of the rooms and bunks are also measured on a deck of every radius. For one design, the browser's layout of each bed is compared with the markup.
 - **That the beds can be seen.** test/visible_beds.mjs takes screenshots of the built site, and counts a bed if more than half of its mattress and blanket looks as the unstyled markup does. Those beds plus the reported unhoused equal the population. That's done by day for nine designs from 50 to 250 m, and for a crowded one on screens as narrow as 320 px. The Outpost is also checked on five kinds of screen, by night, under the pointer and as it turns, and one of its bedrooms from inside. An animation that outlasts 3 s fails, other than the turning. The script plants twelve styles that hide beds, and each has to lower the count. It would miss a style that holds only in some other state or screen. test/kept_beds.mjs counts the same way with every bedroom kept: in the opening design by day and night, at 250 m, and in the hub.
 - **The signs.** With every room of four designs named, each sign is at its own room, upright, and clear of the beds and the other signs. test/signs.mjs takes screenshots of six visits at 1366x768, and finds each letter showing, in type of at least 15 px. It also counts the beds with every bedroom named, and opens the saved drawing as strict XML.
+- **A saved drawing.** test/saved_drawings.mjs opens six files with no style sheet, from 50 to 250 m and with every room named. It adds the beds that can be seen to the people said to be waiting, measures the labels and the scale against the wheel, and finds nothing over a sign.
 - **A visit is in sight.** In 18 windows from 320x560 to 2560x1440, test/visits.mjs finds nothing over the room or the widest sign: on arriving, after a refused name, and with the focus on each control of a card that says far too much.
 - **Names make no difference to the plan or the offers,** in generated designs. What a name is read as, from the card or a link, and that it's shown as text.
 - **A name stays with its kept room** through Regrow, the dials, the ticks, an offered change, choosing the same part again, Back, Undo and a reload. Releasing the room drops it.

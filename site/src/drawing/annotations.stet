@@ -16,17 +16,30 @@ const thickest_pin = 1.6
 const widest_leader = 0.6
 
 pub view Annotations(station: Station) {
+  <svg class="annotations" viewBox="0 0 1000 1000" pointer-events="none" aria-hidden="true">
+    <Notes station={station}/>
+  </svg>
+}
+
+// The same notes in the wheel's own units, turned back by its `turn` so that they're upright. These
+// are for a file, which has no style sheet to give them a font.
+pub view NotesOnWheel(station: Station, turn: F64) {
+  scale = F64(reach(station.design.radius)) / axle.x
+
+  <g
+    class="notes"
+    transform="rotate({-turn}) scale({scale} {scale}) translate({-axle.x} {-axle.y})"
+    font-family="sans-serif"
+  >
+    <Notes station={station}/>
+  </g>
+}
+
+view Notes(station: Station) {
   meter = axle.x * F64(units_a_meter) / F64(reach(station.design.radius))
   leader_width = min(2.0, widest_leader * meter)
 
-  <svg
-    class="annotations"
-    viewBox="0 0 1000 1000"
-    pointer-events="none"
-    font-size="16"
-    fill={silver}
-    aria-hidden="true"
-  >
+  <g font-size="16" fill={silver}>
     for index, deck in station.decks key index {
       y = 20 + 22 * index
 
@@ -46,7 +59,7 @@ pub view Annotations(station: Station) {
     <path class="scale-bar" d="M14 978v6h{20.0 * meter}v-6" fill="none" stroke={steel}/>
     <text x="14" y="970" fill={steel}>"20 m"</text>
     if station.unhoused > 0 { <Ferry passengers={station.unhoused}/> }
-  </svg>
+  </g>
 }
 
 // Where there's no room for a dot, it's drawn out along the deck so that it still catches the eye.

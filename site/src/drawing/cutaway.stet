@@ -3,6 +3,7 @@ import ../rules/census { Hour, headcounts }
 import ../rules/deck { Place }
 import ../rules/station { Station }
 import ../words { people }
+import ./annotations { NotesOnWheel }
 import ./beds { BedShape }
 import ./geometry { Curve, reach }
 import ./marks { Marks }
@@ -12,11 +13,12 @@ import ./ring { Ring }
 import ./signs { Signs }
 import ./structure { Structure }
 
-// The children are drawn over the rooms.
+// The children are drawn over the rooms. A file has nothing else, so for that it has the notes too.
 pub view Cutaway(
   station: Station,
   hour: Hour,
   is_draft: Bool,
+  is_for_file: Bool,
   visited: Place?,
   turn: F64,
   children: view(),
@@ -29,6 +31,7 @@ pub view Cutaway(
   <svg
     id="cutaway"
     viewBox="{-edge} {-edge} {2 * edge} {2 * edge}"
+    overflow="visible"
     role="img"
     aria-label="A cutaway of a ring station with beds for {people(station.beds())}"
   >
@@ -57,6 +60,7 @@ pub view Cutaway(
         stroke-width="3"
       />
     }
+    if is_for_file { <NotesOnWheel station={station} turn={turn}/> }
     <Signs station={station} visited={visited} turn={turn}/>
   </svg>
 }

@@ -27,11 +27,13 @@ action copy_link() {
   }
 }
 
+pub live is_saving = save_drawing.running
+
 // The cutaway takes no colors from a style sheet, so its markup stands alone as a file.
 action save_drawing() {
   skip if running
 
-  // Just after a slider has moved, the page has only a draft.
+  // The next draw is the one for the file. Just after a slider has moved, it would be a draft.
   state.stop_sliding()
   await next_draw()
 
