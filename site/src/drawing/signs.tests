@@ -84,6 +84,16 @@ fn board_of(sign: Element) -> Wedge {
   }
 }
 
+test "a long name that's saved during its visit covers neither of the signs beside it" {
+  set_time_limit(2m)
+  tab = open_tab("/?kept=pool.rim1.5.6.7#rim1.5=Blue%20Lagoon&rim1.7=The%20Deep%20End")
+  tab.click("Visit Pool at Rim 1, segment 6")
+  name_it(tab, "🌕".repeat(20))
+  hung = read_cutaway(tab).all_with("class", "sign")
+  expect hung.map(lettering).sorted() == ["Blue Lagoon", "The Deep End", "🌕".repeat(20)]
+  expect first_overlap(hung.map(board_of)) is none
+}
+
 // A sleeper's head is the highest thing on a bed, and its mattress is the lowest.
 const bedding = [
   Position { x: -12.0, y: -2.0 },
