@@ -14,7 +14,7 @@ await withTab(async tab => {
     [1200, 80, 33, "0-5"],
     [420, 80, 33, "4-6"],
     [545, 50, 40, "1-3"],
-    [125, 75, 60, "3-1"],
+    [125, 75, 60, "4-1"],
     [2000, 250, 18, "2-70"],
   ]) {
     const scene = `${people} people at ${radius} m, saved ${visited ? `at ${visited}` : "from outside"}`;
@@ -33,6 +33,9 @@ await withTab(async tab => {
 
     const covered = await tab.run(pixelsOfSignsCovered);
     report(covered === 0, `${scene}: ${covered} pixels of the signs are covered`);
+
+    const cut = await tab.run(signsCutShort, widest);
+    report(cut === 0, `${scene}: ${cut} signs have a letter that's missing, or off their board or room`);
 
     // A bed should look as it does with nothing drawn over the wheel.
     const { data } = await tab.send("Page.captureScreenshot", { optimizeForSpeed: true });
@@ -97,6 +100,21 @@ function readNotes(radius) {
       return a > 0 && d > 0 && Math.abs(b) < 1e-4 && isWhole;
     }),
   };
+}
+
+// This runs in the page.
+function signsCutShort(name) {
+  return [...document.querySelectorAll(".sign")].filter(sign => {
+    const [deck, slot] = sign.dataset.sign.split("-");
+    const walls = document.querySelector(`[data-deck='${deck}'] [data-slot='${slot}'] > path`).getBBox();
+    const text = sign.querySelector("text"), board = sign.querySelector(".board");
+
+    // The sign and the walls are both drawn as if their room were at the bottom of the wheel.
+    return text.textContent !== name || [...new Intl.Segmenter().segment(name)].some(({ index }) => {
+      const ends = [text.getStartPositionOfChar(index), text.getEndPositionOfChar(index)];
+      return ends[0].x === ends[1].x || ends.some(end => !board.isPointInStroke(end) || Math.abs(end.x) > walls.width / 2);
+    });
+  }).length;
 }
 
 // This runs in the page. Wherever the signs alone are opaque, the whole file should look the same.

@@ -59,11 +59,12 @@ test "a waiting room has no sign, even on the room that has its segment" {
 }
 
 // Keeps every room where it grew, and gives each a long name of its own.
-fn all_named(take design: Design) -> Design {
+fn all_named(take design: Design, letter: Str) -> Design {
   station = grow(design)
   for place in station.places_of(Part.all) {
     room = station.decks[place.deck].segments[place.slot] else panic("that's a room's place")
-    name = "{place.deck}-{place.slot} ".pad_end(20, fill: 'W')
+    where_it_is = "{place.deck}-{place.slot} "
+    name = where_it_is + letter.repeat(20 - where_it_is.size)
     design = design.with_kept(station.site_of(place), room.part)
       .with_name(station.site_of(place), Name.of(name))
   }
@@ -110,9 +111,31 @@ test "each sign is at its own room, the right way up, and clear of the beds and 
       Design { population: 545, radius: 50, spin: 40 },
       Design { population: 125, radius: 75, spin: 60 },
       Design { population: 60, radius: 250, spin: 19 },
-    )
+    ),
+    "W",
   )
   cutaway = read_cutaway(open_tab("/{address_of(design)}"))
+  expect_signs_apart(cutaway, design)
+  for sign in cutaway.all_with("class", "sign") {
+    baseline = sign.all_with("id", "sign-{sign.attribute("data-sign")}")[0]
+    ends = corners_of(baseline.attribute("d")).map(end => end.after(baseline.transform))
+    expect ends[0].x < ends[1].x or (ends[0].x - ends[1].x).abs() < 10.0
+  }
+}
+
+test "they're as clear in a drawing that's saved on a visit to any deck, with the widest names" {
+  set_time_limit(5m)
+  design = all_named(Design { population: 545, radius: each(50, 75), spin: 36 }, "🌕")
+  tab = open_tab("/{address_of(design)}")
+  tab.click("Step inside")
+  for _ in grow(design).decks {
+    tab.click("Walk left")
+    expect_signs_apart(read_cutaway(tab), design)
+    if not tab.is_disabled("Go up a deck") { tab.click("Go up a deck") }
+  }
+}
+
+fn expect_signs_apart(cutaway: Element, design: Design) {
   hung = cutaway.all_with("class", "sign")
   beds = cutaway.all_with("href", "#bed").map(bed => Wedge.around(bedding, bed.transform))
   expect hung.size == design.kept.size and first_overlap(hung.map(board_of)) is none
@@ -123,9 +146,5 @@ test "each sign is at its own room, the right way up, and clear of the beds and 
     expect walls.overlaps(board) and walls.spill_of(board) <= 15.0 + slack
     expect turn_between(walls.middle, board.middle).abs() < 0.05
     expect not beds.any(bed => bed.overlaps(board))
-
-    baseline = sign.all_with("id", "sign-{deck}-{slot}")[0]
-    ends = corners_of(baseline.attribute("d")).map(end => end.after(baseline.transform))
-    expect ends[0].x < ends[1].x or (ends[0].x - ends[1].x).abs() < 10.0
   }
 }
