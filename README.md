@@ -61,7 +61,7 @@ A web page that grows a cutaway drawing of a spinning space habitat. It works ou
 - Any kept room can be named on its card. The name takes effect when it's confirmed, and an empty one removes it.
 - Spaces at the ends are dropped, and a run of them becomes one. What's left may be up to 20 printable characters, counted as Unicode code points. Any other name is refused with the reason, and the old one stays. Two rooms may share a name.
 - The name is on the card, in the list of kept rooms and in the room's line while it waits, beside the part and the place.
-- It's also on a sign at the room, by Day and Night, from outside and inside, and in a saved drawing. During a visit at 1366x768 the whole name is easy to read. A waiting room has no sign.
+- It's also on a sign at the room, by Day and Night, from outside and inside. In a saved drawing every sign is whole, at its own room and clear of the others. During a visit at 1366x768 the whole name is easy to read. A waiting room has no sign.
 - A name stays with its kept room, character for character, and is only ever shown as text. Releasing the room, or keeping a different part in its place, drops it.
 - Names are part of the address. Back undoes a naming. A preset clears them, and Undo restores them. In a link, a name that's unreadable or would be refused is dropped, and the room stays kept.
 - Naming never moves a room, or changes a figure in the report. With no names, every design and old link has the station and report that it had before there were any.
@@ -105,8 +105,8 @@ The rules that are proved:
 
 - **The three rules in the drawing.** The tests read the SVG back and measure it. No two segments overlap, and each room is where the plan has it, at a radius whose gravity suits it. Each bed is inside a bedroom and clear of the others, and those beds plus the reported unhoused equal the population. Residents and furniture stay in their own rooms. Each kept room is marked in its segment or listed as waiting. That's done for nine designs, including the largest ring, a crowded one, one with beds in the hub and one with kept rooms. The shapes of the rooms and bunks are also measured on a deck of every radius. For one design, the browser's layout of each bed is compared with the markup.
 - **That the beds can be seen.** test/visible_beds.mjs takes screenshots of the built site, and counts a bed if more than half of its mattress and blanket looks as the unstyled markup does. Those beds plus the reported unhoused equal the population. That's done by day for nine designs from 50 to 250 m, and for a crowded one on screens as narrow as 320 px. The Outpost is also checked on five kinds of screen, by night, under the pointer and as it turns, and one of its bedrooms from inside. An animation that outlasts 3 s fails, other than the turning. The script plants twelve styles that hide beds, and each has to lower the count. It would miss a style that holds only in some other state or screen. test/kept_beds.mjs counts the same way with every bedroom kept: in the opening design by day and night, at 250 m, and in the hub.
-- **The signs.** With every room of four designs named, each sign is at its own room, upright, and clear of the beds and the other signs. test/signs.mjs takes screenshots of six visits at 1366x768, and finds each letter showing, in type of at least 15 px. It also counts the beds with every bedroom named, and opens the saved drawing as strict XML.
-- **A saved drawing.** test/saved_drawings.mjs opens six files with no style sheet, from 50 to 250 m and with every room named. It adds the beds that can be seen to the people said to be waiting, measures the labels and the scale against the wheel, and finds nothing over a sign.
+- **The signs.** With every room of four designs named, each sign is at its own room, upright, and clear of the beds and the other signs. They stay as clear in drawings that are saved on a visit to each deck of two designs. test/signs.mjs takes screenshots of six visits at 1366x768, and finds each letter showing, in type of at least 15 px. It also counts the beds with every bedroom named, and opens the saved drawing as strict XML.
+- **A saved drawing.** test/saved_drawings.mjs opens six files with no style sheet, from 50 to 250 m and with every room named. It adds the beds that can be seen to the people said to be waiting, measures the labels and the scale against the wheel, and finds each sign whole, with nothing over it.
 - **A visit is in sight.** In 18 windows from 320x560 to 2560x1440, test/visits.mjs finds nothing over the room or the widest sign: on arriving, after a refused name, and with the focus on each control of a card that says far too much.
 - **Names make no difference to the plan or the offers,** in generated designs. What a name is read as, from the card or a link, and that it's shown as text.
 - **A name stays with its kept room** through Regrow, the dials, the ticks, an offered change, choosing the same part again, Back, Undo and a reload. Releasing the room drops it.
@@ -167,7 +167,7 @@ A test compares this table with the one in site/src/rules/parts.stet, so a figur
 - A link has names after a `#`, as in `#rim1.6=Blue%20Lagoon&hub.7=Lookout`. A server isn't sent that part, so any number of names still opens. A name with a broken `%` escape is unreadable, and of two for one room, the first good one stands.
 - Any of Unicode's spaces, such as a no-break one, counts as a space. Printable means a letter, mark, number, punctuation or symbol, so a tab is refused. The two zero-width joiners are allowed, since Persian and emoji such as 👩‍🚀 need them, but a name with nothing visible is refused.
 - A refused name stays in the field to be put right. One that isn't confirmed is forgotten on leaving the room. A waiting room is named on its segment's card, so one whose segment isn't there keeps its name and can't be renamed until it is.
-- A sign hangs from the ceiling, above the top bunks, and has the room's pin. In the hub it's under the floor, where there's more length. It's drawn to scale, so from outside it takes a zoom to read. A long name is narrowed to fit its room, and if that would make it hard to read, its sign reaches over its neighbors during a visit.
+- A sign hangs from the ceiling, above the top bunks, and has the room's pin. In the hub it's under the floor, where there's more length. It's drawn to scale, so from outside it takes a zoom to read. A long name is narrowed to fit its room, and if that would make it hard to read, its sign reaches over its neighbors during a visit. In a saved drawing it stays narrowed.
 - A room's card is under the picture, which gets lower to make way for it. A visit scrolls the page as far as it takes to show both, and a card that's still too long scrolls by itself.
 - The Gravity and Weight views lay a strong tint and a figure over each room, so the beds are for counting by Day or Night.
 - While a slider is moving, the furniture and residents aren't drawn, which keeps it quick. A saved drawing is always the finished one.

@@ -13,7 +13,8 @@ import ./ring { Ring }
 import ./signs { Signs }
 import ./structure { Structure }
 
-// The children are drawn over the rooms. A file has nothing else, so for that it has the notes too.
+// The children are drawn over the rooms. For a file, it also has the notes from the picture's
+// corners, and no sign reaches over another.
 pub view Cutaway(
   station: Station,
   hour: Hour,
@@ -61,6 +62,6 @@ pub view Cutaway(
       />
     }
     if is_for_file { <NotesOnWheel station={station} turn={turn}/> }
-    <Signs station={station} visited={visited} turn={turn}/>
+    <Signs station={station} visited={if is_for_file { none } else { visited }} turn={turn}/>
   </svg>
 }
