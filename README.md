@@ -4,7 +4,7 @@ A web page that grows a cutaway drawing of a spinning space habitat. It works ou
 
     stet run --watch     # serves the page, and prints its address
     stet test            # runs the tests
-    stet test --scripts  # also counts the beds and reads the signs in screenshots, with node and Chromium
+    stet test --scripts  # also checks screenshots, visits, saved drawings and printouts, with node and Chromium
     stet prove           # proves the claims
     stet release         # writes the site to site/dist
 
@@ -37,6 +37,7 @@ A web page that grows a cutaway drawing of a spinning space habitat. It works ou
 - In the three fields, zeros at the end of the decimals make no difference. A number that's between steps or out of range is refused and keeps the design, and the message says what the field takes.
 - The beds that can be seen by Day or Night, plus the unhoused, equal the population.
 - A saved drawing says how many people are waiting for a bed, and has the decks' names and gravities and the scale. They're upright and true, and hide no bed or sign, even if it's saved during a visit. By Day or Night, its beds that can be seen plus the people that it says are waiting equal the population.
+- On paper, with backgrounds on or off, all text outside the picture has a contrast of at least 4.5 to 1, except on disabled controls.
 - In any window at least 320 px wide and 560 px high, a visit brings the room and its sign into view, close and clear of the card, however much the card says.
 
 **Counts**
@@ -107,6 +108,7 @@ The rules that are proved:
 - **That the beds can be seen.** test/visible_beds.mjs takes screenshots of the built site, and counts a bed if more than half of its mattress and blanket looks as the unstyled markup does. Those beds plus the reported unhoused equal the population. That's done by day for nine designs from 50 to 250 m, and for a crowded one on screens as narrow as 320 px. The Outpost is also checked on five kinds of screen, by night, under the pointer and as it turns, and one of its bedrooms from inside. An animation that outlasts 3 s fails, other than the turning. The script plants twelve styles that hide beds, and each has to lower the count. It would miss a style that holds only in some other state or screen. test/kept_beds.mjs counts the same way with every bedroom kept: in the opening design by day and night, at 250 m, and in the hub.
 - **The signs.** With every room of four designs named, each sign is at its own room, upright, and clear of the beds and the other signs. They stay as clear in drawings that are saved on a visit to each deck of two designs. test/signs.mjs takes screenshots of six visits at 1366x768, and finds each letter showing, in type of at least 15 px. It also counts the beds with every bedroom named, and opens the saved drawing as strict XML.
 - **A saved drawing.** test/saved_drawings.mjs opens six files with no style sheet, from 50 to 250 m and with every room named. It adds the beds that can be seen to the people said to be waiting, measures the labels and the scale against the wheel, and finds each sign whole, with nothing over it.
+- **A printout can be read.** test/printing.mjs works out the contrast of all the text outside the picture from the styles for paper, in five states of the page and on two widths of sheet.
 - **A visit is in sight.** In 18 windows from 320x560 to 2560x1440, test/visits.mjs finds nothing over the room or the widest sign: on arriving, after a refused name, and with the focus on each control of a card that says far too much.
 - **Names make no difference to the plan or the offers,** in generated designs. What a name is read as, from the card or a link, and that it's shown as text.
 - **A name stays with its kept room** through Regrow, the dials, the ticks, an offered change, choosing the same part again, Back, Undo and a reload. Releasing the room drops it.
@@ -174,6 +176,6 @@ A test compares this table with the one in site/src/rules/parts.stet, so a figur
 
 ## The code
 
-In site/src, rules/ plans the station and has no vars or views. interiors/ has a flat sketch of each room, drawing/ bends those round the wheel, and panels/ has the controls and reports. state.stet keeps the design in the address, and camera.stet holds where you're looking. test/ has the scripts that look at pixels, which are in JavaScript because Stet's page tests can't read an SVG's.
+In site/src, rules/ plans the station and has no vars or views. interiors/ has a flat sketch of each room, drawing/ bends those round the wheel, and panels/ has the controls and reports. state.stet keeps the design in the address, and camera.stet holds where you're looking. test/ has the scripts that look at pixels, colors and what covers what, which are in JavaScript because Stet's page tests can't read those.
 
 The page uses Stet's look, icons, toasts, menus, extra/zoomable and extra/data_table. It leaves out widgets/tabs, since the four views tint one picture and have no panels of their own; widgets/tooltips, since a room's card says the same and works by touch; widgets/combobox, since a card has too few choices to need typing; and extra/panes, since the picture is square and the columns have to reflow on a phone.

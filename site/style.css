@@ -11,9 +11,10 @@
   --secondary: light-dark(#f3f5fa, #1c2744);
   --border: light-dark(#d5dae6, #26314f);
   --space: #070b18;
-  --amber: #f5b942;
-  --coral: #ff9d8a;
-  --kept: #ff6ad5;
+  --amber: light-dark(#7a4f00, #f5b942);
+  --coral: light-dark(#b0261a, #ff9d8a);
+  --green: light-dark(#17693a, #8fe0a8);
+  --kept: light-dark(#a3127a, #ff6ad5);
   --font-size: 14px;
   --font-heading: "Iowan Old Style", "Palatino Linotype", Palatino, Georgia, serif;
 }

@@ -9,7 +9,6 @@
   padding: 0.7rem 0.9rem;
   border: 1px solid var(--border);
   border-radius: 0.7rem;
-  background: #0d1426f0;
 }
 
 .address { color: var(--amber); font-size: 0.8rem }
