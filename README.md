@@ -32,7 +32,7 @@ A web page that grows a cutaway drawing of a spinning space habitat. It works ou
 - A vital part serves its rooms that were built, times the people that one room serves, so an unticked one serves nobody. The station **supports** the least that any of the seven serves, and never more than the population.
 - The report always says how many people the station supports. If that isn't everyone, it warns, and names each vital part that serves exactly that few, in the order of the parts list.
 - Each vital part that's unticked gets a warning, and a comfort gets none. The green "Nothing!" appears only when all seven are ticked, no room is left out and no kept room waits.
-- There's no ballast. The wheel is called balanced if the figure shown for it is 10.0 t or less, and above that the report warns that it would wobble. A station is only expected to come within 10 t if it has no counts or kept rooms.
+- There's no ballast. The wheel is called balanced if the figure shown for it is 10.0 t or less, and above that the report warns that it would wobble. A station is only expected to come within 10 t if it has every vital part, no room left out, and no counts or kept rooms.
 - Good news and warnings differ in their words, and not only in color. At 1366x768 the bed sum, the people supported and the balance are in sight without scrolling.
 - In the three fields, zeros at the end of the decimals make no difference. A number that's between steps or out of range is refused and keeps the design, and the message says what the field takes.
 - The beds that can be seen by Day or Night, plus the unhoused, equal the population.
@@ -59,7 +59,7 @@ A web page that grows a cutaway drawing of a spinning space habitat. It works ou
 
 **Names**
 
-- Any kept room can be named on its card. The name takes effect when it's confirmed, and an empty one removes it.
+- Any kept room can be named on its card. One whose segment is gone has no card, so it keeps its name and can't be renamed until the segment is back. The name takes effect when it's confirmed, and an empty one removes it.
 - Spaces at the ends are dropped, and a run of them becomes one. What's left may be up to 20 printable characters, counted as Unicode code points. Any other name is refused with the reason, and the old one stays. Two rooms may share a name.
 - The name is on the card, in the list of kept rooms and in the room's line while it waits, beside the part and the place.
 - It's also on a sign at the room, by Day and Night, from outside and inside. In a saved drawing every sign is whole, at its own room and clear of the others. During a visit at 1366x768 the whole name is easy to read. A waiting room has no sign.
@@ -69,7 +69,7 @@ A web page that grows a cutaway drawing of a spinning space habitat. It works ou
 
 **With the rest of the page**
 
-- An offered change makes every room fit, with the counts and kept rooms, and makes no further kept room wait. It's the smallest such change.
+- An offered change makes every room fit, with the counts and kept rooms, and makes no further kept room wait. It's the smallest such change. No offer changes the population together with another dial, even if that would work.
 - Counts and kept rooms, waiting or not, are part of the address. Back undoes a keep or a release. A preset clears both, and Undo restores them.
 - In a link, an unreadable count or kept room is dropped and the rest stands. Of two kept in one place, the first stands.
 - With no counts and nothing kept, every design and old link has the rooms, places and report that it had before there were any.
@@ -118,7 +118,7 @@ The rules that are proved:
 - The gravity agrees with the formula in ordinary units, at every radius and spin.
 - Every figure of every part is the one in the table below.
 - No rearrangement of the rooms that aren't kept would make space for one that's left out, and only a kept comfort can keep a vital room out. Kept rooms are their part's first, and the rest have their usual turns. Generated designs are compared with a model that tries every set of decks.
-- The balance. It comes from a search, which may miss the best arrangement, and the claims would allow any. The presets come within a tonne. Generated stations that have every vital part, space for every room and nothing kept have their reactors, tanks and pools each spread round the wheel, and without counts they come within 10 t. A barer station has no such limit, and nor does one with counts or kept rooms, which can make a balance impossible. A few with kept rooms are checked to be balanced, up to a city with all its pools and tanks on one side. The page always shows what's left, and that figure is compared with the rooms as they're drawn.
+- The balance. It comes from a search, which may miss the best arrangement, and the claims would allow any. The presets come within a tonne. Generated stations that have every vital part, space for every room and nothing kept have their reactors, tanks and pools each spread round the wheel, and without counts they come within 10 t. A station that lacks a vital part or leaves a room out has no such limit, and nor does one with counts or kept rooms, which can make a balance impossible. A few with kept rooms are checked to be balanced, up to a city with all its pools and tanks on one side. The page always shows what's left, and that figure is compared with the rooms as they're drawn.
 - Each change that's offered makes everything fit and makes no further kept room wait, and a change of one dial is the smallest that would.
 - A waiting room makes no difference to the plan. A choice on a card is either put in place, or refused because the part's rooms are all kept. The figure for releasing them all is what the station then supports.
 - **Keeping a room where it stands moves nothing,** and nor does releasing it again. That's tried through the link, in generated designs between Regrows, dials, counts, choices and releases, and for every room of three designs, of which one wobbles.
@@ -163,12 +163,13 @@ A test compares this table with the one in site/src/rules/parts.stet, so a figur
 - The heavy rooms are the reactors, tanks and pools. The search accepts up to 5 t more off balance to keep those of one part from bunching together.
 - A kept room was either *chosen* for its segment, or kept *as it grew* there. The plan goes round the chosen ones: the others go where they would with nothing kept, as far as they can. If the wheel would then wobble, they trade places, across decks too, until it's as true as the search can get it.
 - Rooms that were kept as they grew have no say in the plan while it has them all in their places. When it doesn't, as after a Regrow, it goes round them too. If one more is then kept where it stands, the earlier ones count as chosen from then on, and releasing one of those may move other rooms.
-- A waiting room isn't one of its part's kept rooms, so it doesn't stop another from being kept. Nothing is offered for a room that only waits, or if no setting of the dials would do. A waiting room whose segment isn't there can't be visited.
+- A waiting room isn't one of its part's kept rooms, so it doesn't stop another from being kept. Nothing is offered for a room that only waits, or if neither another radius and spin nor fewer people alone would do. A waiting room whose segment isn't there can't be visited.
 - Kept bedrooms are the first, so they have 16 beds each. Keep the one that's part empty, and it fills up while another takes its turn.
 - A link has counts as `counts=pool.1-gym.2`, and kept rooms as `kept=pool.rim1.4.9-docks.hub.1`. Those that were kept as they grew are also in `grown=rim1.9-hub.1`, and the rest count as chosen. A deck that no ring has, such as Rim 5, is unreadable, and a segment that's too high waits. Of two counts for one part, the first stands.
 - A link has names after a `#`, as in `#rim1.6=Blue%20Lagoon&hub.7=Lookout`. A server isn't sent that part, so any number of names still opens. A name with a broken `%` escape is unreadable, and of two for one room, the first good one stands.
 - Any of Unicode's spaces, such as a no-break one, counts as a space. Printable means a letter, mark, number, punctuation or symbol, so a tab is refused. The two zero-width joiners are allowed, since Persian and emoji such as 👩‍🚀 need them, but a name with nothing visible is refused.
-- A refused name stays in the field to be put right. One that isn't confirmed is forgotten on leaving the room. A waiting room is named on its segment's card, so one whose segment isn't there keeps its name and can't be renamed until it is.
+- Whether a name is visible goes by Unicode's classes, and not by its look. So blank Braille cells and heavily stacked accents are taken. A flag such as Scotland's is refused, since it's spelled with characters that don't print.
+- A refused name stays in the field to be put right. One that isn't confirmed is forgotten on leaving the room. A waiting room is named on its segment's card, if the ring has that segment.
 - A sign hangs from the ceiling, above the top bunks, and has the room's pin. In the hub it's under the floor, where there's more length. It's drawn to scale, so from outside it takes a zoom to read. A long name is narrowed to fit its room, and if that would make it hard to read, its sign reaches over its neighbors during a visit. In a saved drawing it stays narrowed.
 - A room's card is under the picture, which gets lower to make way for it. A visit scrolls the page as far as it takes to show both, and a card that's still too long scrolls by itself.
 - The Gravity and Weight views lay a strong tint and a figure over each room, so the beds are for counting by Day or Night.

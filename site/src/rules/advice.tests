@@ -97,3 +97,9 @@ test "nothing is offered for a room that only waits, or for a count that fits on
   expect remedies(keeping(Design {}, :docks, :rim1, [1])).is_empty()
   expect remedies(Design {}.with_count(:flying_hall, 99)).is_empty()
 }
+
+test "no offer changes the population together with another dial, even if that would work" {
+  design = Design { population: 2000, radius: 250, spin: 60 }.with_count(:pool, 99)
+  expect remedies(design).is_empty() and not everything_fits(design)
+  expect everything_fits(Design { ..design, population: 1800, spin: 19 })
+}

@@ -46,6 +46,13 @@ test "a character that doesn't print is refused, wherever it is" {
 
 expect read_name(each("\u{200d}", "\u{3164} \u{fe0f}")) fails Fault.invisible
 
+test "what's visible goes by Unicode's classes, and not by its look" {
+  for name in ["\u{2800}".repeat(3), "a{"\u{301}".repeat(19)}"] { expect read_name(name) == name }
+
+  scotland = "🏴\u{e0067}\u{e0062}\u{e0073}\u{e0063}\u{e0074}\u{e007f}"
+  expect read_name(scotland) fails Fault.unprintable('\u{e0067}')
+}
+
 type Piece = space | letter | accent | rocket | tab
 
 test "it agrees with the rule, worked a character at a time" (pieces: List<Piece>) {
