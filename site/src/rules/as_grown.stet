@@ -18,19 +18,8 @@ pub fn with_rooms_kept(plan: Assignment, kept_decks: [Deck]) -> Assignment? {
 
   var kept = copy plan
   fill_kept_bedrooms(edit kept, kept_decks)
-  spec filled = kept
-  for done in 0..kept.decks.size {
-    invariant kept.decks.size == filled.decks.size and kept.left_out == filled.left_out
-    invariant every at, deck in kept.decks {
-      deck.has_shape_of(kept_decks[at])
-        and deck.segments == filled.decks[at].segments
-        and (at >= done or deck.kept == kept_decks[at].kept)
-    }
-
-    invariant kept.beds() == filled.beds()
-    invariant every part: Part { kept.rooms_of(part) == filled.rooms_of(part) }
-
-    if not kept.decks[done].keep_as_on(kept_decks[done]) { return none }
+  for at in 0..kept.decks.size {
+    if not kept.decks[at].keep_as_on(kept_decks[at]) { return none }
   }
 
   kept

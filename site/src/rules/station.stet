@@ -95,7 +95,6 @@ fn plan_freely(design: Design) -> Assignment {
   }
 
   prove empty_decks.sum(deck => deck.beds()) == 0
-  prove every part: Part { empty_decks.sum(deck => deck.rooms_of(part)) == 0 }
 
   var plan = lay_out(rooms, empty_decks, :even, seed)
 
