@@ -24,7 +24,7 @@ await withTab(async tab => {
   }
 
   // Each of these has to spoil the last sign, or those checks would prove nothing.
-  for (const style of [".sign text { opacity: 0.3 }", ".sign text { font-size: 8px }", ".room-card { position: fixed; inset: 0 }"]) {
+  for (const style of [".sign text { opacity: 0.3 }", ".sign text { font-size: 8px }", ".room-card { position: fixed; inset: 0; background: black }"]) {
     await useStyle(tab, style);
     report(await lettersRead(tab) === "", `no letter is read with ${style}`);
   }
