@@ -51,6 +51,15 @@ test "a preset replaces the design, and Undo brings it back" {
   expect tab.value("Population") == "77" and tab.is_checked(role(:checkbox, "Gyms"))
 }
 
+test "Undo is only offered if the design that was replaced wasn't a preset" {
+  set_time_limit(2m)
+  (address, is_offered) = each(("/", false), ("/?people=421", true))
+  tab = open_tab(address)
+  tab.click("Town")
+  expect tab.value("Population") == "960" and tab.is_visible("Undo") == is_offered
+  expect tab.screen().contains("The town replaced your design.") == is_offered
+}
+
 test "the page fits a phone, and a room's card doesn't cover the picture" {
   tab = open_tab("/?people=200&radius=50")
   tab.resize(360, 740)

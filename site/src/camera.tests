@@ -56,6 +56,24 @@ test "the card doesn't hide the room that's visited, or its sign, even when a na
   }
 }
 
+test "a visit from a list shows the picture and the card, under the toolbar if there's space" {
+  set_time_limit(2m)
+  (width, height, has_space) = each((390, 800, true), (320, 568, false))
+  tab = open_tab("/?kept=pool.rim1.6#rim1.6=Blue%20Lagoon")
+  tab.set_reduced_motion(true)
+  tab.resize(width, height)
+  tab.click(each("Bedrooms 27", "Visit Blue Lagoon · Pool at Rim 1, segment 6"))
+  wait(1s)
+
+  // The page scrolls by whole pixels.
+  toolbar = tab.bounding_box(css(".toolbar"))
+  expect if has_space { toolbar.y.is_near(0.0, 1.0) } else { toolbar.y < -toolbar.height / 2.0 }
+  for shown in [".window", ".room-card"].map(part => tab.bounding_box(css(part))) {
+    expect max(toolbar.y + toolbar.height, 0.0) - 1.0 <= shown.y
+    expect shown.y + shown.height <= F64(height) + 1.0
+  }
+}
+
 test "a walk goes right round a deck, and up as far as the hub" {
   tab = open_tab("/")
   tab.click("Step inside")

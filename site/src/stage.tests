@@ -52,6 +52,12 @@ test "regrowing arranges the same rooms differently" {
   expect after != before and after.sorted() == before.sorted()
 }
 
+test "regrowing goes from the last seed back to the first" {
+  tab = open_tab("/?seed=65535")
+  tab.click("Regrow")
+  expect tab.address().ends_with("&seed=0")
+}
+
 test "the wheel turns at its real speed, and stops for a visit or when it has no spin" {
   tab = open_tab("/")
   enter(tab, "Spin", "3")

@@ -58,6 +58,13 @@ test "a waiting room has no sign, even on the room that has its segment" {
   }
 }
 
+test "a link that gives one name to two segments keeps both rooms, and has no sign" {
+  tab = open_tab("/?kept=pool.rim1.6.7#rim1.6.7=Twins")
+  expect tab.texts(css(".kept-rooms li"))
+    == ["Pool at Rim 1, segment 6", "Pool at Rim 1, segment 7"]
+  expect signs(tab).is_empty()
+}
+
 // Keeps every room where it grew, and gives each a long name of its own.
 fn all_named(take design: Design, letter: Str) -> Design {
   station = grow(design)

@@ -66,6 +66,22 @@ test "keeping the room that's there moves nothing, and nor does naming or releas
   expect station_shown(tab) == before
 }
 
+test "after a Regrow, one more keep moves nothing, and the earlier one then counts as chosen" {
+  set_time_limit(5m)
+  tab = open_tab("/?kept=pool.rim1.1")
+  visit(tab, 0, 2)
+  tab.click("Keep this room")
+  expect tab.address().ends_with("&kept=pool.rim1.1-bedrooms.rim1.2&grown=rim1.2")
+
+  tab.click("Regrow")
+  before = station_shown(tab)
+  expect before[106..] == ["100 of 106", "16,550 t", "0.2 t"]
+  visit(tab, 0, 3)
+  tab.click("Keep this room")
+  expect station_shown(tab) == before
+  expect tab.address().ends_with("&seed=2&kept=pool.rim1.1-bedrooms.rim1.2.3&grown=rim1.3")
+}
+
 test "an old link that keeps that room still has the others rearranged round it" {
   set_time_limit(2m)
   (before, after) = (

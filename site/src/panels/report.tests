@@ -57,6 +57,19 @@ test "a remedy that's offered makes everything fit" {
   expect tab.texts(css(".verdict")) == ["Nothing! Every room has a place."]
 }
 
+test "a ring that's too wide for its spin is offered a slower spin or a smaller radius" {
+  set_time_limit(2m)
+  tab = open_tab("/?people=100&radius=180")
+  expect tab.texts(css(".sum")) == ["0 beds + 100 unhoused = 100 in all"]
+  offers = tab.texts(css(".remedies button"))
+  expect offers == ["Spin at 3.2 rpm", "Shrink to 172 m"]
+  for offer in offers {
+    tab.click(offer)
+    expect tab.texts(css(".verdict")) == ["Nothing! Every room has a place."]
+    tab.back()
+  }
+}
+
 test "a crowded ring is told how many it can take" {
   tab = open_tab("/")
   keep_only(tab, [:bedrooms])
@@ -191,6 +204,12 @@ test "a wheel is balanced at 10.0 t, and would wobble at 10.1 t" {
   expect balance_shown(tab) == ["10.0 t", "The wheel is balanced."]
   enter(tab, "Ring radius", "146")
   expect balance_shown(tab) == ["10.1 t", "Warning: The wheel would wobble."]
+}
+
+// Before they trade, it's 10.04 t off, which would be shown as 10.0 t.
+test "rooms trade places on a wheel that's only just over 10 t off balance" {
+  tab = open_tab("/?people=170&kept=canteens.rim1.27")
+  expect tab.texts(css(".facts dd")) == ["45 of 106", "7,290 t", "1.1 t"]
 }
 
 const bare = Design { population: 100, radius: 66, spin: 22, parts: [:docks, :pool, :flying_hall] }

@@ -1,4 +1,4 @@
-import test_tabs { becomes_true, open_tab, role, wait }
+import test_tabs { becomes_true, css, open_tab, role, wait }
 import ../drawing/survey { read_file }
 import ../helpers { enter, set_dials }
 
@@ -49,6 +49,15 @@ test "a saved drawing names the decks, has a scale and says who's waiting, even 
       == ["Rim 1: 0.97 g", "Rim 2: 0.88 g", "Rim 3: 0.78 g", "Inner 1: 0.54 g", "Hub: 0.26 g"]
     expect file.all_with("class", "scale-bar").size == 1
   }
+}
+
+test "one person and one room of water tanks are worded rightly, in the report and the file" {
+  tab = open_tab("/?people=1&without=bedrooms&kept=water_tanks.rim1.1.2")
+  expect tab.texts(css(".misfits li")) == [
+    "Waiting: Water tanks at Rim 1, segment 2. The station has only one room of water tanks, and it’s kept elsewhere.",
+  ]
+  expect read_file(tab).all_with("class", "waiting").map(note => note.text)
+    == ["1 person waiting for a bed"]
 }
 
 test "a drawing that's saved just after a slider has moved has its residents" {
