@@ -1,14 +1,14 @@
 // Keeps rooms in a plan that already has them in their places, so that no other room has to move.
 import ./assignment { Assignment }
-import ./deck { Deck, Place, are_built_alike, has_same_segments }
+import ./deck { Deck, Place, have_same_shapes_and_keeps, have_same_segment_counts }
 import ./design { beds_in_a_bedroom }
 import ./parts { Part }
 
 // Gives none if a room that's kept on `kept_decks` isn't in that place in the plan.
 pub fn with_rooms_kept(plan: Assignment, kept_decks: [Deck]) -> Assignment? {
   proved require plan.decks.size == kept_decks.size
-  proved require every at, deck in plan.decks { deck.has_shape_of(kept_decks[at]) }
-  claim if result is some(kept) { are_built_alike(kept.decks, kept_decks) }
+  proved require every at, deck in plan.decks { deck.has_same_shape(kept_decks[at]) }
+  claim if result is some(kept) { have_same_shapes_and_keeps(kept.decks, kept_decks) }
   claim if result is some(kept) {
     kept.beds() == plan.beds() and every part: Part { kept.rooms_of(part) == plan.rooms_of(part) }
   }
@@ -27,8 +27,8 @@ pub fn with_rooms_kept(plan: Assignment, kept_decks: [Deck]) -> Assignment? {
 
 // Kept bedrooms are the first, so one that isn't kept takes the turn of being part empty.
 fn fill_kept_bedrooms(edit plan: Assignment, kept_decks: [Deck]) {
-  proved require has_same_segments(plan.decks, kept_decks)
-  claim plan.has_same_rooms_as(old plan)
+  proved require have_same_segment_counts(plan.decks, kept_decks)
+  claim plan.is_rearranged_across_decks(old plan)
   claim never panics
 
   var part_empty: Place? = none, unkept: Place? = none

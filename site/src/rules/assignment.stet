@@ -1,8 +1,8 @@
 // Decides which deck each room goes on.
 import ./balance { arrange }
 import ./bumps { bumped, find_bumps, part_at }
-import ./deck { Deck, Place, are_built_alike, has_same_segments, keep_nothing }
-import ./design { Room }
+import ./deck { Deck, Place, have_same_shapes_and_keeps, have_same_segment_counts, keep_nothing }
+import ./design { Design, Room }
 import ./parts { Part }
 
 pub data Assignment { decks: List<Deck>, left_out: List<Room> = [] }
@@ -26,8 +26,16 @@ pub spec fn Assignment.wastes_no_space(self) -> Bool {
   }
 }
 
-pub spec fn Assignment.has_same_rooms_as(self, earlier: Assignment) -> Bool {
-  are_built_alike(@decks, earlier.decks)
+// Each room and bed that the design calls for is on a deck, or is left out for want of space.
+pub spec fn Assignment.accounts_for_every_room(self, design: Design) -> Bool {
+  @wastes_no_space()
+    and @beds() == (if design.parts.has(:bedrooms) { design.population } else { 0 })
+    and every part: Part { @rooms_of(part) == design.rooms_needed(part) }
+}
+
+// The rooms that aren't kept may have changed their decks, but none has joined or left the station.
+pub spec fn Assignment.is_rearranged_across_decks(self, earlier: Assignment) -> Bool {
+  have_same_shapes_and_keeps(@decks, earlier.decks)
     and @left_out == earlier.left_out
     and @beds() == earlier.beds()
     and (every part: Part { @rooms_of(part) == earlier.rooms_of(part) })
@@ -37,7 +45,7 @@ pub spec fn Assignment.has_same_rooms_as(self, earlier: Assignment) -> Bool {
 // Finds a deck for one more room, or leaves it out. Rooms that came earlier may be moved for it,
 // but they keep a place on board.
 pub fn Assignment.add(edit self, room: Room, layout: Layout = :even) {
-  claim are_built_alike(@decks, old @decks)
+  claim have_same_shapes_and_keeps(@decks, old @decks)
   claim @beds() == old @beds() + room.beds
   claim every part: Part {
     @rooms_of(part) == old @rooms_of(part) + room.counts_as(part)
@@ -80,8 +88,8 @@ pub fn Assignment.add(edit self, room: Room, layout: Layout = :even) {
 
 // Puts a room where `model` has one of its part, or wherever it will go if those are all taken.
 pub fn Assignment.add_as_in(edit self, model: [Deck], room: Room) {
-  proved require has_same_segments(model, @decks)
-  claim are_built_alike(@decks, old @decks)
+  proved require have_same_segment_counts(model, @decks)
+  claim have_same_shapes_and_keeps(@decks, old @decks)
   claim @beds() == old @beds() + room.beds
   claim every part: Part {
     @rooms_of(part) == old @rooms_of(part) + room.counts_as(part)
@@ -98,7 +106,7 @@ pub fn Assignment.add_as_in(edit self, model: [Deck], room: Room) {
 }
 
 fn vacancy_as_in(model: [Deck], decks: [Deck], part: Part) -> Place? {
-  proved require has_same_segments(model, decks)
+  proved require have_same_segment_counts(model, decks)
   claim if result is some(place) {
     place.is_in(decks)
       and decks[place.deck].segments[place.slot] is none
@@ -135,7 +143,7 @@ fn Assignment.can_refill(self, place: Place, segment: Room?) -> Bool {
 
 pub fn Assignment.trade(edit self, one: Place, other: Place) {
   proved require @can_trade(one, other)
-  claim @has_same_rooms_as(old self)
+  claim @is_rearranged_across_decks(old self)
 
   (first, second) = (@decks[one.deck].segments[one.slot], @decks[other.deck].segments[other.slot])
   @decks[one.deck].refill(one.slot, second)
@@ -144,10 +152,7 @@ pub fn Assignment.trade(edit self, one: Place, other: Place) {
 
 pub fn Assignment.balance(edit self, seed: Int) {
   proved require not @decks.is_empty() and keep_nothing(@decks)
-  claim are_built_alike(@decks, old @decks) and @left_out == old @left_out
-  claim @beds() == old @beds()
-  claim every part: Part { @rooms_of(part) == old @rooms_of(part) }
-  claim if old @wastes_no_space() { @wastes_no_space() }
+  claim @is_rearranged_across_decks(old self)
 
   arrange(edit @decks, seed)
 }

@@ -1,7 +1,7 @@
 // Arranges each deck's rooms round the wheel so that it turns without a wobble. No room changes
 // its deck here, so this can't break a rule about gravity.
 import random
-import ./deck { Deck, Place, hold_same_rooms, keep_nothing }
+import ./deck { Deck, Place, are_rearranged_within_decks, keep_nothing }
 import ./design { Room }
 import ./spacing { even_slots, has_clump }
 import ./vector { Vector }
@@ -19,7 +19,7 @@ const clump_tonnes = 5.0
 // keeps the best of a few.
 pub fn arrange(edit decks: List<Deck>, seed: Int) {
   proved require not decks.is_empty() and keep_nothing(decks)
-  claim hold_same_rooms(decks, old decks)
+  claim are_rearranged_within_decks(decks, old decks)
   claim never panics
 
   var rng = random.new(seed)
@@ -38,7 +38,7 @@ fn fault(decks: [Deck]) -> F64 {
 
 fn spread_and_trim(edit decks: List<Deck>, edit rng: random.Rng) {
   proved require not decks.is_empty() and keep_nothing(decks)
-  claim hold_same_rooms(decks, old decks)
+  claim are_rearranged_within_decks(decks, old decks)
   claim never panics
 
   slots = even_slots(decks, edit rng)

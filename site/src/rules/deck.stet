@@ -70,29 +70,12 @@ pub fn keep_nothing(decks: [Deck]) -> Bool {
 
 pub fn Deck.has_space_for(self, part: Part) -> Bool { part.allows(@gravity) and @vacancies() > 0 }
 
-pub spec fn Deck.has_shape_of(self, other: Deck) -> Bool {
-  @radius == other.radius and @gravity == other.gravity and @segments.size == other.segments.size
-}
-
-pub spec fn Deck.is_built_like(self, other: Deck) -> Bool {
-  @has_shape_of(other) and @kept == other.kept
-}
-
-pub spec fn are_built_alike(decks: [Deck], others: [Deck]) -> Bool {
-  decks.size == others.size and every at, deck in decks { deck.is_built_like(others[at]) }
-}
-
-pub spec fn has_same_segments(decks: [Deck], others: [Deck]) -> Bool {
-  decks.size == others.size
-    and every at, deck in decks { deck.segments.size == others[at].segments.size }
-}
-
 // Puts a room in the place of another, and returns that one.
 pub fn Deck.exchange(edit self, slot: Int, room: Room) -> Room {
   proved require room.part.allows(@gravity)
   proved require 0 <= slot < @segments.size and @segments[slot] is not none
   proved require @kept[slot] is none
-  claim @is_built_like(old self) and @vacancies() == old @vacancies()
+  claim @has_same_shape_and_keeps(old self) and @vacancies() == old @vacancies()
   claim result == (old @segments)[slot]
   claim every other, segment in @segments { other == slot or segment == (old @segments)[other] }
   claim @beds() + result.beds == old @beds() + room.beds
@@ -113,7 +96,7 @@ pub fn Deck.refill(edit self, slot: Int, segment: Room?) {
 // Puts a room in the first vacant segment.
 pub fn Deck.add(edit self, room: Room) {
   proved require @has_space_for(room.part)
-  claim @is_built_like(old self)
+  claim @has_same_shape_and_keeps(old self)
   claim @beds() == old @beds() + room.beds
   claim every part: Part {
     @rooms_of(part) == old @rooms_of(part) + room.counts_as(part)
@@ -136,7 +119,7 @@ pub fn Deck.keep_as_on(edit self, other: Deck) -> Bool {
   proved require @segments.size == other.segments.size
   claim result == every slot, part in other.kept { part is none or @segments[slot]?.part == part }
   claim if result { @kept == other.kept }
-  claim @segments == old @segments and @has_shape_of(old self)
+  claim @segments == old @segments and @has_same_shape(old self)
 
   for slot, part in other.kept {
     if part is not none and @segments[slot]?.part != part { return false }
@@ -146,21 +129,10 @@ pub fn Deck.keep_as_on(edit self, other: Deck) -> Bool {
   true
 }
 
-pub spec fn Deck.holds_same_as(self, other: Deck) -> Bool {
-  @is_built_like(other)
-    and @vacancies() == other.vacancies()
-    and @beds() == other.beds()
-    and every part: Part { @rooms_of(part) == other.rooms_of(part) }
-}
-
-pub spec fn hold_same_rooms(decks: [Deck], others: [Deck]) -> Bool {
-  decks.size == others.size and every at, deck in decks { deck.holds_same_as(others[at]) }
-}
-
 pub fn Deck.swap(edit self, slot: Int, other_slot: Int) {
   proved require 0 <= slot < @segments.size and 0 <= other_slot < @segments.size
   proved require @kept[slot] is none and @kept[other_slot] is none
-  claim @holds_same_as(old self)
+  claim @is_rearranged_within_deck(old self)
 
   @segments.swap(slot, other_slot)
 }
@@ -168,10 +140,45 @@ pub fn Deck.swap(edit self, slot: Int, other_slot: Int) {
 // Reorders the segments' contents by their keys, of which there's one for each segment.
 pub fn Deck.sort_by(edit self, keys: [Int]) {
   proved require keys.size == @segments.size and every part in @kept { part is none }
-  claim @holds_same_as(old self)
+  claim @is_rearranged_within_deck(old self)
 
   var keyed = List.filled_by(@segments.size, slot => (keys[slot], @segments[slot]))
   prove keyed.map(pair => pair.1) == @segments
   keyed.sort_by(pair => pair.0)
   @segments = keyed.map(pair => pair.1)
+}
+
+// The claims compare decks in four ways. Each says all that the one before it does, and more.
+
+pub spec fn have_same_segment_counts(decks: [Deck], others: [Deck]) -> Bool {
+  decks.size == others.size
+    and every at, deck in decks { deck.segments.size == others[at].segments.size }
+}
+
+// The rooms may differ in any way.
+pub spec fn Deck.has_same_shape(self, other: Deck) -> Bool {
+  @radius == other.radius and @gravity == other.gravity and @segments.size == other.segments.size
+}
+
+// The same parts are kept in the same segments, and the other rooms may differ.
+pub spec fn Deck.has_same_shape_and_keeps(self, other: Deck) -> Bool {
+  @has_same_shape(other) and @kept == other.kept
+}
+
+pub spec fn have_same_shapes_and_keeps(decks: [Deck], others: [Deck]) -> Bool {
+  decks.size == others.size
+    and every at, deck in decks { deck.has_same_shape_and_keeps(others[at]) }
+}
+
+// The rooms that aren't kept may have changed their segments, but none has joined or left the deck.
+pub spec fn Deck.is_rearranged_within_deck(self, earlier: Deck) -> Bool {
+  @has_same_shape_and_keeps(earlier)
+    and @vacancies() == earlier.vacancies()
+    and @beds() == earlier.beds()
+    and every part: Part { @rooms_of(part) == earlier.rooms_of(part) }
+}
+
+pub spec fn are_rearranged_within_decks(decks: [Deck], earlier: [Deck]) -> Bool {
+  decks.size == earlier.size
+    and every at, deck in decks { deck.is_rearranged_within_deck(earlier[at]) }
 }

@@ -1,5 +1,5 @@
 // Gives the kept rooms their floor, before any other room has a turn.
-import ./deck { Deck, are_built_alike, segment_count }
+import ./deck { Deck, have_same_shapes_and_keeps, segment_count }
 import ./design { Design, Room }
 import ./gravity { gravity_at }
 import ./hull { Level, Site }
@@ -141,7 +141,7 @@ pub spec fn are_kept_as_asked(design: Design, levels: [Level], decks: [Deck]) ->
 }
 
 pub proof fn stay_kept_as_asked(design: Design, levels: [Level], before: [Deck], after: [Deck]) {
-  require are_kept_as_asked(design, levels, before) and are_built_alike(after, before)
+  require are_kept_as_asked(design, levels, before) and have_same_shapes_and_keeps(after, before)
   claim are_kept_as_asked(design, levels, after)
 }
 

@@ -2,7 +2,7 @@
 import ./as_grown { with_rooms_kept }
 import ./assignment { Assignment, Layout }
 import ./balance { counterweight }
-import ./deck { Deck, Place, are_built_alike, has_same_segments, keep_nothing }
+import ./deck { Deck, Place, have_same_shapes_and_keeps, have_same_segment_counts, keep_nothing }
 import ./design { Design, Room }
 import ./gravity { gravity_at }
 import ./hull { Level, Site }
@@ -71,7 +71,7 @@ pub fn grow(design: Design) -> Station {
   is_planned_round_all = as_grown is none
   plan = as_grown else plan_round_kept(rest, kept_decks, model.decks, design.seed)
 
-  prove has_the_rooms_of(plan, design)
+  prove plan.accounts_for_every_room(design)
   proof stay_kept_as_asked(design, levels, kept_decks, plan.decks)
   Assignment { decks, left_out } = take plan
   unhoused = if design.parts.has(:bedrooms) {
@@ -85,7 +85,7 @@ pub fn grow(design: Design) -> Station {
 
 // Plans as if nothing were kept.
 fn plan_freely(design: Design) -> Assignment {
-  claim has_the_decks_of(result.decks, design) and has_the_rooms_of(result, design)
+  claim are_the_decks_for(result.decks, design) and result.accounts_for_every_room(design)
   claim never panics
 
   (rooms, seed) = (design.wish_list(), design.seed)
@@ -108,8 +108,8 @@ fn plan_freely(design: Design) -> Assignment {
 }
 
 fn plan_round_chosen(design: Design, model: Assignment) -> Assignment {
-  proved require has_the_decks_of(model.decks, design) and has_the_rooms_of(model, design)
-  claim has_the_decks_of(result.decks, design) and has_the_rooms_of(result, design)
+  proved require are_the_decks_for(model.decks, design) and model.accounts_for_every_room(design)
+  claim are_the_decks_for(result.decks, design) and result.accounts_for_every_room(design)
   claim never panics
 
   Groundwork { decks, rest, .. } = lay_groundwork(design)
@@ -119,7 +119,7 @@ fn plan_round_chosen(design: Design, model: Assignment) -> Assignment {
 // The rooms stay as near as they can to `model`, which is where they'd be with nothing kept. So
 // keeping one room doesn't shuffle all the others.
 fn plan_round_kept(rooms: [Room], kept_decks: List<Deck>, model: [Deck], seed: Int) -> Assignment {
-  proved require not kept_decks.is_empty() and has_same_segments(model, kept_decks)
+  proved require not kept_decks.is_empty() and have_same_segment_counts(model, kept_decks)
   claim adds_up(result, kept_decks, rooms)
   claim never panics
 
@@ -155,7 +155,7 @@ fn lay_out(rooms: [Room], empty_decks: List<Deck>, layout: Layout, seed: Int) ->
 // Every bed and room that was on `decks` or among `rooms` is on a deck of the plan, or has been
 // left out for want of space.
 spec fn adds_up(plan: Assignment, decks: [Deck], rooms: [Room]) -> Bool {
-  are_built_alike(plan.decks, decks)
+  have_same_shapes_and_keeps(plan.decks, decks)
     and plan.wastes_no_space()
     and plan.beds() == decks.sum(deck => deck.beds()) + rooms.sum(room => room.beds)
     and every part: Part {
@@ -164,15 +164,9 @@ spec fn adds_up(plan: Assignment, decks: [Deck], rooms: [Room]) -> Bool {
     }
 }
 
-spec fn has_the_decks_of(decks: [Deck], design: Design) -> Bool {
+spec fn are_the_decks_for(decks: [Deck], design: Design) -> Bool {
   levels = hull.levels(design.radius)
   decks.size == levels.size and every at, deck in decks { is_at(deck, levels[at], design) }
-}
-
-spec fn has_the_rooms_of(plan: Assignment, design: Design) -> Bool {
-  plan.wastes_no_space()
-    and plan.beds() == (if design.parts.has(:bedrooms) { design.population } else { 0 })
-    and every part: Part { plan.rooms_of(part) == design.rooms_needed(part) }
 }
 
 pub fn Station.has(self, place: Place) -> Bool {

@@ -17,7 +17,7 @@ const hopeless_tonnes = 1000.0
 // again.
 pub fn trade_for_balance(edit plan: Assignment, goal: F64, seed: Int) {
   proved require not plan.decks.is_empty()
-  claim plan.has_same_rooms_as(old plan)
+  claim plan.is_rearranged_across_decks(old plan)
   claim never panics
 
   var rng = random.new(seed)
@@ -33,11 +33,11 @@ pub fn trade_for_balance(edit plan: Assignment, goal: F64, seed: Int) {
 
 fn shake(edit plan: Assignment, edit rng: random.Rng) {
   proved require not plan.decks.is_empty()
-  claim plan.has_same_rooms_as(old plan)
+  claim plan.is_rearranged_across_decks(old plan)
   claim never panics
 
   for _ in 0..trades_in_a_shake {
-    invariant plan.has_same_rooms_as(old plan)
+    invariant plan.is_rearranged_across_decks(old plan)
 
     loads = movable_loads(plan)
     one = rng.choice(loads.filter(load => load.tonnes > 0.0)) else return
@@ -48,7 +48,7 @@ fn shake(edit plan: Assignment, edit rng: random.Rng) {
 
 fn trade_while_it_helps(edit plan: Assignment) {
   proved require not plan.decks.is_empty()
-  claim plan.has_same_rooms_as(old plan)
+  claim plan.is_rearranged_across_decks(old plan)
   claim never panics
 
   for _ in 0..most_trades {
