@@ -1,7 +1,7 @@
 // The design that's being worked on, and the station that grows from it.
 import router
 import ./link
-import ./rules/choices { with_room_kept }
+import ./rules/choices { design_after_keeping }
 import ./rules/deck { Place }
 import ./rules/design { Count, Design, Population, Radius }
 import ./rules/gravity { Spin }
@@ -43,7 +43,7 @@ pub fn clear_count(part: Comfort) { adopt(@wanted.with_count(part, none)) }
 
 // Returns false if the part has no room left to keep.
 pub fn keep(place: Place, part: Part) -> Bool {
-  adopt(with_room_kept(@grown, place, part) else return false)
+  adopt(design_after_keeping(@grown, place, part) else return false)
   true
 }
 

@@ -26,6 +26,18 @@ pub spec fn Assignment.wastes_no_space(self) -> Bool {
   }
 }
 
+// Every bed and room that was on `decks` or among `rooms` is on a deck of the plan, or has been
+// left out for want of space.
+pub spec fn adds_up(plan: Assignment, decks: [Deck], rooms: [Room]) -> Bool {
+  have_same_shapes_and_keeps(plan.decks, decks)
+    and plan.wastes_no_space()
+    and plan.beds() == decks.sum(deck => deck.beds()) + rooms.sum(room => room.beds)
+    and every part: Part {
+      plan.rooms_of(part)
+        == decks.sum(deck => deck.rooms_of(part)) + rooms.count(room => room.part == part)
+    }
+}
+
 // Each room and bed that the design calls for is on a deck, or is left out for want of space.
 pub spec fn Assignment.accounts_for_every_room(self, design: Design) -> Bool {
   @wastes_no_space()
@@ -86,9 +98,9 @@ pub fn Assignment.add(edit self, room: Room, layout: Layout = :even) {
   }
 }
 
-// Puts a room where `model` has one of its part, or wherever it will go if those are all taken.
-pub fn Assignment.add_as_in(edit self, model: [Deck], room: Room) {
-  proved require have_same_segment_counts(model, @decks)
+// Puts a room where `guide` has one of its part, or wherever it will go if those are all taken.
+pub fn Assignment.add_as_in(edit self, guide: [Deck], room: Room) {
+  proved require have_same_segment_counts(guide, @decks)
   claim have_same_shapes_and_keeps(@decks, old @decks)
   claim @beds() == old @beds() + room.beds
   claim every part: Part {
@@ -98,15 +110,15 @@ pub fn Assignment.add_as_in(edit self, model: [Deck], room: Room) {
   claim if old @wastes_no_space() { @wastes_no_space() }
   claim @left_out == old @left_out or @left_out == old @left_out + [room]
 
-  if vacancy_as_in(model, @decks, room.part) is some(place) {
+  if vacancy_as_in(guide, @decks, room.part) is some(place) {
     @decks[place.deck].refill(place.slot, room)
   } else {
     @add(room)
   }
 }
 
-fn vacancy_as_in(model: [Deck], decks: [Deck], part: Part) -> Place? {
-  proved require have_same_segment_counts(model, decks)
+fn vacancy_as_in(guide: [Deck], decks: [Deck], part: Part) -> Place? {
+  proved require have_same_segment_counts(guide, decks)
   claim if result is some(place) {
     place.is_in(decks)
       and decks[place.deck].segments[place.slot] is none
@@ -116,7 +128,7 @@ fn vacancy_as_in(model: [Deck], decks: [Deck], part: Part) -> Place? {
   for index, deck in decks {
     if not part.allows(deck.gravity) { continue }
     for slot, segment in deck.segments {
-      if segment is none and model[index].segments[slot]?.part == part {
+      if segment is none and guide[index].segments[slot]?.part == part {
         return Place { deck: index, slot }
       }
     }

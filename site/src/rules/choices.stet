@@ -2,6 +2,7 @@
 import ./deck { Place }
 import ./design { Design }
 import ./parts { Part }
+import ./planner { keep_where_it_stands }
 import ./station { Station }
 
 pub fn choices_at(station: Station, place: Place) -> List<Part> {
@@ -10,13 +11,10 @@ pub fn choices_at(station: Station, place: Place) -> List<Part> {
 
 // Gives the design with a room kept there, or none if the part's rooms are all kept elsewhere. A
 // room that waits isn't one of those, since the station is planned without it.
-pub fn with_room_kept(station: Station, place: Place, part: Part) -> Design? {
+pub fn design_after_keeping(station: Station, place: Place, part: Part) -> Design? {
   (deck, site, design) = (station.decks[place.deck], station.site_of(place), station.design)
   if deck.kept[place.slot] == part { return design }
   if station.rooms_kept(part) == design.rooms_needed(part) { return none }
   if deck.segments[place.slot]?.part != part { return design.with_kept(site, part) }
-
-  // Nothing moves so long as the plan goes round the same rooms as it does now.
-  settled = if station.is_planned_round_all { design.with_all_as_chosen() } else { design }
-  settled.with_kept(site, part, is_as_grown: true)
+  keep_where_it_stands(design, station.anchors, site, part)
 }

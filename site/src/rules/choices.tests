@@ -17,7 +17,7 @@ test "a choice is either put in its place with no other kept room waiting for it
   place = Place { deck, slot: rng.below(before.decks[deck].segments.size) }
   part = rng.choice(choices_at(before, place)) else return
 
-  if with_room_kept(before, place, part) is some(design) {
+  if design_after_keeping(before, place, part) is some(design) {
     after = grow(design)
     expect after.decks[deck].segments[place.slot]?.part == part
     was_kept = before.design.kept.get(before.site_of(place))
@@ -59,7 +59,7 @@ fn released(design: Design, site: Site) -> Design {
 // Keeps the room that's there, and checks that neither this nor releasing it again moves anything.
 fn keep_in_place(before: Station, place: Place) -> Station {
   room = before.decks[place.deck].segments[place.slot] else panic("that's a room's place")
-  after = open_link_to(with_room_kept(before, place, room.part) else panic("it was refused"))
+  after = open_link_to(design_after_keeping(before, place, room.part) else panic("it was refused"))
   expect after.decks[place.deck].kept[place.slot] == room.part
   expect_unmoved(after, before)
   if room.beds == 0 or room.beds == 16 {
@@ -102,7 +102,7 @@ fn some_change(station: Station, edit rng: random.Rng) -> Design {
     else => {
       place = Place { deck: rng.below(station.decks.size), slot: rng.below(8) }
       part = rng.choice(choices_at(station, place)) else return design
-      design = with_room_kept(station, place, part) else return design
+      design = design_after_keeping(station, place, part) else return design
     }
   }
 
@@ -158,6 +158,6 @@ test "nor do ten keeps each, after a Regrow, a choice and a change of population
 fn with_an_orchard_on_rim_2(station: Station) -> Design {
   orchards = station.places_of([:orchards])
   place = unkept_rooms(station).first_where(place => place.deck == 1 and not orchards.has(place))
-  with_room_kept(station, place else panic("Rim 2 has other rooms"), :orchards)
+  design_after_keeping(station, place else panic("Rim 2 has other rooms"), :orchards)
     else panic("there's an orchard to spare")
 }

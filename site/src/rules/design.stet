@@ -71,19 +71,6 @@ spec fn Design.differs_only_at(self, site: Site, other: Design) -> Bool {
   }
 }
 
-pub fn Design.with_all_as_chosen(self) -> Design {
-  claim identical(result, Design { ..self, kept: result.kept })
-  claim every site: Site {
-    result.kept.get(site)?.part == @kept.get(site)?.part
-      and result.kept.get(site)?.name == @kept.get(site)?.name
-  }
-
-  var design = copy self
-  for _, edit room in design.kept { room.is_as_grown = false }
-
-  design
-}
-
 pub fn Design.with_all_released(self) -> Design { Design { ..self, kept: Map() } }
 
 // Lists the rooms that are kept, waiting or not, from the rim inward.

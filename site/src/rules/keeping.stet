@@ -8,21 +8,23 @@ import ./parts { Part }
 // The decks have only the kept rooms on them, and `rest` is what's left of the wish list.
 pub data Groundwork { levels: List<Level>, decks: List<Deck>, rest: List<Room> }
 
+// It has the design's decks, and each room and bed that's called for is on them or is still to
+// come.
+pub spec fn Groundwork.is_for(self, design: Design) -> Bool {
+  are_the_decks_for(@decks, design)
+    and @decks.sum(deck => deck.beds()) + @rest.sum(room => room.beds)
+      == (if design.parts.has(:bedrooms) { design.population } else { 0 })
+    and every part: Part {
+      @decks.sum(deck => deck.rooms_of(part)) + @rest.count(room => room.part == part)
+        == design.rooms_needed(part)
+    }
+}
+
 // Each kept room is the first of its part that's still on the wish list. So if a part runs out of
 // rooms, those that stay are the ones that are reached first, from the rim inward.
 pub fn lay_groundwork(design: Design) -> Groundwork {
-  claim result.levels == hull.levels(design.radius) and result.decks.size == result.levels.size
-  claim every at, deck in result.decks { is_at(deck, result.levels[at], design) }
+  claim result.levels == hull.levels(design.radius) and result.is_for(design)
   claim are_kept_as_asked(design, result.levels, result.decks)
-
-  // No bed or room is gained or lost, and the decks have only kept rooms.
-  claim result.decks.sum(deck => deck.beds()) + result.rest.sum(room => room.beds)
-    == if design.parts.has(:bedrooms) { design.population } else { 0 }
-  claim every part: Part {
-    result.decks.sum(deck => deck.rooms_of(part)) + result.rest.count(room => room.part == part)
-      == design.rooms_needed(part)
-  }
-
   claim never panics
 
   levels = hull.levels(design.radius)
@@ -113,6 +115,11 @@ pub spec fn is_at(deck: Deck, level: Level, design: Design) -> Bool {
     and deck.gravity == gravity_at(level.radius, design.spin)
 }
 
+pub spec fn are_the_decks_for(decks: [Deck], design: Design) -> Bool {
+  levels = hull.levels(design.radius)
+  decks.size == levels.size and every at, deck in decks { is_at(deck, levels[at], design) }
+}
+
 spec fn asked_for(design: Design, level: Level, slot: Size) -> Part? {
   design.kept.get(level.site(slot))?.part
 }
@@ -143,17 +150,6 @@ pub spec fn are_kept_as_asked(design: Design, levels: [Level], decks: [Deck]) ->
 pub proof fn stay_kept_as_asked(design: Design, levels: [Level], before: [Deck], after: [Deck]) {
   require are_kept_as_asked(design, levels, before) and have_same_shapes_and_keeps(after, before)
   claim are_kept_as_asked(design, levels, after)
-}
-
-// The design with only those kept rooms that were chosen for their segments, and don't wait.
-pub fn Groundwork.chosen_in(self, design: Design) -> Design {
-  claim identical(result, Design { ..design, kept: result.kept })
-
-  staying = Set.of(@sites())
-  Design {
-    ..design,
-    kept: design.kept.filter((site, room) => staying.has(site) and not room.is_as_grown),
-  }
 }
 
 // Where the kept rooms that don't wait are.

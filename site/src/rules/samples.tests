@@ -1,6 +1,6 @@
 // Designs with kept rooms, for tests. A generated Design seldom keeps a room that can stay.
 import random
-import ./choices { with_room_kept }
+import ./choices { design_after_keeping }
 import ./deck { segment_count }
 import ./design { Design, Kept }
 import ./gravity { gravity_at }
@@ -34,7 +34,8 @@ pub fn sample_design(seed: u16) -> Design {
     station = grow(design)
     place = rng.choice(station.places_of(Part.all)) else break
     room = station.decks[place.deck].segments[place.slot] else panic("that's a room's place")
-    design = with_room_kept(station, place, room.part) else panic("a room can be kept where it is")
+    design =
+      design_after_keeping(station, place, room.part) else panic("a room can be kept where it is")
   }
 
   if rng.chance(0.3) { design.seed = design.seed +% 1 }
