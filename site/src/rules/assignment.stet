@@ -1,7 +1,8 @@
 // Decides which deck each room goes on.
-import ./balance { arrange }
 import ./bumps { bumped, find_bumps, part_at }
-import ./deck { Deck, Place, have_same_shapes_and_keeps, have_same_segment_counts, keep_nothing }
+import ./deck {
+  Deck, Place, have_same_shapes_and_keeps, have_same_segment_counts, are_rearranged_within_decks,
+}
 import ./design { Design, Room }
 import ./parts { Part }
 
@@ -156,17 +157,16 @@ fn Assignment.can_refill(self, place: Place, segment: Room?) -> Bool {
 pub fn Assignment.trade(edit self, one: Place, other: Place) {
   proved require @can_trade(one, other)
   claim @is_rearranged_across_decks(old self)
+  claim if one.deck == other.deck { are_rearranged_within_decks(@decks, old @decks) }
 
   (first, second) = (@decks[one.deck].segments[one.slot], @decks[other.deck].segments[other.slot])
   @decks[one.deck].refill(one.slot, second)
   @decks[other.deck].refill(other.slot, first)
-}
 
-pub fn Assignment.balance(edit self, seed: Int) {
-  proved require not @decks.is_empty() and keep_nothing(@decks)
-  claim @is_rearranged_across_decks(old self)
-
-  arrange(edit @decks, seed)
+  // Without this step, the second claim takes a long search.
+  prove if one.deck == other.deck {
+    @decks[one.deck].is_rearranged_within_deck((old @decks)[one.deck])
+  }
 }
 
 // Of the decks that have space for `part`, finds the one that the layout favors.

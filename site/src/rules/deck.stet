@@ -129,14 +129,6 @@ pub fn Deck.keep_as_on(edit self, other: Deck) -> Bool {
   true
 }
 
-pub fn Deck.swap(edit self, slot: Int, other_slot: Int) {
-  proved require 0 <= slot < @segments.size and 0 <= other_slot < @segments.size
-  proved require @kept[slot] is none and @kept[other_slot] is none
-  claim @is_rearranged_within_deck(old self)
-
-  @segments.swap(slot, other_slot)
-}
-
 // Reorders the segments' contents by their keys, of which there's one for each segment.
 pub fn Deck.sort_by(edit self, keys: [Int]) {
   proved require keys.size == @segments.size and every part in @kept { part is none }

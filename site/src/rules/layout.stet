@@ -6,6 +6,7 @@ import ./design { Design, Room }
 import ./hull
 import ./keeping { are_the_decks_for }
 import ./parts { Part }
+import ./search { improve_balance }
 
 // A wheel that's further off balance than this is laid out again.
 const second_layout_tonnes = 5.0
@@ -45,6 +46,6 @@ fn lay_out(rooms: [Room], empty_decks: List<Deck>, layout: Layout, seed: Int) ->
     plan.add(next, layout: layout)
   }
 
-  plan.balance(seed)
+  improve_balance(edit plan, :within_decks, seed)
   plan
 }

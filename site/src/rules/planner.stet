@@ -5,7 +5,7 @@
 // balance another way, so a room that's kept where it stands isn't made one. That's why keeping it
 // moves nothing.
 import ./assignment { Assignment, adds_up }
-import ./balance { counterweight }
+import ./balance { needs_rebalancing }
 import ./deck { Deck, Place, have_same_segment_counts, have_same_shapes_and_keeps, keep_nothing }
 import ./design { Design, beds_in_a_bedroom }
 import ./hull { Level, Site }
@@ -14,7 +14,7 @@ import ./keeping {
 }
 import ./layout { layout_with_nothing_kept }
 import ./parts { Part }
-import ./trades { trade_for_balance }
+import ./search { improve_balance }
 
 // The anchors are just the rooms that were chosen for their segments, so long as that leaves those
 // that were kept as they grew in their places. After a Regrow, say, they all have to be anchors.
@@ -78,12 +78,6 @@ fn with_all_as_chosen(design: Design) -> Design {
   chosen
 }
 
-// Rooms are only traded about if the wheel is further off than this, where it would wobble.
-const wobble_tonnes = 10.0
-
-// The trading is tried again while the wheel is further off than this.
-const trading_goal_tonnes = 5.0
-
 // The anchors are the rooms on the groundwork's decks. The rest stay as near as they can to where
 // they'd be if nothing were kept, so that choosing one room doesn't shuffle all the others.
 fn plan_round(anchors: Groundwork, if_nothing_kept: Assignment, design: Design) -> Assignment {
@@ -103,9 +97,7 @@ fn plan_round(anchors: Groundwork, if_nothing_kept: Assignment, design: Design) 
     plan.add_as_in(if_nothing_kept.decks, next)
   }
 
-  if counterweight(plan.decks) > wobble_tonnes {
-    trade_for_balance(edit plan, trading_goal_tonnes, design.seed)
-  }
+  if needs_rebalancing(plan.decks) { improve_balance(edit plan, :across_decks, design.seed) }
 
   plan
 }

@@ -1,8 +1,8 @@
-// Designs with kept rooms, for tests. A generated Design seldom keeps a room that can stay.
+// Decks and designs for tests. A generated Design seldom keeps a room that can stay.
 import random
 import ./choices { design_after_keeping }
-import ./deck { segment_count }
-import ./design { Design, Kept }
+import ./deck { Deck, segment_count }
+import ./design { Design, Kept, Room }
 import ./gravity { gravity_at }
 import ./hull { DeckName, Site, levels }
 import ./names { Name }
@@ -13,6 +13,15 @@ pub fn keeping(take design: Design, part: Part, deck: DeckName, segments: [Int])
   for segment in segments { design.kept[Site { deck, segment }] = Kept { part } }
 
   design
+}
+
+pub fn hub_with(parts: [Part]) -> List<Deck> {
+  var hub = Deck(21, 33)
+  for part in parts {
+    if hub.has_space_for(part) { hub.add(Room { part }) }
+  }
+
+  [hub]
 }
 
 const sample_names: List<Name> = [

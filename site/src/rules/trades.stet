@@ -1,64 +1,47 @@
-// Balances a wheel round its kept rooms. Any two segments that aren't kept may trade
-// what's in them, even across decks, and even if that bunches heavy rooms.
-import random
+// Finds the two segments whose trading places would help a wheel's balance most, if any would.
 import ./assignment { Assignment }
-import ./balance { arms_of, close_enough, counterweight, moment, tonnes }
-import ./deck { Place }
+import ./balance { arms_of, moment, tonnes }
+import ./deck { Deck, Place }
 import ./vector { Vector }
 
-const most_trades = 600
-const most_retries = 30
-const trades_in_a_shake = 6
-
-// A wheel that's stuck by more than any one room weighs is past help, and is the slowest to retry.
-const hopeless_tonnes = 1000.0
-
-// The search can get stuck short of its `goal`, in tonnes, so this shakes the wheel and tries
-// again.
-pub fn trade_for_balance(edit plan: Assignment, goal: F64, seed: Int) {
-  proved require not plan.decks.is_empty()
-  claim plan.is_rearranged_across_decks(old plan)
-  claim never panics
-
-  var rng = random.new(seed)
-  trade_while_it_helps(edit plan)
-  for _ in 0..most_retries {
-    if not goal < counterweight(plan.decks) < hopeless_tonnes { break }
-    var rival = copy plan
-    shake(edit rival, edit rng)
-    trade_while_it_helps(edit rival)
-    if counterweight(rival.decks) < counterweight(plan.decks) { plan = rival }
+// Neighbors are tried first, since trading those does least harm to the even spacing.
+pub fn best_trade_within_decks(decks: [Deck]) -> (Place, Place)? {
+  for reach in [1, 3, decks[0].segments.size / 2] {
+    if best_trade_within_reach(decks, reach) is some(trade) { return trade }
   }
+
+  none
 }
 
-fn shake(edit plan: Assignment, edit rng: random.Rng) {
-  proved require not plan.decks.is_empty()
-  claim plan.is_rearranged_across_decks(old plan)
-  claim never panics
-
-  for _ in 0..trades_in_a_shake {
-    invariant plan.is_rearranged_across_decks(old plan)
-
-    loads = movable_loads(plan)
-    one = rng.choice(loads.filter(load => load.tonnes > 0.0)) else return
-    other = rng.choice(loads.filter(load => plan.can_trade(one.place, load.place))) else continue
-    plan.trade(one.place, other.place)
+// Tries the segments that are on one deck, and at most `reach` apart.
+fn best_trade_within_reach(decks: [Deck], reach: Size) -> (Place, Place)? {
+  claim if result is some((one, other)) {
+    one.is_in(decks) and other.is_in(decks) and one.deck == other.deck
   }
+
+  before = moment(decks)
+
+  // The margin keeps a rounding error from passing for an improvement.
+  var best: (Place, Place)? = none, least = before.length() - 0.001
+  for index, deck in decks {
+    arms = arms_of(deck)
+    for slot, segment in deck.segments {
+      for step in 1..=reach {
+        other_slot = (slot + step) % arms.size
+        moved = tonnes(segment) - tonnes(deck.segments[other_slot])
+        after = before.plus(arms[other_slot].minus(arms[slot]).times(moved)).length()
+        if after < least {
+          best = (Place { deck: index, slot }, Place { deck: index, slot: other_slot })
+          least = after
+        }
+      }
+    }
+  }
+
+  best
 }
 
-fn trade_while_it_helps(edit plan: Assignment) {
-  proved require not plan.decks.is_empty()
-  claim plan.is_rearranged_across_decks(old plan)
-  claim never panics
-
-  for _ in 0..most_trades {
-    if counterweight(plan.decks) <= close_enough { break }
-    (one, other) = best_trade(plan) else break
-    plan.trade(one, other)
-  }
-}
-
-fn best_trade(plan: Assignment) -> (Place, Place)? {
+pub fn best_trade_across_decks(plan: Assignment) -> (Place, Place)? {
   claim if result is some((one, other)) { plan.can_trade(one, other) }
 
   (before, loads) = (moment(plan.decks), movable_loads(plan))
@@ -81,9 +64,9 @@ fn best_trade(plan: Assignment) -> (Place, Place)? {
 }
 
 // A vacant segment is a load of no tonnes.
-type Load { place: Place, arm: Vector, tonnes: F64 }
+pub data Load { place: Place, arm: Vector, tonnes: F64 }
 
-fn movable_loads(plan: Assignment) -> List<Load> {
+pub fn movable_loads(plan: Assignment) -> List<Load> {
   var loads = List<Load>()
   for index, deck in plan.decks {
     for slot, arm in arms_of(deck) {
