@@ -1,4 +1,4 @@
-import test_tabs { BrowserTab, css, open_tab, role, wait }
+import test_tabs { BrowserTab, becomes_true, css, open_tab, role, wait }
 import ./link { design_from }
 import ./rules/design { Design }
 import ./rules/parts { Part }
@@ -36,6 +36,8 @@ pub fn part_at(tab: BrowserTab, deck: Int, segment: Int) -> Text {
   tab.attribute(segment_at(deck, segment), "data-part") else "vacant"
 }
 
+pub fn kept_list(tab: BrowserTab) -> List<Text> { tab.texts(css(".kept-rooms li")) }
+
 pub fn visit(tab: BrowserTab, deck: Int, segment: Int) {
   if tab.is_visible("Step outside") { tab.click("Step outside") }
   wait(1s)
@@ -53,4 +55,12 @@ pub fn name_it(tab: BrowserTab, name: Str) { enter(tab, "Name of the kept room",
 pub fn open_copied_link(tab: BrowserTab) -> BrowserTab {
   tab.click("Copy link")
   open_tab("/?{(tab.copied() else "").cut('?').1 else ""}", browser: "friend")
+}
+
+// Gives the text of the one file that's downloaded.
+pub fn save_drawing(tab: BrowserTab) -> Text {
+  earlier = tab.downloads().size
+  tab.click("Save drawing")
+  expect becomes_true(5s, () => tab.downloads().size == earlier + 1)
+  tab.downloads()[earlier].text()
 }

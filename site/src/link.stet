@@ -138,14 +138,5 @@ fn with_names(take kept: Map<Site, Kept>, text: Str) -> Map<Site, Kept> {
   kept
 }
 
-test "a design comes back from its address" (design: Design) {
-  address = "{address_of(design)}"
-  (sent, fragment) = address.cut('#')
-  pairs = sent[1..].split('&').list().map(pair => pair.cut('='))
-  found =
-    design_from(name => "{try (try pairs.first_where(pair => pair.0 == name)).1}", fragment else "")
-  expect found == Design { ..design, parts: Part.all.filter(part => design.parts.has(part)) }
-}
-
 expect design_from(_ => none, "") == Design {}
 expect design_from(_ => "99999", "99999") == Design {}

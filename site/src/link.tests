@@ -1,16 +1,19 @@
 import random
 import ./helpers { design_at }
 import ./rules/advice { remedies }
-import ./rules/gravity { gravity_at }
 import ./rules/names { Name }
-import ./rules/samples { sample_design, sample_of_chosen_rooms }
+import ./rules/samples { livable_spin, sample_design, sample_of_chosen_rooms }
 import ./rules/station { grow }
+
+test "a design comes back from its address" (design: Design) {
+  expect design_at("{address_of(design)}")
+    == Design { ..design, parts: Part.all.filter(part => design.parts.has(part)) }
+}
 
 // A link as the page wrote them before it had counts or kept rooms. Most have a spin to live at.
 fn old_link(edit rng: random.Rng) -> Text {
   radius = rng.between(50, 250)
-  livable = List.filled_by(61, at => at).partition_point(spin => gravity_at(radius, spin) < 90)
-  spin = if rng.chance(0.8) { livable } else { rng.between(0, 60) }
+  spin = if rng.chance(0.8) { livable_spin(radius) } else { rng.between(0, 60) }
   without = rng.sample(Part.all, [0, 0, 2, 12][rng.below(4)]).map(part => part.name).join("-")
   "?people={rng.between(1, 2000)}&radius={radius}&spin={spin}&without={without}&seed={rng.below(99)}"
 }

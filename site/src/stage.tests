@@ -1,5 +1,5 @@
 import test_tabs { BrowserTab, css, open_tab }
-import ./helpers { enter, keep_only, set_dials }
+import ./helpers { enter, keep_only, part_at, set_dials }
 
 with test_tabs
 
@@ -37,12 +37,7 @@ test "the gravity and weight views put the right figure on each segment" {
   expect tab.texts(css("[data-tints] text")) == ["40", "40", "200"]
 }
 
-fn rim_rooms(tab: BrowserTab) -> List<Text> {
-  List.filled_by(
-    30,
-    slot => tab.attribute(css("[data-deck='0'] [data-slot='{slot}']"), "data-part") else "vacant",
-  )
-}
+fn rim_rooms(tab: BrowserTab) -> List<Text> { List.filled_by(30, at => part_at(tab, 0, at + 1)) }
 
 test "regrowing arranges the same rooms differently" {
   tab = open_tab("/")

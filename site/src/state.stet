@@ -49,9 +49,7 @@ pub fn keep(place: Place, part: Part) -> Bool {
 
 pub fn set_name(site: Site, name: Name?) { adopt(@wanted.with_name(site, name)) }
 
-pub fn release(site: Site) {
-  adopt(Design { ..@wanted, kept: @wanted.kept.filter((other, _) => other != site) })
-}
+pub fn release(site: Site) { adopt(@wanted.with_released(site)) }
 
 pub fn release_all() { adopt(@wanted.with_all_released()) }
 

@@ -1,7 +1,7 @@
 // Nothing that's made in the page should be lost.
 import random
-import test_tabs { BrowserTab, becomes_true, css, open_tab, role, wait }
-import ./helpers { enter }
+import test_tabs { BrowserTab, css, open_tab, role, wait }
+import ./helpers { enter, part_at, save_drawing }
 import ./rules/parts { Part }
 
 with test_tabs
@@ -64,10 +64,7 @@ fn carry_out(tab: BrowserTab, step: Step, edit rng: random.Rng) {
 fn design_shown(tab: BrowserTab) -> List<Text> {
   dials: List<Text> =
     ["Population", "Ring radius", "Spin", "Count of theaters"].map(dial => tab.value(dial))
-  rooms = List.filled_by(24, at => {
-    tab.attribute(css("[data-deck='{at / 8}'] [data-slot='{at % 8}']"), "data-part") else "vacant"
-  })
-
+  rooms = List.filled_by(24, at => part_at(tab, at / 8, at % 8 + 1))
   dials + tab.texts(css(".choice:has(:checked) label, .kept-rooms li")) + rooms
 }
 
@@ -84,22 +81,15 @@ test "whatever was just done, the address opens the design that's shown" {
   }
 }
 
-fn saved_drawing(tab: BrowserTab) -> Text {
-  saved = tab.downloads().size
-  tab.click("Save drawing")
-  expect becomes_true(5s, () => tab.downloads().size > saved)
-  tab.downloads()[saved].text()
-}
-
 test "whatever was just done, a drawing that's saved at once is the finished one" {
   set_time_limit(5m)
   var rng = random.new(1)
   tab = open_tab("/?people=20&radius=50&spin=40")
   for step in Step.all {
     carry_out(tab, step, edit rng)
-    at_once = saved_drawing(tab)
+    at_once = save_drawing(tab)
     wait(1s)
-    expect at_once == saved_drawing(tab)
+    expect at_once == save_drawing(tab)
   }
 }
 

@@ -1,8 +1,9 @@
 import test_tabs { BrowserTab, css, open_tab }
-import ../helpers { enter, name_it }
+import ../helpers { enter, kept_list, name_it }
 import ../link { address_of }
 import ../rules/design { Design }
 import ../rules/names { Name }
+import ../rules/samples { room_at }
 import ../rules/station { grow }
 import ./survey {
   Element, Position, Wedge, corners_of, first_overlap, read_cutaway, slack, turn_between,
@@ -60,8 +61,7 @@ test "a waiting room has no sign, even on the room that has its segment" {
 
 test "a link that gives one name to two segments keeps both rooms, and has no sign" {
   tab = open_tab("/?kept=pool.rim1.6.7#rim1.6.7=Twins")
-  expect tab.texts(css(".kept-rooms li"))
-    == ["Pool at Rim 1, segment 6", "Pool at Rim 1, segment 7"]
+  expect kept_list(tab) == ["Pool at Rim 1, segment 6", "Pool at Rim 1, segment 7"]
   expect signs(tab).is_empty()
 }
 
@@ -69,10 +69,9 @@ test "a link that gives one name to two segments keeps both rooms, and has no si
 fn all_named(take design: Design, letter: Str) -> Design {
   station = grow(design)
   for place in station.places_of(Part.all) {
-    room = station.decks[place.deck].segments[place.slot] else panic("that's a room's place")
     where_it_is = "{place.deck}-{place.slot} "
     name = where_it_is + letter.repeat(20 - where_it_is.size)
-    design = design.with_kept(station.site_of(place), room.part)
+    design = design.with_kept(station.site_of(place), room_at(station, place).part)
       .with_name(station.site_of(place), Name.of(name))
   }
 

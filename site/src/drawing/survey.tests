@@ -1,6 +1,7 @@
 // Measures a drawing from its SVG alone. Nothing here uses the geometry that drew it.
 import html
-import test_tabs { BrowserTab, becomes_true }
+import test_tabs { BrowserTab }
+import ../helpers { save_drawing }
 
 // Lengths are in the drawing's decimeters. Shapes that touch may seem to overlap by this much,
 // since the SVG's numbers are rounded, and a straight edge stands on a curved floor.
@@ -143,12 +144,8 @@ pub fn Element.wedge(self) -> Wedge { Wedge.around(corners_of(@attribute("d")), 
 pub fn read_cutaway(tab: BrowserTab) -> Element { read_file(tab).all_with("id", "cutaway")[0] }
 
 pub fn read_file(tab: BrowserTab) -> Element {
-  saved = tab.downloads().size
-  tab.click("Save drawing")
-  expect becomes_true(5s, () => tab.downloads().size > saved)
-
   var open: List<Element> = [Element { tag: html.Tag { name: "file" }, transform: "" }]
-  for token in html.tokens(tab.downloads()[saved].text()) {
+  for token in html.tokens(save_drawing(tab)) {
     match token {
       :start(tag) => {
         inherited = if tag.name == "svg" { "" } else { "{open[open.size - 1].transform}" }

@@ -1,16 +1,14 @@
 import test_tabs { BrowserTab, css, open_tab, wait }
-import ../helpers { enter, part_at }
+import ../helpers { enter, kept_list, part_at }
 
 with test_tabs
-
-fn rows(tab: BrowserTab) -> List<Text> { tab.texts(css(".kept-rooms li")) }
 
 const four_kept = "/?people=20&kept=docks.hub.2-gym.rim4.1-pool.rim2.7-clinic.hub.1"
 
 test "the list has every kept room from the rim inward, and only shows if there's one" {
   tab = open_tab(four_kept)
   expect tab.is_visible("Kept rooms")
-    and rows(tab) == [
+    and kept_list(tab) == [
       "Pool at Rim 2, segment 7",
       "Gym at Rim 4, segment 1 (waiting)",
       "Clinic at Hub, segment 1 (waiting)",
@@ -32,12 +30,12 @@ test "each place can be visited, if the ring has it" {
 
 test "one room is released from the keyboard, the focus stays in the list, and Back restores it" {
   tab = open_tab(four_kept)
-  before = rows(tab)
+  before = kept_list(tab)
   tab.focus("Release Gym at Rim 4, segment 1")
   tab.press("enter")
-  expect rows(tab) == [before[0], before[2], before[3]] and tab.is_focused(css(".kept-rooms"))
+  expect kept_list(tab) == [before[0], before[2], before[3]] and tab.is_focused(css(".kept-rooms"))
   tab.back()
-  expect rows(tab) == before
+  expect kept_list(tab) == before
 }
 
 test "releasing them all gives the floor back, and Back restores them" {
@@ -46,7 +44,7 @@ test "releasing them all gives the floor back, and Back restores them" {
   tab.click("Release all")
   expect tab.texts(css(".sum")) == ["816 beds + 384 unhoused = 1,200 in all"]
   tab.back()
-  expect rows(tab).size == 5
+  expect kept_list(tab).size == 5
     and List.filled_by(5, at => part_at(tab, 0, at + 1)) == List.filled(5, "pool")
 }
 

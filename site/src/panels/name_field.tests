@@ -1,5 +1,5 @@
 import test_tabs { BrowserTab, css, open_tab, role, wait }
-import ../helpers { choose, enter, name_it, open_copied_link, visit }
+import ../helpers { choose, enter, kept_list, name_it, open_copied_link, visit }
 
 with test_tabs
 
@@ -8,12 +8,10 @@ const lagoon = "/?kept=pool.rim1.6#rim1.6=Blue%20Lagoon"
 
 fn title(tab: BrowserTab) -> Text { tab.texts(css(".room-card h2")).join("") }
 
-fn rows(tab: BrowserTab) -> List<Text> { tab.texts(css(".kept-rooms li")) }
-
 fn refusal(tab: BrowserTab) -> Text { tab.texts(css("#name-refusal")).join("") }
 
 fn expect_pool_named(tab: BrowserTab, name: Str) {
-  expect rows(tab) == ["{name} · Pool at Rim 1, segment 6"]
+  expect kept_list(tab) == ["{name} · Pool at Rim 1, segment 6"]
 }
 
 test "a kept pool is named when that's confirmed, and no figure changes" {
@@ -95,11 +93,11 @@ test "a name is only ever text, here and from the link" {
     expect title(tab) == "{name} · Workshop" and tab.count(css(".room-name *")) == 0
   }
 
-  expect rows(tab) == [
+  expect kept_list(tab) == [
     "Zoë's R&D-lab no.1 · Workshop at Hub, segment 2",
     "<b>50% + #1</b> · Workshop at Hub, segment 5",
   ]
-  expect rows(open_copied_link(tab)) == rows(tab)
+  expect kept_list(open_copied_link(tab)) == kept_list(tab)
 }
 
 test "what's typed for one room isn't carried to the next, and two can share a name" {
@@ -123,9 +121,9 @@ test "a room has its name while it waits" {
   enter(tab, "Ring radius", "76")
   expect tab.texts(css(".misfits li"))
     == ["Waiting: Heavy Hall · Gym at Rim 1, segment 30. Rim 1 has only 28 segments."]
-  expect rows(tab) == ["Heavy Hall · Gym at Rim 1, segment 30 (waiting)"]
+  expect kept_list(tab) == ["Heavy Hall · Gym at Rim 1, segment 30 (waiting)"]
   enter(tab, "Ring radius", "80")
-  expect rows(tab) == ["Heavy Hall · Gym at Rim 1, segment 30"]
+  expect kept_list(tab) == ["Heavy Hall · Gym at Rim 1, segment 30"]
 }
 
 test "a waiting room is named on its segment's card, and the room that's there doesn't get the name" {
@@ -135,7 +133,7 @@ test "a waiting room is named on its segment's card, and the room that's there d
   expect title(tab) == "Pool"
     and tab.has_text(css(".kept-note"), "Waiting to come back here: Gate · Dock. Rim 1 has")
   tab.click("Keep this room")
-  expect rows(tab) == ["Pool at Rim 1, segment 6"] and tab.value(field) == ""
+  expect kept_list(tab) == ["Pool at Rim 1, segment 6"] and tab.value(field) == ""
 }
 
 test "a name stays if the same part is chosen, and goes with another part or a release" {
@@ -145,13 +143,13 @@ test "a name stays if the same part is chosen, and goes with another part or a r
   choose(tab, "Pools")
   expect_pool_named(tab, "Blue Lagoon")
   choose(tab, "Orchards")
-  expect rows(tab) == ["Orchard at Rim 1, segment 6"] and tab.value(field) == ""
+  expect kept_list(tab) == ["Orchard at Rim 1, segment 6"] and tab.value(field) == ""
   tab.back()
   expect_pool_named(tab, "Blue Lagoon")
   tab.click("Release")
   wait(1s)
   tab.click("Keep this room")
-  expect rows(tab) == ["Pool at Rim 1, segment 6"] and tab.value(field) == ""
+  expect kept_list(tab) == ["Pool at Rim 1, segment 6"] and tab.value(field) == ""
 }
 
 test "a name outlasts unticking its part, and an offered change" {
@@ -167,7 +165,7 @@ test "a link whose name has 21 letters keeps the room, and the rest of the desig
   set_time_limit(2m)
   tab = open_tab(lagoon)
   tab.visit("/?people=421&seed=3&kept=pool.rim1.6#rim1.6={"a".repeat(21)}")
-  expect rows(tab) == ["Pool at Rim 1, segment 6"]
+  expect kept_list(tab) == ["Pool at Rim 1, segment 6"]
   expect open_copied_link(tab).address()
     == "/?people=421&radius=80&spin=33&without=&seed=3&kept=pool.rim1.6"
 }

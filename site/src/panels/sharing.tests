@@ -1,6 +1,6 @@
-import test_tabs { becomes_true, css, open_tab, role, wait }
+import test_tabs { css, open_tab, role, wait }
 import ../drawing/survey { read_file }
-import ../helpers { enter, set_dials }
+import ../helpers { enter, save_drawing, set_dials }
 
 with test_tabs
 
@@ -26,9 +26,7 @@ test "a link that's copied just after a change has that change" {
 test "the saved drawing has every bed, and the shapes that it uses" {
   tab = open_tab("/")
   enter(tab, "Population", "37")
-  tab.click("Save drawing")
-  expect becomes_true(5s, () => tab.downloads().size == 1)
-  drawing = tab.downloads()[0].text()
+  drawing = save_drawing(tab)
   expect drawing.split_text(`href="#bed"`).list().size == 37 + 1
   expect drawing.contains(`id="bed"`) and drawing.contains(`id="room-4-docks-0"`)
 }
@@ -63,7 +61,5 @@ test "one person and one room of water tanks are worded rightly, in the report a
 test "a drawing that's saved just after a slider has moved has its residents" {
   tab = open_tab("/?people=20")
   tab.type("Population slider", "37")
-  tab.click("Save drawing")
-  expect becomes_true(5s, () => tab.downloads().size == 1)
-  expect tab.downloads()[0].text().split_text(`href="#person-`).list().size == 37 + 1
+  expect save_drawing(tab).split_text(`href="#person-`).list().size == 37 + 1
 }

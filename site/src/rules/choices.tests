@@ -3,8 +3,7 @@ import ../helpers { design_at }
 import ../link { address_of }
 import ./balance { counterweight, would_wobble }
 import ./design { Design }
-import ./hull { Site }
-import ./samples { sample_design }
+import ./samples { room_at, sample_design, uses_of }
 import ./station { grow }
 import ./waiting { waiting_rooms }
 
@@ -39,10 +38,6 @@ test "a choice is either put in its place with no other kept room waiting for it
 
 fn open_link_to(design: Design) -> Station { grow(design_at("{address_of(design)}")) }
 
-fn uses_of(station: Station) -> List<Part?> {
-  station.decks.flat_map(deck => deck.segments.map(segment => segment?.part))
-}
-
 fn expect_unmoved(after: Station, before: Station) {
   expect uses_of(after) == uses_of(before) and after.left_out == before.left_out
   expect counterweight(after.decks) == counterweight(before.decks)
@@ -52,13 +47,9 @@ fn unkept_rooms(station: Station) -> List<Place> {
   station.places_of(Part.all).filter(place => station.decks[place.deck].kept[place.slot] is none)
 }
 
-fn released(design: Design, site: Site) -> Design {
-  Design { ..design, kept: design.kept.filter((other, _) => other != site) }
-}
-
 // Keeps the room that's there, and checks that neither this nor releasing it again moves anything.
 fn keep_in_place(before: Station, place: Place) -> Station {
-  room = before.decks[place.deck].segments[place.slot] else panic("that's a room's place")
+  room = room_at(before, place)
   after = open_link_to(design_after_keeping(before, place, room.part) else panic("it was refused"))
   expect after.decks[place.deck].kept[place.slot] == room.part
   expect_unmoved(after, before)
@@ -67,7 +58,7 @@ fn keep_in_place(before: Station, place: Place) -> Station {
   }
 
   if before.decks[place.deck].kept[place.slot] is none {
-    expect_unmoved(open_link_to(released(after.design, after.site_of(place))), before)
+    expect_unmoved(open_link_to(after.design.with_released(after.site_of(place))), before)
   } else {
     expect after.design == before.design
   }
@@ -98,7 +89,7 @@ fn some_change(station: Station, edit rng: random.Rng) -> Design {
     2 => design.radius = max(design.radius + rng.between(-5, 5), 50)
     3 => design.spin += rng.between(-1, 1)
     4 => design = design.with_count(:pool, rng.between(1, 4))
-    5 => design = released(design, rng.choice(design.kept.keys()) else return design)
+    5 => design = design.with_released(rng.choice(design.kept.keys()) else return design)
     else => {
       place = Place { deck: rng.below(station.decks.size), slot: rng.below(8) }
       part = rng.choice(choices_at(station, place)) else return design

@@ -71,6 +71,10 @@ spec fn Design.differs_only_at(self, site: Site, other: Design) -> Bool {
   }
 }
 
+pub fn Design.with_released(self, site: Site) -> Design {
+  Design { ..self, kept: @kept.filter((other, _) => other != site) }
+}
+
 pub fn Design.with_all_released(self) -> Design { Design { ..self, kept: Map() } }
 
 // Lists the rooms that are kept, waiting or not, from the rim inward.

@@ -3,10 +3,10 @@ import ./advice { remedies }
 import ./design { Kept }
 import ./gravity { gravity_at }
 import ./parts { Part }
-import ./samples { keeping, sample_design }
+import ./samples { keeping, room_at, sample_design, uses_of }
 import ./station { Station, grow }
 
-// The rooms that don't wait, by the ticket's words.
+// The rooms that don't wait, worked out from the rule in README.md and without the planner.
 fn staying(design: Design) -> Map<Site, Kept> {
   could_stay = design.kept.filter((site, room) => hull.levels(design.radius).any(level => {
     part = room.part
@@ -64,17 +64,13 @@ test "kept bedrooms are the first, so the one that's part empty is kept only if 
   expect beds == [[16], [16, 16], [3, 16, 16]]
 }
 
-fn parts_on(station: Station) -> List<Part?> {
-  station.decks.flat_map(deck => deck.segments.map(segment => segment?.part))
-}
-
-test "keeping rooms where they grew moves nothing" {
+// choices.tests has the rooms that are kept as they grew.
+test "choosing rooms in the places that they'd have with nothing kept moves nothing" {
   var design = Design { population: each(420, 1200) }
   before = grow(design)
   for place in before.places_of([:bedrooms, :pool, :reactor]) {
-    room = before.decks[place.deck].segments[place.slot] else panic("that's a room's place")
-    design.kept[before.levels[place.deck].site(place.slot)] = Kept { part: room.part }
-    expect parts_on(grow(design)) == parts_on(before)
+    design.kept[before.site_of(place)] = Kept { part: room_at(before, place).part }
+    expect uses_of(grow(design)) == uses_of(before)
   }
 }
 

@@ -1,13 +1,14 @@
-// Decks and designs for tests. A generated Design seldom keeps a room that can stay.
+// Decks and designs for tests, and ways to read a station. A generated Design won't do for tests of
+// kept rooms, since it seldom keeps one that can stay.
 import random
 import ./choices { design_after_keeping }
-import ./deck { Deck, segment_count }
-import ./design { Design, Kept, Room }
-import ./gravity { gravity_at }
+import ./deck { Deck, Place, segment_count }
+import ./design { Design, Kept, Radius, Room }
+import ./gravity { Gravity, gravity_at }
 import ./hull { DeckName, Site, levels }
 import ./names { Name }
 import ./parts { Comfort, Part }
-import ./station { grow }
+import ./station { Station, grow }
 
 pub fn keeping(take design: Design, part: Part, deck: DeckName, segments: [Int]) -> Design {
   for segment in segments { design.kept[Site { deck, segment }] = Kept { part } }
@@ -22,6 +23,20 @@ pub fn hub_with(parts: [Part]) -> List<Deck> {
   }
 
   [hub]
+}
+
+// The slowest spin that gives the rim at least this gravity.
+pub fn livable_spin(radius: Radius, gravity: Gravity = 90) -> Int {
+  List.filled_by(61, at => at).partition_point(spin => gravity_at(radius, spin) < gravity)
+}
+
+pub fn room_at(station: Station, place: Place) -> Room {
+  station.decks[place.deck].segments[place.slot] else panic("that's a room's place")
+}
+
+// The use of every segment, from the rim inward.
+pub fn uses_of(station: Station) -> List<Part?> {
+  station.decks.flat_map(deck => deck.segments.map(segment => segment?.part))
 }
 
 const sample_names: List<Name> = [
@@ -42,9 +57,8 @@ pub fn sample_design(seed: u16) -> Design {
   for _ in 0..rng.between(1, 3) {
     station = grow(design)
     place = rng.choice(station.places_of(Part.all)) else break
-    room = station.decks[place.deck].segments[place.slot] else panic("that's a room's place")
-    design =
-      design_after_keeping(station, place, room.part) else panic("a room can be kept where it is")
+    design = design_after_keeping(station, place, room_at(station, place).part)
+      else panic("a room can be kept where it is")
   }
 
   if rng.chance(0.3) { design.seed = design.seed +% 1 }
@@ -56,12 +70,11 @@ pub fn sample_design(seed: u16) -> Design {
 pub fn sample_of_chosen_rooms(seed: u16) -> Design {
   var rng = random.new(seed)
   radius = rng.between(50, 130)
-  livable = List.filled_by(61, at => at).partition_point(spin => gravity_at(radius, spin) < 90)
   without = rng.sample(Part.all, [0, 0, 1, 9][rng.below(4)])
   var design = Design {
     population: rng.between(1, radius * 9),
     radius,
-    spin: livable + rng.between(-2, 2),
+    spin: livable_spin(radius) + rng.between(-2, 2),
     parts: Part.all.filter(part => not without.has(part)),
     seed,
   }

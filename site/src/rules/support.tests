@@ -1,6 +1,5 @@
-import ./gravity { gravity_at }
 import ./presets { Preset }
-import ./samples { sample_design }
+import ./samples { livable_spin, sample_design }
 import ./station { grow }
 
 fn support_of(design: Design) -> (Int, List<Part>) {
@@ -48,7 +47,7 @@ test "the people supported agree with a slow count, and each has a bed" (
   has_all: Bool,
 ) {
   // Few generated designs have a deck for every vital part, so some are given a spin that does.
-  spin = List.filled_by(61, at => at).partition_point(at => gravity_at(design.radius, at) < 85)
+  spin = livable_spin(design.radius, gravity: 85)
   station = grow(if has_all { Design { ..design, spin, parts: Part.all } } else { design })
   expect people_supported(station) == admitted(station)
   expect people_supported(station) <= station.beds()
