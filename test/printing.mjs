@@ -3,7 +3,7 @@
 // to 1, except on disabled controls.
 import { withTab } from "./helpers/chromium.mjs";
 import { readContrasts } from "./helpers/contrast.mjs";
-import { nextDraw, open, press, report, screens, useStyle } from "./helpers/scenes.mjs";
+import { nextDraw, open, press, report, screens, useStyle, waitForAnimations } from "./helpers/scenes.mjs";
 
 const lagoon = "/?people=900&kept=pool.rim1.6#rim1.6=Blue%20Lagoon";
 const troubled = "/?people=20&without=farms&counts=pool.2&kept=docks.rim1.1-gym.rim4.1-pool.rim1.2.3#rim1.1=Gate";
@@ -11,7 +11,6 @@ const troubled = "/?people=20&without=farms&counts=pool.2&kept=docks.rim1.1-gym.
 await withTab(async tab => {
   // A wide sheet has the layout with three columns.
   for (const paper of [screens.paper, { ...screens.paper, width: 1400, scheme: "dark" }]) {
-    await tab.visit("/icon.svg");
     await open(tab, lagoon, paper);
     await click(tab, ".kept-rooms .visit");
     await expectReadable(tab, ["Blue Lagoon", "The water curves", "Kept here.", "84", "It supports 800 of 900", "The wheel is balanced."]);
@@ -77,7 +76,7 @@ function faintOf(texts) {
 
 // All the text is measured, and the `wanted` words show that the page is in the state that was meant.
 async function expectReadable(tab, wanted) {
-  await tab.run(() => Promise.allSettled(document.getAnimations().map(animation => animation.finished)));
+  await waitForAnimations(tab);
   for (const backgrounds of [true, false]) {
     const texts = await tab.run(readContrasts, backgrounds);
     const missing = wanted.filter(words => !texts.some(({ text }) => text.includes(words)));

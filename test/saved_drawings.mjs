@@ -2,10 +2,9 @@
 // A saved drawing has to tell a friend all that the picture from outside does. This opens each file
 // with no style sheet, and measures it.
 import { withTab } from "./helpers/chromium.mjs";
+import { roomsOf, widestName, withNamed } from "./helpers/links.mjs";
 import { nextDraw, open, press, report, saveDrawing } from "./helpers/scenes.mjs";
 import { countSeenBeds } from "./helpers/seen_beds.mjs";
-
-const widest = "🌕".repeat(20);
 
 await withTab(async tab => {
   // Each of these is saved from outside by Day, or during a visit by Night.
@@ -18,7 +17,10 @@ await withTab(async tab => {
     [2000, 250, 18, "2-70"],
   ]) {
     const scene = `${people} people at ${radius} m, saved ${visited ? `at ${visited}` : "from outside"}`;
-    await openAllNamed(tab, `/?people=${people}&radius=${radius}&spin=${spin}`);
+    const address = `/?people=${people}&radius=${radius}&spin=${spin}`;
+
+    // With a sign at every room, whatever crosses a deck crosses a sign.
+    await open(tab, withNamed(address, await roomsOf(tab, address), widestName));
     if (visited) await visitByNight(tab, ...visited.split("-"));
     const decks = await tab.run(() => [...document.querySelectorAll(".deck-table tbody tr")].map(row => row.innerText));
     await show(tab, await saveDrawing(tab), radius > 100 ? 4 : 2);
@@ -34,28 +36,16 @@ await withTab(async tab => {
     const covered = await tab.run(pixelsOfSignsCovered);
     report(covered === 0, `${scene}: ${covered} pixels of the signs are covered`);
 
-    const cut = await tab.run(signsCutShort, widest);
+    const cut = await tab.run(signsCutShort, widestName);
     report(cut === 0, `${scene}: ${cut} signs have a letter that's missing, or off their board or room`);
 
     // A bed should look as it does with nothing drawn over the wheel.
     const { data } = await tab.send("Page.captureScreenshot", { optimizeForSpeed: true });
     await tab.run(() => document.querySelectorAll(".notes, .sign, .kept-mark").forEach(part => part.remove()));
-    const seen = await tab.run(countSeenBeds, data, ".bed");
+    const seen = await tab.run(countSeenBeds, data, ".bed", "body");
     report(seen + notes.waiting === people, `${scene}: ${seen} beds seen + ${notes.waiting} waiting`);
   }
 });
-
-// With a sign at every room, whatever crosses a deck crosses a sign.
-async function openAllNamed(tab, address) {
-  await open(tab, address);
-  const rooms = await tab.run(() => [...document.querySelectorAll(".segment[data-part]")].map(room => {
-    const deck = document.querySelectorAll(".callout text:first-child")[room.parentNode.dataset.deck].textContent;
-    return [room.dataset.part, `${deck.toLowerCase().replace(" ", "")}.${Number(room.dataset.slot) + 1}`];
-  }));
-  const names = rooms.map(([, site]) => `${site}=${encodeURIComponent(widest)}`);
-  await tab.visit("/icon.svg");
-  await open(tab, `${address}&kept=${rooms.map(room => room.join(".")).join("-")}#${names.join("&")}`);
-}
 
 async function visitByNight(tab, deck, slot) {
   await press(tab, "Night");
@@ -70,8 +60,8 @@ async function show(tab, file, deviceScaleFactor) {
   await tab.send("Page.navigate", { url: "about:blank" });
   await tab.send("Emulation.setDeviceMetricsOverride", { width: 1000, height: 1000, deviceScaleFactor, mobile: false });
   await tab.run(file => {
-    document.body.innerHTML = `<div class="plate" style="position: fixed; inset: 0; display: grid"></div>`;
-    document.querySelector(".plate").append(new DOMParser().parseFromString(file, "image/svg+xml").documentElement);
+    document.body.style = "position: fixed; inset: 0; margin: 0; display: grid";
+    document.body.append(new DOMParser().parseFromString(file, "image/svg+xml").documentElement);
   }, file);
   await nextDraw(tab);
 }

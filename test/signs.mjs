@@ -1,22 +1,23 @@
 #!/usr/bin/env node
 // Checks in screenshots that a sign can be read during a visit, and that it hides no bed.
 import { withTab } from "./helpers/chromium.mjs";
-import { bedroomsOf, expectABedEach, magnified, nextDraw, open, press, report, saveDrawing, useStyle } from "./helpers/scenes.mjs";
+import { roomsOf, widestName, withNamed } from "./helpers/links.mjs";
+import { expectABedEach, magnified, nextDraw, open, press, report, saveDrawing, useStyle, waitForAnimations } from "./helpers/scenes.mjs";
 
 const plainLaptop = { width: 1366, height: 768, density: 1 };
-const longest = "Copernicus Lookout 2", widest = "🌕".repeat(20);
+const longest = "Copernicus Lookout 2";
 
 await withTab(async tab => {
   // These have the hub, the shortest ceiling of any other deck, and the smallest drawing.
   for (const [dials, room, name, view] of [
     ["", "pool.rim1.6", "Blue Lagoon", "Day"],
     ["", "observatory.hub.7", longest, "Night"],
-    ["", "workshops.hub.5", widest, "Day"],
+    ["", "workshops.hub.5", widestName, "Day"],
     ["people=40&radius=75", "farms.inner1.9", "W".repeat(20), "Day"],
-    ["people=40&radius=75", "farms.inner1.9", widest, "Night"],
+    ["people=40&radius=75", "farms.inner1.9", widestName, "Night"],
     ["people=40&radius=250&spin=19", "bedrooms.rim1.50", longest, "Night"],
   ]) {
-    await openNamed(tab, `/?${dials}`, [room], name, plainLaptop);
+    await open(tab, withNamed(`/?${dials}`, [room], name), plainLaptop);
     await press(tab, view);
     await tab.run(() => document.querySelector(".kept-rooms .visit").click());
     const read = await lettersRead(tab);
@@ -34,8 +35,8 @@ await withTab(async tab => {
     ["/?people=125&radius=75&spin=60", 125],
     ["/?people=2000&radius=250&spin=19", 2000, magnified],
   ]) {
-    const rooms = (await bedroomsOf(tab, address)).split("-");
-    await openNamed(tab, address, rooms, "<b>Zoë's & 50% #</b>", screen);
+    const rooms = await roomsOf(tab, address, "bedrooms");
+    await open(tab, withNamed(address, rooms, "<b>Zoë's & 50% #</b>"), screen);
     await expectABedEach(tab, `named bedrooms at ${address}`, population);
     const saved = await signsSaved(tab);
     const areExact = saved.length === rooms.length && saved.every(sign => sign === "<b>Zoë's & 50% #</b>");
@@ -43,17 +44,10 @@ await withTab(async tab => {
   }
 });
 
-// The page isn't loaded again if only the names differ, so this leaves it first.
-async function openNamed(tab, address, rooms, name, screen) {
-  const names = rooms.map(room => `${room.slice(room.indexOf(".") + 1)}=${encodeURIComponent(name)}`);
-  await tab.visit("/icon.svg");
-  await open(tab, `${address}&kept=${rooms.join("-")}#${names.join("&")}`, screen);
-}
-
 // A letter is read if it's large enough, and the screenshot has its bright ink on the dark board.
 async function lettersRead(tab) {
   await nextDraw(tab);
-  await tab.run(() => Promise.allSettled(document.getAnimations().map(animation => animation.finished)));
+  await waitForAnimations(tab);
   const { data } = await tab.send("Page.captureScreenshot");
   return tab.run(async screenshot => {
     const leastSize = 15, leastWidth = 7.5;

@@ -2,7 +2,8 @@
 // In any window of at least 320x560, a visit shows the whole room and its sign, close and with
 // nothing over them, and each of the card's controls can be used without losing sight of them.
 import { withTab } from "./helpers/chromium.mjs";
-import { nextDraw, open, report, useStyle } from "./helpers/scenes.mjs";
+import { widestName, withNamed } from "./helpers/links.mjs";
+import { nextDraw, open, report, useStyle, waitForAnimations } from "./helpers/scenes.mjs";
 
 // These are the smallest, those on each side of a change of layout, and a spread of others.
 const windows = [
@@ -14,13 +15,11 @@ const windows = [
 // The widest sign is under the hub, over the shortest ceiling and on the rim. The last room waits,
 // which gives its card the most to say.
 const rooms = ["workshops.hub.5", "farms.inner1.9", "bedrooms.rim1.14", "docks.rim2.3"];
-const names = rooms.map(room => `${room.slice(room.indexOf(".") + 1)}=${encodeURIComponent("🌕".repeat(20))}`);
-const address = `/?people=40&radius=75&spin=34&kept=${rooms.join("-")}#${names.join("&")}`;
+const address = withNamed("/?people=40&radius=75&spin=34", rooms, widestName);
 const controls = ".room-card :enabled:not([role=menuitem])";
 
 await withTab(async tab => {
   for (const [width, height] of windows) {
-    await tab.visit("/icon.svg");
     await open(tab, address, { width, height, density: 1, motion: "reduce" });
     const faults = new Set();
     const look = async (moment, wanted) => {
@@ -80,9 +79,8 @@ async function clickTheWheelFromBelow(tab) {
 // `wanted` selects the parts of the card that have to be in sight as well.
 async function faultsSeen(tab, wanted = ":not(*)") {
   await nextDraw(tab);
-  return tab.run(async wanted => {
-    await Promise.allSettled(document.getAnimations().map(animation => animation.finished));
-
+  await waitForAnimations(tab);
+  return tab.run(wanted => {
     // A point shows the picture if nothing else would take a click there.
     const showsPicture = (x, y) => {
       const top = document.elementFromPoint(x, y);

@@ -26,24 +26,22 @@ export function report(isRight, finding) {
 
 export async function seenBeds(tab, selector = ".bed") {
   // An animation that's long, late or endless could hide the beds after the picture was taken.
-  const settles = await tab.run(async () => {
-    const running = document.getAnimations().filter(animation => animation.playState === "running");
-    if (running.some(animation => animation.effect.getComputedTiming().endTime > 3000)) return false;
-    await Promise.allSettled(running.map(animation => animation.finished));
-    return true;
-  });
-  if (!settles) {
+  if (!await waitForAnimations(tab, 3000)) {
     console.log("The page is still animated after 3 s, so no bed counts as seen.");
     return 0;
   }
 
   const { data } = await tab.send("Page.captureScreenshot", { optimizeForSpeed: true });
-  return tab.run(countSeenBeds, data, selector);
+  return tab.run(countSeenBeds, data, selector, ".plate");
 }
 
 export async function open(tab, address, screen = screens["a laptop"]) {
   const { width, height, density = 2, media = "screen", scheme = "light", motion = "no-preference" } = screen;
   const features = [{ name: "prefers-color-scheme", value: scheme }, { name: "prefers-reduced-motion", value: motion }];
+
+  // A browser doesn't load the page again for an address that's the same up to its #, which is where
+  // the names are. So this leaves for another of the site's files first.
+  await tab.visit("/icon.svg");
   await tab.send("Emulation.setDeviceMetricsOverride", { width, height, deviceScaleFactor: density, mobile: false });
   await tab.send("Emulation.setEmulatedMedia", { media, features });
   await tab.visit(address);
@@ -64,13 +62,14 @@ export function nextDraw(tab) {
   return tab.run(() => new Promise(resolve => requestAnimationFrame(() => requestAnimationFrame(resolve))));
 }
 
-// Where a design's bedrooms are, as a link would keep them.
-export async function bedroomsOf(tab, address) {
-  await open(tab, address);
-  return tab.run(() => [...document.querySelectorAll("[data-part=bedrooms]")].map(room => {
-    const deck = document.querySelectorAll(".callout text:first-child")[room.parentNode.dataset.deck].textContent;
-    return `bedrooms.${deck.toLowerCase().replace(" ", "")}.${Number(room.dataset.slot) + 1}`;
-  }).join("-"));
+// Gives false, and doesn't wait, if one that's running lasts longer than `mostMs`.
+export function waitForAnimations(tab, mostMs = Number.MAX_VALUE) {
+  return tab.run(async mostMs => {
+    const running = document.getAnimations().filter(animation => animation.playState === "running");
+    if (running.some(animation => animation.effect.getComputedTiming().endTime > mostMs)) return false;
+    await Promise.allSettled(running.map(animation => animation.finished));
+    return true;
+  }, mostMs);
 }
 
 // Gives the text of the file, and downloads nothing.

@@ -3,7 +3,9 @@
 // The cutaway takes no colors from a style sheet, so its markup alone says how it should look. That's
 // drawn twice as a picture, which no style sheet can reach: with its beds, and without. A bed's ink
 // is where those two differ, and it's seen if the screenshot has most of that ink.
-export async function countSeenBeds(screenshot, selector) {
+//
+// `beds` selects those to count, and `holder` the HTML element that the drawing fills.
+export async function countSeenBeds(screenshot, beds, holder) {
   // The contrast is a distance between colors. A resident may lie on a bed, and a line may cross it.
   const leastContrast = 40, leastInk = 0.25, leastShown = 0.5;
 
@@ -17,7 +19,7 @@ export async function countSeenBeds(screenshot, selector) {
   const shown = await pixelsOf(`data:image/png;base64,${screenshot}`);
 
   // Chromium paints the drawing from a whole pixel, wherever its layout has it.
-  const { x, y } = cutaway.closest(".plate").getBoundingClientRect();
+  const { x, y } = cutaway.closest(holder).getBoundingClientRect();
   const toPixels = new DOMMatrix()
     .scale(devicePixelRatio)
     .translate(Math.round(x) - x, Math.round(y) - y)
@@ -27,7 +29,7 @@ export async function countSeenBeds(screenshot, selector) {
   const withBeds = await draw(unstyled);
   unstyled.querySelector("#bed").replaceChildren();
   const withoutBeds = await draw(unstyled);
-  return [...cutaway.querySelectorAll(selector)].filter(isSeen).length;
+  return [...cutaway.querySelectorAll(beds)].filter(isSeen).length;
 
   function isSeen(bed) {
     const pixels = pixelsOver(bed);
