@@ -105,7 +105,7 @@ The rules that are proved:
 ### Only tested
 
 - **The three rules in the drawing.** The tests read the SVG back and measure it. No two segments overlap, and each room is where the plan has it, at a radius whose gravity suits it. Each bed is inside a bedroom and clear of the others, and those beds plus the reported unhoused equal the population. Residents and furniture stay in their own rooms. Each kept room is marked in its segment or listed as waiting. That's done for nine designs, including the largest ring, a crowded one, one with beds in the hub and one with kept rooms. The shapes of the rooms and bunks are also measured on a deck of every radius. For one design, the browser's layout of each bed is compared with the markup.
-- **That the beds can be seen.** test/visible_beds.mjs takes screenshots of the built site, and counts a bed if more than half of its mattress and blanket looks as the unstyled markup does. Those beds plus the reported unhoused equal the population. That's done by day for nine designs from 50 to 250 m, and for a crowded one on screens as narrow as 320 px. The Outpost is also checked on five kinds of screen, by night, under the pointer and as it turns, and one of its bedrooms from inside. An animation that outlasts 3 s fails, other than the turning. The script plants twelve styles that hide beds, and each has to lower the count. It would miss a style that holds only in some other state or screen. test/kept_beds.mjs counts the same way with every bedroom kept: in the opening design by day and night, at 250 m, and in the hub.
+- **That the beds can be seen.** The scripts test/beds_*.mjs take screenshots of the built site, and count a bed if more than half of its mattress and blanket looks as the unstyled markup does. Those beds plus the reported unhoused equal the population. That's done by day for nine designs from 50 to 250 m, and for a crowded one on screens as narrow as 320 px. The Outpost is also checked on five kinds of screen, by night, under the pointer and as it turns, and one of its bedrooms from inside. An animation that outlasts 3 s fails, other than the turning. test/hidden_beds.mjs plants twelve styles that hide beds, and each has to lower the count. It would miss a style that holds only in some other state or screen. test/kept_beds.mjs counts the same way with every bedroom kept: in the opening design by day and night, at 250 m, and in the hub.
 - **The signs.** With every room of four designs named, each sign is at its own room, upright, and clear of the beds and the other signs. They stay as clear in drawings that are saved on a visit to each deck of two designs. test/signs.mjs takes screenshots of six visits at 1366x768, and finds each letter showing, in type of at least 15 px. It also counts the beds with every bedroom named, and opens the saved drawing as strict XML.
 - **A saved drawing.** test/saved_drawings.mjs opens six files with no style sheet, from 50 to 250 m and with every room named. It adds the beds that can be seen to the people said to be waiting, measures the labels and the scale against the wheel, and finds each sign whole, with nothing over it.
 - **A printout can be read.** test/printing.mjs works out the contrast of all the text outside the picture from the styles for paper, in five states of the page and on two widths of sheet.

@@ -1,6 +1,9 @@
 // Builds links that keep and name rooms. A room is written as a link has it, such as "pool.rim1.6".
 import { open } from "./scenes.mjs";
 
+// This preset is small, and so is quick to draw.
+export const outpost = "/?people=160&radius=57&spin=36&without=gym";
+
 // No name makes a wider sign.
 export const widestName = "🌕".repeat(20);
 
