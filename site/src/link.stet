@@ -1,4 +1,16 @@
-// A design as an address, which is how it's kept and shared.
+// A design as an address, which is how it's kept and shared. An address is these, run together:
+//
+//   ?people=420&radius=80&spin=33           The spin is in tenths of a turn a minute.
+//   &without=school-gym                     The parts that aren't ticked.
+//   &seed=1                                 Each Regrow adds one.
+//   &counts=pool.2-theater.1                A comfort and its count.
+//   &kept=pool.rim1.4.9-docks.hub.1         A part, a deck and the segments where it's kept.
+//   &grown=rim1.9-hub.1                     Which of those were kept as they grew, and not chosen.
+//   #rim1.4=Blue%20Lagoon&hub.1=Gate        A deck, one segment and the name of its kept room.
+//
+// The last four are left out when they're empty. A link may have been cut short or edited, so what
+// can't be read is dropped or takes its usual value. Of two entries for one thing, the first good
+// one stands.
 import ./rules/design { Count, Design, Kept, Population, Radius }
 import ./rules/gravity { Spin }
 import ./rules/hull { DeckName, Site }
@@ -22,40 +34,39 @@ pub fn address_of(design: Design) -> Href {
   safe_href("{address}#{names}") else panic("the names are encoded")
 }
 
-// A part's rooms on one deck share an entry, so that a server will take the link to a full station.
 fn kept_text(design: Design) -> Text {
-  var segments = Map<Text, Text>()
-  for (site, room) in design.kept_in_order() {
-    segments.get_or_insert("{room.part.name}.{site.deck.name}", "").add(".{site.segment}")
-  }
-
-  segments.map((rooms, numbers) => "{rooms}{numbers}").join("-")
+  grouped_segments(design, (deck, room) => "{room.part.name}.{deck.name}")
 }
 
 fn grown_text(design: Design) -> Text {
-  var segments = Map<DeckName, Text>()
+  grouped_segments(design, (deck, room) => if room.is_as_grown { "{deck.name}" } else { none })
+}
+
+// Lists the kept rooms that have a heading. Those with the same one share an entry, so that a
+// server will take the link to a full station.
+fn grouped_segments(design: Design, heading_of: fn(DeckName, Kept) -> Text?) -> Text {
+  var segments = Map<Text, Text>()
   for (site, room) in design.kept_in_order() {
-    if room.is_as_grown { segments.get_or_insert(site.deck, "").add(".{site.segment}") }
+    heading = heading_of(site.deck, room) else continue
+    segments.get_or_insert(heading, "").add(".{site.segment}")
   }
 
-  segments.map((deck, numbers) => "{deck.name}{numbers}").join("-")
+  segments.map((heading, numbers) => "{heading}{numbers}").join("-")
 }
 
 // Even a dot is encoded, since one at the end of a link is often taken for the end of a sentence.
 const unencoded = ascii_set_where(byte => byte is 'a'..='z' | 'A'..='Z' | '0'..='9')
 
 fn names_text(design: Design) -> Text {
-  design.kept_in_order()
-    .filter_map(
-      ((
-        site,
-        room,
-      )) => "{site.deck.name}.{site.segment}={(try room.name).percent_encode(unencoded)}"
-    )
-    .join("&")
+  var entries = List<Text>()
+  for (site, room) in design.kept_in_order() {
+    name = room.name else continue
+    entries.push("{site.deck.name}.{site.segment}={name.percent_encode(unencoded)}")
+  }
+
+  entries.join("&")
 }
 
-// A link may have been cut short or edited, so whatever can't be read takes its usual value.
 pub fn design_from(query: fn(Str) -> Text?, fragment: Str) -> Design {
   usual = Design {}
   without = query("without") else ""
@@ -72,7 +83,6 @@ pub fn design_from(query: fn(Str) -> Text?, fragment: Str) -> Design {
   }
 }
 
-// Reads text such as "pool.1-gym.12".
 fn counts_from(text: Str) -> Map<Comfort, Count> {
   var counts = Map<Comfort, Count>()
   for entry in text.split('-') {
@@ -86,7 +96,6 @@ fn counts_from(text: Str) -> Map<Comfort, Count> {
   counts
 }
 
-// Reads text such as "pool.rim1.4.9-docks.hub.1".
 fn kept_from(text: Str) -> Map<Site, Kept> {
   var kept = Map<Site, Kept>()
   for entry in text.split('-') {
@@ -101,7 +110,6 @@ fn kept_from(text: Str) -> Map<Site, Kept> {
   kept
 }
 
-// Reads text such as "rim1.4.9-hub.1".
 fn with_grown(take kept: Map<Site, Kept>, text: Str) -> Map<Site, Kept> {
   for entry in text.split('-') {
     for site in sites_from(entry.split('.').list()) {
@@ -112,30 +120,28 @@ fn with_grown(take kept: Map<Site, Kept>, text: Str) -> Map<Site, Kept> {
   kept
 }
 
-// Reads a deck's name, and then the numbers of some of its segments.
-fn sites_from(pieces: [Str]) -> List<Site> {
-  [deck_name, ..] = pieces else return []
-  deck = DeckName.from_name(deck_name) else return []
-  segments = pieces[1..].filter_map(number => number.to_int())
-  segments.filter_map(segment => if segment >= 1 { Site { deck, segment } } else { none })
-}
-
-// Reads text such as "rim1.6=Blue%20Lagoon&hub.7=Lookout".
 fn with_names(take kept: Map<Site, Kept>, text: Str) -> Map<Site, Kept> {
   for entry in text.split('&') {
     (place, some(encoded)) = entry.cut('=') else continue
     (deck_name, some(number)) = place.cut('.') else continue
-    deck = DeckName.from_name(deck_name) else continue
-    segment = number.to_int() else continue
-    if segment < 1 { continue }
+    site = site_from(deck_name, number) else continue
     typed = encoded.percent_decode() else continue
     name = read_name(typed) catch _ { continue }
-    if edit kept.get(Site { deck, segment }) is some(room) and room.name is none {
-      room.name = name
-    }
+    if edit kept.get(site) is some(room) and room.name is none { room.name = name }
   }
 
   kept
+}
+
+// Reads a deck's name, and then the numbers of some of its segments.
+fn sites_from(pieces: [Str]) -> List<Site> {
+  [deck_name, ..] = pieces else return []
+  pieces[1..].filter_map(number => site_from(deck_name, number))
+}
+
+fn site_from(deck_name: Str, number: Str) -> Site? {
+  (deck, segment) = (try DeckName.from_name(deck_name), try number.to_int())
+  if segment >= 1 { Site { deck, segment } } else { none }
 }
 
 expect design_from(_ => none, "") == Design {}

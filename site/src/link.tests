@@ -10,6 +10,12 @@ test "a design comes back from its address" (design: Design) {
     == Design { ..design, parts: Part.all.filter(part => design.parts.has(part)) }
 }
 
+test "an address with every piece is written just as it was read" {
+  dials = "?people=420&radius=80&spin=33&without=school-gym&seed=1&counts=pool.2-theater.1"
+  rooms = "&kept=pool.rim1.4.9-docks.hub.1&grown=rim1.9-hub.1#rim1.4=Blue%20Lagoon&hub.1=Gate"
+  expect "{address_of(design_at(dials + rooms))}" == dials + rooms
+}
+
 // A link as the page wrote them before it had counts or kept rooms. Most have a spin to live at.
 fn old_link(edit rng: random.Rng) -> Text {
   radius = rng.between(50, 250)
@@ -129,6 +135,11 @@ fn names_at(fragment: Str) -> List<Text> {
 test "a name that's unreadable or would be refused is dropped, and its room stays kept" {
   bad = each("a".repeat(21), "", "%20", "a%0Ab", "a%00", "%E2%80%AEa", "50%", "a%2", "Zo%C3", "%FF")
   expect names_at("rim1.6={bad}&hub.1=Gate") == ["pool: no name", "docks: Gate"]
+}
+
+test "a name needs just one segment, even if only one of several can be read" {
+  place = each("rim1.6.7", "rim1.6.x", "rim1.0.6", "rim1.6.")
+  expect names_at("{place}=Twins") == ["pool: no name", "docks: no name"]
 }
 
 test "a link's names are tidied, need a kept room, and of two for one room the first stands" {
