@@ -38,12 +38,21 @@ pub fn visit(target: Place) {
   bring_into_sight()
 }
 
-// The page may have been scrolled, and the card changes where the picture is.
+// Every visit ends with this, since the page may have been scrolled, and the card changes where the
+// picture is. It moves the page only as far as it takes to show the two of them.
 action bring_into_sight() {
   restart if running
 
   await next_draw()
   Window.scroll_into_view("scene")
+}
+
+// A visit from a list, which on a narrow screen is far below the picture. By itself, a visit would
+// stop short of the toolbar, so this first brings that to the top. If the picture and the card
+// don't then fit under it, `bring_into_sight` pushes it off again.
+pub fn go_and_see(target: Place) {
+  visit(target)
+  Window.scroll_to("stage")
 }
 
 // Visits the first room from the rim inward, or a vacant segment if there are no rooms.
@@ -52,11 +61,11 @@ pub fn step_inside() {
 }
 
 // Each call visits another room of the part, until they've all been seen.
-pub fn visit_next(part: Part) {
+pub fn go_and_see_next(part: Part) {
   places = state.grown.places_of([part])
   if places.is_empty() { return }
   next = if @visited is some(here) and places.find(here) is some(at) { at + 1 } else { 0 }
-  visit(places[next % places.size])
+  go_and_see(places[next % places.size])
 }
 
 pub fn walk_left(segments: Int) {

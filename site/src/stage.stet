@@ -4,7 +4,7 @@ import ./camera
 import ./drawing/cutaway { Cutaway }
 import ./drawing/lenses { Lens, Tints, WeightKey }
 import ./panels/room_card { RoomCard }
-import ./panels/sharing
+import ./saving
 import ./state
 
 var lens = Lens.day
@@ -18,7 +18,7 @@ pub view Stage() {
           station={state.grown}
           hour={@lens.hour}
           is_draft={state.is_sliding}
-          is_for_file={sharing.is_saving}
+          is_for_file={saving.is_drawing_for_file}
           visited={camera.visited}
           turn={camera.turn}
           on.visit={camera.visit(value)}

@@ -9,10 +9,10 @@ const axle = Vector { x: 500.0, y: 500.0 }
 const elbow_radius = 496.0
 const dot_size = 8.6
 
-// A pin mustn't hide a bed, so it lies in the gap between a bedroom's two floors of bunks, and its
-// leader is much narrower than a bed is long. These are in meters.
-const pin_height = 3.1
-const thickest_pin = 1.6
+// A deck's marker mustn't hide a bed, so it lies in the gap between a bedroom's two floors of
+// bunks, and its leader is much narrower than a bed is long. These are in meters.
+const marker_height = 3.1
+const thickest_marker = 1.6
 const widest_leader = 0.6
 
 pub view Annotations(station: Station) {
@@ -46,14 +46,18 @@ view Notes(station: Station) {
       // A leader runs level until it's just outside the wheel, and then straight toward the axle.
       angle = ((F64(y) - axle.y) / elbow_radius).acos().to_degrees()
       elbow = axle.plus(Vector.polar(elbow_radius, angle))
-      on_deck = axle.plus(Vector.polar((F64(deck.radius) - pin_height) * meter, angle))
+      on_deck = axle.plus(Vector.polar((F64(deck.radius) - marker_height) * meter, angle))
       leader = "M128 {y}L{written(elbow)}L{written(on_deck)}"
       <g class="callout">
         <text x="12" y={y + 5}>{station.levels[index].name.label}</text>
         <text x="122" y={y + 5} text-anchor="end" fill={amber}>{in_g(deck.gravity)}</text>
         <path d={leader} fill="none" stroke={night} stroke-width={leader_width}/>
         <path d={leader} fill="none" stroke={silver} stroke-width={leader_width * 0.4}/>
-        <Pin center={on_deck} angle={angle} thickness={min(dot_size, thickest_pin * meter)}/>
+        <DeckMarker
+          center={on_deck}
+          angle={angle}
+          thickness={min(dot_size, thickest_marker * meter)}
+        />
       </g>
     }
     <path class="scale-bar" d="M14 978v6h{20.0 * meter}v-6" fill="none" stroke={steel}/>
@@ -63,7 +67,8 @@ view Notes(station: Station) {
 }
 
 // Where there's no room for a dot, it's drawn out along the deck so that it still catches the eye.
-view Pin(center: Vector, angle: F64, thickness: F64) {
+// Its class is `pin` in saved drawings, but it has nothing to do with a kept room's pin.
+view DeckMarker(center: Vector, angle: F64, thickness: F64) {
   line = "M{thickness - dot_size} 0H{dot_size - thickness}"
 
   <g class="pin" transform="translate({written(center)}) rotate({angle})" stroke-linecap="round">

@@ -1,6 +1,6 @@
 import test_tabs { css, open_tab }
 
-test "each deck's gravity is pinned on that deck" with test_tabs {
+test "each deck's gravity has its marker on that deck" with test_tabs {
   tab = open_tab("/?people=1")
   tab.resize(1440, 900)
   rim = tab.bounding_box(css("[data-deck='0']"))

@@ -46,11 +46,11 @@ view Sign(station: Station, place: Place, name: Str, is_visited: Bool, turn: F64
   way = if 90.0 < (angle + turn).floor_mod(360.0) < 270.0 { -1.0 } else { 1.0 }
   end = way * (pin_margin + lettering + end_margin - board_height) / 2.0
   middle = way * (pin_margin - end_margin) / 2.0
-  board = arc(radius, angle_of(-end, radius), angle_of(end, radius))
+  board = arc(radius, angle_from_middle(-end, radius), angle_from_middle(end, radius))
   baseline = arc(
     radius + way * 0.35 * font_size,
-    angle_of(middle - way * lettering, radius),
-    angle_of(middle + way * lettering, radius),
+    angle_from_middle(middle - way * lettering, radius),
+    angle_from_middle(middle + way * lettering, radius),
   )
 
   <g
@@ -68,7 +68,7 @@ view Sign(station: Station, place: Place, name: Str, is_visited: Bool, turn: F64
   >
     <path class="board" d={board} stroke={magenta} stroke-width={board_height}/>
     <path d={board} stroke={night} stroke-width={board_height - 2.0}/>
-    <g transform="rotate({angle_of(-end, radius)}) translate(0 {radius}) scale({way * 0.75} {way * 0.75})">
+    <g transform="rotate({angle_from_middle(-end, radius)}) translate(0 {radius}) scale({way * 0.75} {way * 0.75})">
       <Pin/>
     </g>
     <path id="sign-{place.deck}-{place.slot}" d={baseline}/>
@@ -84,7 +84,7 @@ view Sign(station: Station, place: Place, name: Str, is_visited: Bool, turn: F64
 }
 
 // The angle of the point that's `x` to the right of a room's middle.
-fn angle_of(x: F64, radius: F64) -> F64 { (-x / radius).to_degrees() }
+fn angle_from_middle(x: F64, radius: F64) -> F64 { (-x / radius).to_degrees() }
 
 fn arc(radius: F64, from: F64, to: F64) -> Text {
   (start, end) = (Vector.polar(radius, from), Vector.polar(radius, to))

@@ -12,18 +12,11 @@ pub view Directory(station: Station) {
   <h2>"Go and see"</h2>
   <div class="directory">
     for part in on_board {
-      <button class="small ghost" on.click={go_and_see(part)}>
+      <button class="small ghost" on.click={camera.go_and_see_next(part)}>
         <Swatch part={part}/>
         "{part.label} "
         <span class="muted">"{station.rooms_built(part)}"</span>
       </button>
     }
   </div>
-}
-
-fn go_and_see(part: Part) {
-  camera.visit_next(part)
-
-  // On a narrow screen the picture is far above these buttons.
-  Window.scroll_to("stage")
 }

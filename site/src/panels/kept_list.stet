@@ -1,7 +1,6 @@
 // Every room that's kept, whether it's in its place or waiting.
 import icons { Icon }
 import ../camera
-import ../rules/hull { Site }
 import ../rules/station { Station }
 import ../rules/waiting { kept_rooms }
 import ../state
@@ -21,12 +20,13 @@ pub view KeptList(station: Station) {
       </header>
       <ul>
         for room in @rooms {
+          place = station.place_of(room.site)
           <li>
             <button
               class="small ghost visit"
               aria-label="Visit {name_and_place(room)}{if room.wait is none { "" } else { " (waiting)" }}"
-              disabled={station.place_of(room.site) is none}
-              on.click={go_and_see(room.site)}
+              disabled={place is none}
+              on.click={if place is some(target) { camera.go_and_see(target) }}
             >
               <Swatch part={room.part}/>
               <span>
@@ -48,11 +48,4 @@ pub view KeptList(station: Station) {
       </ul>
     }
   </div>
-}
-
-fn go_and_see(site: Site) {
-  camera.visit(state.grown.place_of(site) else return)
-
-  // On a narrow screen the picture is far above these buttons.
-  Window.scroll_to("stage")
 }
