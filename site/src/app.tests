@@ -1,5 +1,5 @@
 import test_tabs { css, open_tab, role, wait }
-import ./helpers { enter }
+import ./helpers { enter, name_it }
 import ./rules/parts { Part }
 
 with test_tabs
@@ -129,4 +129,31 @@ test "leaving a field changes nothing on the page" {
     tab.press("tab")
     expect tab.screen() == before and tab.value(field) == text
   }
+}
+
+const readme: Str = embed "../../README.md"
+
+// Lists the lines of the indented block that follows a paragraph.
+fn readme_block_after(words: Str) -> List<Text> {
+  paragraphs = readme.split_text("\n\n").list()
+  at = paragraphs.find_where(paragraph => paragraph.contains(words)) else panic("it isn't there")
+  paragraphs[at + 1].lines().map(line => "{line.trim()}")
+}
+
+test "the example in README.md runs as shown" {
+  set_time_limit(2m)
+  tab = open_tab("/")
+  enter(tab, "Population", "500")
+  expect tab.count(css(".misfits li")) == 6
+  for words in tab.texts(css("#support, .remedies button, .misfits li:first-child strong")) {
+    expect readme.contains("\"{words}\"")
+  }
+
+  for button in ["Widen to 87 m", "Pools 5", "Keep this room"] { tab.click(button) }
+  name_it(tab, "Blue Lagoon")
+  expect readme_block_after("the address is this one") == ["http://127.0.0.1:8080{tab.address()}"]
+
+  facts = tab.texts(css(".facts > *")).chunks(2).map(fact => fact.join(" "))
+  expect readme_block_after("The report then says")
+    == tab.texts(css(".sum, #support")) + facts + tab.texts(css("#balance, .verdict"))
 }
