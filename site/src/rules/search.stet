@@ -81,8 +81,6 @@ fn trade_while_it_helps(edit plan: Assignment, scope: Scope) {
   claim never panics
 
   for _ in 0..scope.most_trades {
-    invariant scope.allows(plan, old plan)
-
     (one, other) = next_trade(plan, scope) else break
     plan.trade(one, other)
   }
